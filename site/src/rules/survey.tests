@@ -1,0 +1,51 @@
+import json
+import ./decisions { CrossesPin }
+import ./helpers { layer, link, survey_of }
+
+fn three_by_three() -> Survey {
+  layers = [layer(100, :fill), layer(300, :clay), layer(600, :sand)]
+  survey_of(layers, layers)
+}
+
+test "a pin that would cross another is refused, but one that shares its layer isn't" {
+  var survey = three_by_three()
+  survey.pin(link(1, 1))
+  expect survey.pin(link(0, 2)) fails CrossesPin { pin: Link { left: 1, right: 1 } }
+  expect survey.pin(link(2, 0)) fails CrossesPin { .. }
+  survey.pin(link(1, 2))
+  expect survey.decisions.pins == [link(1, 1), link(1, 2)]
+}
+
+test "the latest decision about a link is the one that stands" {
+  var survey = three_by_three()
+  survey.pin(link(1, 1))
+  survey.pin(link(1, 1))
+  expect survey.decisions.pins == [link(1, 1)]
+  survey.cut(link(1, 1))
+  expect survey.decisions.pins.is_empty() and survey.decisions.cuts == [link(1, 1)]
+  survey.release(link(1, 1))
+  expect survey.decisions == Decisions()
+}
+
+test "pins and cuts stay with their layers as others come and go" {
+  var survey = three_by_three()
+  survey.pin(link(1, 1))
+  survey.cut(link(2, 2))
+  survey.add_layer(:right, layer(200, :peat))
+  expect survey.decisions.pins == [link(1, 2)] and survey.decisions.cuts == [link(2, 3)]
+  survey.remove_layer(:left, 0)
+  expect survey.decisions.pins == [link(0, 2)] and survey.decisions.cuts == [link(1, 3)]
+  survey.remove_layer(:right, 2)
+  expect survey.decisions.pins.is_empty() and survey.decisions.cuts == [link(1, 2)]
+}
+
+test "a file whose pins cross, or name a missing layer, isn't read" {
+  var survey = three_by_three()
+  survey.pin(link(0, 1))
+  survey.pin(link(2, 2))
+  saved = json.encode(survey)
+  expect json.try_decode<Survey>(saved) == survey
+  for wrong in [`{"left":2,"right":0}`, `{"left":3,"right":2}`] {
+    expect json.try_decode<Survey>(saved.replace(`{"left":2,"right":2}`, wrong)) is none
+  }
+}
