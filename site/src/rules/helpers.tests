@@ -23,3 +23,38 @@ pub fn hole(layers: [Layer], surface_cm: Height = 0) -> Borehole {
 pub fn survey_of(left: [Layer], right: [Layer]) -> Survey { Survey(hole(left), hole(right), 60_00) }
 
 pub fn link(left: Size, right: Size) -> Link { Link { left, right } }
+
+// A generated survey, with few enough kinds of layer that many of them match.
+pub data Sketch {
+  left: List<SketchedLayer>,
+  right: List<SketchedLayer>,
+  rise_cm: i8,
+  pins: List<(u8, u8)>,
+  cuts: List<(u8, u8)>,
+}
+
+pub data SketchedLayer { extra_cm: u8, soil: u8 }
+
+pub fn Sketch.survey(self, most_layers: Size = 20) -> Survey {
+  (left, right) = (stacked(@left, most_layers), stacked(@right, most_layers))
+  var survey = Survey(hole(left), hole(right, @rise_cm), 60_00)
+  if left.is_empty() or right.is_empty() { return survey }
+  for (a, b) in @cuts { survey.cut(link(Int(a) % left.size, Int(b) % right.size)) }
+  for (a, b) in @pins {
+    pin = link(Int(a) % left.size, Int(b) % right.size)
+    if survey.decisions.pin_crossed_by(pin) is none { survey.pin(pin) }
+  }
+
+  survey
+}
+
+fn stacked(sketches: [SketchedLayer], most_layers: Size) -> List<Layer> {
+  soils = [Soil.clay, :silty_clay, :sand, :gravel]
+  var layers = List<Layer>(), depth = 0
+  for sketch in sketches[..min(sketches.size, most_layers)] {
+    depth += 1 + Int(sketch.extra_cm)
+    layers.push(layer(depth, soils[sketch.soil % 4]))
+  }
+
+  layers
+}

@@ -9,7 +9,7 @@ pub const max_distance = 20_000_00
 pub type Distance = Int where 1_00 <= it <= max_distance
 pub type Percent = Int where 0 <= it <= 100
 
-// `least_match` is the score that a suggested connection has to beat, and `position_weight` is how
+// `least_match` is the score that a suggested connection has to reach, and `position_weight` is how
 // much of its score a pair can lose for lying at different levels.
 pub data Settings is Json { least_match: Percent = 55, position_weight: Percent = 60 }
 
