@@ -1,0 +1,93 @@
+// Puts the connections, and the layers that have none, in one order from the ground down.
+import ./borehole { Log }
+import ./decisions { Link, Side }
+import ./suggest { is_top_down }
+import ./survey { Survey }
+
+// What a bed does between the holes.
+pub type Course = connects(Link) | tapers(from: Side, layer: Size)
+
+// The layer that the bed is part of in one hole, or none if it doesn't get that far.
+pub fn Course.layer_at(self, side: Side) -> Size? {
+  match self {
+    :connects(link) => link.at(side)
+    :tapers(from, layer) => if from == side { layer } else { none }
+  }
+}
+
+// The courses meet a hole's layers from `first` up to `end` in order, and miss none of them.
+pub spec fn runs_through(courses: [Course], side: Side, first: Int, end: Int) -> Bool {
+  (every course in courses {
+    if course.layer_at(side) is some(layer) { first <= layer < end }
+  })
+    and (every layer in first..end { courses.any(course => course.layer_at(side) == layer) })
+    and every lower in 0..courses.size {
+      every upper in 0..lower {
+        if courses[upper].layer_at(side) is some(a) and courses[lower].layer_at(side) is some(b) {
+          a <= b
+        }
+      }
+    }
+}
+
+// A bed connects only along a link, and tapers only if its layer has no link.
+pub spec fn agrees_with(course: Course, links: [Link]) -> Bool {
+  match course {
+    :connects(link) => links.has(link)
+    :tapers(from, layer) => not links.any(link => link.at(from) == layer)
+  }
+}
+
+pub fn in_order(survey: Survey, links: [Link]) -> List<Course> {
+  proved require is_top_down(links) and links.all(link => survey.has_layers_of(link))
+  claim runs_through(result, :left, 0, survey.left.log.size())
+  claim runs_through(result, :right, 0, survey.right.log.size())
+  claim every link in links { result.has(:connects(link)) }
+  claim every course in result { agrees_with(course, links) }
+
+  var courses = List<Course>(), next = Link { left: 0, right: 0 }
+  for at, link in links {
+    invariant next.left == (if at == 0 { 0 } else { links[at - 1].left + 1 })
+    invariant next.right == (if at == 0 { 0 } else { links[at - 1].right + 1 })
+    invariant runs_through(courses, :left, 0, next.left)
+    invariant runs_through(courses, :right, 0, next.right)
+    invariant every course in courses { agrees_with(course, links) }
+
+    courses.extend(wedges_between(survey, next, link))
+    courses.push(:connects(link))
+    next = Link { left: link.left + 1, right: link.right + 1 }
+  }
+
+  end = Link { left: survey.left.log.size(), right: survey.right.log.size() }
+  courses.extend(wedges_between(survey, next, end))
+  courses
+}
+
+// Merges both holes' layers, from `first` up to `end`, as beds that taper out.
+fn wedges_between(survey: Survey, first: Link, end: Link) -> List<Course> {
+  claim runs_through(result, :left, first.left, end.left)
+  claim runs_through(result, :right, first.right, end.right)
+  claim every course in result { course is :tapers(_, _) }
+
+  var wedges = List<Course>(), left = first.left, right = first.right
+  while left < end.left or right < end.right {
+    is_left_next = right >= end.right
+      or (left < end.left and age(survey.left.log, left) <= age(survey.right.log, right))
+    if is_left_next {
+      wedges.push(:tapers(:left, left))
+      left += 1
+    } else {
+      wedges.push(:tapers(:right, right))
+      right += 1
+    }
+  }
+
+  wedges
+}
+
+// Where wedges from both holes overlap, the one that seems younger is drawn on top: soil over rock,
+// then soft over firm, then shallow over deep.
+fn age(log: Log, index: Size) -> (Bool, Int, Int) {
+  material = log.material(index)
+  (material.soil.is_rock(), Int(material.firmness), log.top(index))
+}
