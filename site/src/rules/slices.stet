@@ -1,0 +1,98 @@
+// How deep each bed lies in one vertical line through the ground.
+import ./borehole { Log, max_depth }
+import ./courses { Course, runs_through }
+import ./decisions { Side }
+
+pub type Below = Int where 0 <= it <= max_depth
+
+// One bed's depths. Where the bed is absent, its top and its base are the same.
+pub data Slice { course: Course, top_cm: Below, base_cm: Below }
+
+pub fn Slice.thickness(self) -> Int { @base_cm - @top_cm }
+
+// The slices begin at the ground, and each begins where the one above ends.
+pub spec fn is_stacked(slices: [Slice]) -> Bool {
+  every i in 0..slices.size {
+    slices[i].top_cm == (if i == 0 { 0 } else { slices[i - 1].base_cm })
+      and slices[i].top_cm <= slices[i].base_cm
+  }
+}
+
+pub spec fn follows(slices: [Slice], courses: [Course]) -> Bool {
+  slices.size == courses.size and every i in 0..courses.size { slices[i].course == courses[i] }
+}
+
+// How much of the slices belongs to one logged layer.
+pub spec fn thickness_of(slices: [Slice], side: Side, layer: Int) -> Int {
+  slices.sum(slice => if slice.course.layer_at(side) == layer { slice.thickness() } else { 0 })
+}
+
+// A slice lies within the recorded depths of its layer, and takes no room if it has none.
+pub spec fn lies_in_layer(slice: Slice, log: Log, side: Side) -> Bool {
+  layer = slice.course.layer_at(side) else return slice.thickness() == 0
+  layer < log.size() and log.top(layer) <= slice.top_cm and slice.base_cm <= log.base(layer)
+}
+
+// Every layer has its recorded depths and thickness, to the centimeter.
+pub spec fn shows_log(slices: [Slice], log: Log, side: Side) -> Bool {
+  (every slice in slices { lies_in_layer(slice, log, side) })
+    and every layer in 0..log.size() { thickness_of(slices, side, layer) == log.thickness(layer) }
+}
+
+// The slices in a borehole. A layer that splits is shared among its branches in proportion to how
+// thick they are in the other hole.
+pub fn in_hole(courses: [Course], side: Side, log: Log, other_log: Log) -> List<Slice> {
+  proved require runs_through(courses, side, 0, log.size())
+  claim follows(result, courses) and is_stacked(result)
+  claim shows_log(result, log, side)
+
+  var slices = List<Slice>(), depth: Below = 0
+  for at, course in courses {
+    invariant follows(slices, courses[..at]) and is_stacked(slices)
+    invariant depth == (if at == 0 { 0 } else { slices[at - 1].base_cm })
+    invariant every slice in slices { lies_in_layer(slice, log, side) }
+    invariant every layer in 0..log.size() {
+      thickness_of(slices, side, layer) == min(depth, log.base(layer)) - min(depth, log.top(layer))
+    }
+
+    invariant every layer in 0..log.size() {
+      if meets(courses[at..], side, layer) {
+        depth <= log.base(layer)
+      } else {
+        depth >= log.base(layer)
+      }
+    }
+
+    top_cm = depth
+    if course.layer_at(side) is some(layer) {
+      prove layer == 0 or not meets(courses[at..], side, layer - 1)
+      room = log.base(layer) - top_cm
+      depth = top_cm + share_of_first(courses[at..], side, room, other_log)
+    }
+
+    slices.push(Slice { course, top_cm, base_cm: depth })
+  }
+
+  slices
+}
+
+spec fn meets(courses: [Course], side: Side, layer: Int) -> Bool {
+  courses.any(course => course.layer_at(side) == layer)
+}
+
+// How much of the `room` that's left in a layer goes to the first of these courses. The last branch
+// takes all of it, so no centimeter is lost to rounding.
+fn share_of_first(courses: [Course], side: Side, room: Below, other_log: Log) -> Below {
+  require not courses.is_empty()
+  claim result <= room
+  claim result == room or courses[1..].any(it => it.layer_at(side) == courses[0].layer_at(side))
+
+  later_branches = courses[1..].filter(it => it.layer_at(side) == courses[0].layer_at(side))
+  if later_branches.is_empty() { return room }
+  weight = far_thickness(courses[0], side, other_log)
+  room * weight / (weight + later_branches.sum(it => far_thickness(it, side, other_log)))
+}
+
+fn far_thickness(course: Course, side: Side, other_log: Log) -> Size {
+  other_log.thickness(course.layer_at(side.other()) else panic("only a connected bed splits"))
+}
