@@ -18,6 +18,15 @@ pub spec fn is_stacked(slices: [Slice]) -> Bool {
   }
 }
 
+pub proof fn stack_descends(slices: [Slice]) {
+  require is_stacked(slices)
+  claim every lower in 0..slices.size {
+    every upper in 0..lower { slices[upper].base_cm <= slices[lower].top_cm }
+  }
+
+  if slices.size > 0 { stack_descends(slices[..slices.size - 1]) }
+}
+
 pub spec fn follows(slices: [Slice], courses: [Course]) -> Bool {
   slices.size == courses.size and every i in 0..courses.size { slices[i].course == courses[i] }
 }

@@ -9,9 +9,14 @@ pub const max_distance = 20_000_00
 pub type Distance = Int where 1_00 <= it <= max_distance
 pub type Percent = Int where 0 <= it <= 100
 
-// `least_match` is the score that a suggested connection has to reach, and `position_weight` is how
-// much of its score a pair can lose for lying at different levels.
-pub data Settings is Json { least_match: Percent = 55, position_weight: Percent = 60 }
+// This is over half, so that wedges from the two holes overlap and leave no void between them.
+pub type Reach = Int where 55 <= it <= 95
+
+pub data Settings is Json {
+  least_match: Percent = 55,  // The score that a suggested connection has to reach.
+  position_weight: Percent = 60,  // How much of its score a pair can lose for being out of line.
+  reach: Reach = 70,  // How far an unmatched layer gets, as a percentage of the way across.
+}
 
 pub type Survey {
   pub readonly left: Borehole,

@@ -1,0 +1,104 @@
+// The cross section. The drawing and the interpolated column both come from `slices_at`, so they
+// can't disagree.
+import ./between { blend, has_same_courses, is_wedge, mix, pinch_out }
+import ./borehole { Height }
+import ./courses { Course }
+import ./decisions { Link, Side }
+import ./slices { Slice, is_stacked, shows_log }
+import ./suggest
+import ./survey { Distance, Survey }
+
+// The slices are kept at the four places where a boundary can bend: the two holes, and the places
+// short of them where the other hole's wedges end.
+pub type Section {
+  pub readonly distance_cm: Distance,
+  margin_cm: Int,
+  left_surface_cm: Height,
+  right_surface_cm: Height,
+  at_left: List<Slice>,
+  near_left: List<Slice>,
+  near_right: List<Slice>,
+  at_right: List<Slice>,
+}
+  claim 0 < @margin_cm and 2 * @margin_cm < @distance_cm
+  claim is_stacked(@at_left) and is_stacked(@near_left)
+  claim is_stacked(@at_right) and is_stacked(@near_right)
+  claim has_same_courses(@at_left, @near_left) and has_same_courses(@at_left, @near_right)
+  claim has_same_courses(@at_left, @at_right)
+  claim every i in 0..@at_left.size {
+    if is_wedge(@at_left[i], :left) {
+      @near_right[i].thickness() == 0 and @at_right[i].thickness() == 0
+    }
+  }
+  claim every i in 0..@at_left.size {
+    if is_wedge(@at_left[i], :right) {
+      @near_left[i].thickness() == 0 and @at_left[i].thickness() == 0
+    }
+  }
+
+pub fn Section.new(survey: Survey) -> Section {
+  claim result.distance_cm == survey.distance_cm
+  claim shows_log(result.at_left, survey.left.log, :left)
+  claim shows_log(result.at_right, survey.right.log, :right)
+  claim every slice in result.at_left {
+    courses.agrees_with(slice.course, suggest.connections(survey))
+  }
+
+  claim every link in suggest.connections(survey) { result.has(:connects(link)) }
+
+  order = courses.in_order(survey, suggest.connections(survey))
+  at_left = slices.in_hole(order, :left, survey.left.log, survey.right.log)
+  at_right = slices.in_hole(order, :right, survey.right.log, survey.left.log)
+  distance_cm = survey.distance_cm
+  margin_cm = distance_cm * (100 - survey.settings.reach) / 100
+  Section {
+    distance_cm,
+    margin_cm,
+    left_surface_cm: survey.left.surface_cm,
+    right_surface_cm: survey.right.surface_cm,
+    near_left: pinch_out(blend(at_left, at_right, margin_cm, distance_cm), :right),
+    near_right: pinch_out(blend(at_right, at_left, margin_cm, distance_cm), :left),
+    at_left,
+    at_right,
+  }
+}
+
+pub fn Section.courses(self) -> List<Course> { @at_left.map(slice => slice.course) }
+
+pub fn Section.has(self, course: Course) -> Bool { @at_left.any(slice => slice.course == course) }
+
+// Every boundary is straight from each of these offsets to the next.
+pub fn Section.bends(self) -> List<Int> { [0, @margin_cm, @distance_cm - @margin_cm, @distance_cm] }
+
+// The offset at which the wedges from one hole end.
+pub fn Section.tip(self, from: Side) -> Int {
+  if from == :left { @distance_cm - @margin_cm } else { @margin_cm }
+}
+
+// An offset is a distance from the left hole, toward the right one.
+pub fn Section.surface_at(self, offset_cm: Int) -> Int {
+  mix(@left_surface_cm, @right_surface_cm, offset_cm, @distance_cm)
+}
+
+pub fn Section.slices_at(self, offset_cm: Int) -> List<Slice> {
+  require 0 <= offset_cm <= @distance_cm
+  claim is_stacked(result) and has_same_courses(result, @at_left)
+  claim if offset_cm == 0 { result == @at_left }
+  claim if offset_cm == @distance_cm { result == @at_right }
+  claim every slice in result {
+    if is_wedge(slice, :left) and offset_cm >= @tip(:left) { slice.thickness() == 0 }
+  }
+
+  claim every slice in result {
+    if is_wedge(slice, :right) and offset_cm <= @tip(:right) { slice.thickness() == 0 }
+  }
+
+  (first_bend, second_bend) = (@tip(:right), @tip(:left))
+  if offset_cm <= first_bend {
+    blend(@at_left, @near_left, offset_cm, first_bend)
+  } else if offset_cm < second_bend {
+    blend(@near_left, @near_right, offset_cm - first_bend, second_bend - first_bend)
+  } else {
+    blend(@near_right, @at_right, offset_cm - second_bend, @margin_cm)
+  }
+}

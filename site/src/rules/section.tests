@@ -1,0 +1,59 @@
+import ./helpers { Sketch, hole, layer, link, survey_of }
+
+fn bases_at(section: Section, offset_cm: Int) -> List<Int> {
+  section.slices_at(offset_cm).map(slice => slice.base_cm)
+}
+
+test "connected beds and the ground run straight from hole to hole" {
+  left = hole([layer(200, :clay), layer(1000, :sand)], surface_cm: 500)
+  right = hole([layer(400, :clay), layer(800, :sand)], surface_cm: -100)
+  section = Section(Survey(left, right, 60_00))
+  expect bases_at(section, 15_00) == [250, 950] and section.surface_at(15_00) == 350
+  expect bases_at(section, 30_00) == [300, 900]
+  expect bases_at(section, 54_00) == [380, 820] and section.surface_at(54_00) == -40
+}
+
+test "a lens tapers to nothing, without moving the beds further down" {
+  section = Section(
+    survey_of(
+      [layer(200, :clay), layer(400, :sand), layer(600, :clay), layer(900, :gravel)],
+      [layer(600, :clay), layer(900, :gravel)],
+    )
+  )
+
+  expect section.tip(:left) == 42_00
+  expect bases_at(section, 18_00) == [230, 370, 600, 900]
+  expect bases_at(section, 30_00) == [265, 335, 600, 900]
+  expect bases_at(section, 42_00) == [300, 300, 600, 900]
+}
+
+test "a thin bed beside a thick wedge doesn't swell to fill its place" {
+  section = Section(
+    survey_of(
+      [layer(20, :peat), layer(1020, :sand), layer(2000, :clay)],
+      [layer(20, :peat), layer(2000, :clay)],
+    )
+  )
+
+  expect bases_at(section, section.tip(:left)) == [24, 24, 2000]
+}
+
+test "holes with nothing in common meet in two wedges" {
+  section = Section(survey_of([layer(400, :clay)], [layer(400, :gravel)]))
+  expect section.courses() == [:tapers(:left, 0), :tapers(:right, 0)]
+  expect [18_00, 30_00, 42_00].map(offset => bases_at(section, offset))
+    == [[400, 400], [200, 400], [0, 400]]
+}
+
+test "the deepest holes, the furthest apart, are still exact" {
+  left = hole([layer(1, :clay), layer(2_000_00, :sand)], surface_cm: 9_000_00)
+  right = hole([layer(2_000_00, :sand)], surface_cm: -9_000_00)
+  section = Section(Survey(left, right, 20_000_00))
+  expect bases_at(section, 0) == [1, 2_000_00] and section.surface_at(10_000_00) == 0
+}
+
+test "a column is never deeper than the deeper hole" (sketch: Sketch, step: u8) {
+  survey = sketch.survey()
+  bases = bases_at(Section(survey), 60_00 * Int(step) / 255)
+  expect bases.all(base => base <= max(survey.left.log.depth(), survey.right.log.depth()))
+}
