@@ -1,0 +1,60 @@
+// The log that a borehole would be expected to have, if it were drilled between the two.
+import ./courses { Course }
+import ./decisions { Side }
+import ./section { Section }
+import ./soil { Material }
+import ./survey { Survey }
+
+// The logged layer that a part of the column takes its description from.
+pub data Source { side: Side, layer: Size }
+
+pub data Row { top_cm: Int, base_cm: Int, material: Material, source: Source, is_tapering: Bool }
+
+pub data Column { offset_cm: Int, surface_cm: Int, rows: List<Row> }
+
+pub fn at(survey: Survey, section: Section, offset_cm: Int) -> Column {
+  nearer = if 2 * offset_cm <= section.distance_cm { Side.left } else { :right }
+  var rows = List<Row>()
+  for slice in section.slices_at(offset_cm) {
+    if slice.thickness() == 0 { continue }
+    source = source_of(slice.course, nearer)
+
+    // The branches of a split are one layer again where nothing comes between them.
+    if rows.last()?.source == source {
+      rows[rows.size - 1].base_cm = slice.base_cm
+    } else {
+      rows.push(Row {
+        top_cm: slice.top_cm,
+        base_cm: slice.base_cm,
+        material: source.material(survey),
+        source,
+        is_tapering: slice.course is :tapers(_, _),
+      })
+    }
+  }
+
+  Column { offset_cm, surface_cm: section.surface_at(offset_cm), rows }
+}
+
+// A connected bed is described as it was in the nearer hole, and a wedge as it was in its own.
+pub fn source_of(course: Course, nearer: Side) -> Source {
+  match course {
+    :connects(link) => Source { side: nearer, layer: link.at(nearer) }
+    :tapers(side, layer) => Source { side, layer }
+  }
+}
+
+pub fn Source.material(self, survey: Survey) -> Material { survey.hole(@side).log.material(@layer) }
+
+pub fn Row.thickness(self) -> Int { @base_cm - @top_cm }
+
+pub fn Column.depth_to_rock(self) -> Int? {
+  @rows.first_where(row => row.material.soil.is_rock())?.top_cm
+}
+
+// The total thickness of soil that's soft or loose, or very much so.
+pub fn Column.soft_thickness(self) -> Int {
+  @rows
+    .filter(row => row.material.firmness is :very_soft | :soft and not row.material.soil.is_rock())
+    .sum(row => row.thickness())
+}
