@@ -6,6 +6,11 @@ type Meters = Decimal(2)
 // A length with two decimals and no unit, such as "3.50".
 pub fn show(centimeters: Int) -> Text { Meters.units(centimeters).text() }
 
+// The same, but with no decimals for a whole number of meters.
+pub fn show_briefly(centimeters: Int) -> Text {
+  if centimeters % 100 == 0 { "{centimeters / 100}" } else { show(centimeters) }
+}
+
 // Reads meters with a decimal point or, as in Turkish logs, a decimal comma. A third decimal is
 // refused, since "3.456" would have to be rounded and "1,000" could mean two things.
 pub fn parse(text: Str) -> Int? {

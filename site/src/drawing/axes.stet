@@ -1,0 +1,31 @@
+// The scales of height and distance.
+import ../rules/meters
+import ./frame { Frame }
+
+pub view Axes(frame: Frame) {
+  <g font-size="11" fill="currentColor" opacity="0.72" aria-hidden="true">
+    <text x="2" y={frame.top_y() - 18.0}>
+      if frame.has_labels { "Height (m)" } else { "m" }
+    </text>
+    <path d="M36 {frame.top_y()}V{frame.bottom_y()}" stroke="currentColor"/>
+    for height_cm in frame.height_ticks() {
+      <path d="M32 {frame.y(height_cm)}h4" stroke="currentColor"/>
+      <text class="height-tick" x="29" y={frame.y(height_cm) + 4.0} text-anchor="end">
+        {meters.show_briefly(height_cm)}
+      </text>
+    }
+    y = frame.bottom_y() + 12.0
+    <path d="M{frame.left_x} {y}H{frame.right_x}" stroke="currentColor"/>
+    for offset_cm in frame.offset_ticks() {
+      <path d="M{frame.x(offset_cm)} {y}v4" stroke="currentColor"/>
+      <text class="offset-tick" x={frame.x(offset_cm)} y={y + 17.0} text-anchor="middle">
+        "{meters.show_briefly(offset_cm)} m"
+      </text>
+    }
+    if frame.has_labels {
+      <text x={frame.width - 4.0} y={y + 17.0} text-anchor="end">
+        "Vertical scale ×{frame.exaggeration().to_fixed(1)}"
+      </text>
+    }
+  </g>
+}

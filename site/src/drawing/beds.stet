@@ -1,0 +1,31 @@
+// The beds between the holes.
+import ./contacts
+import ./frame { Frame }
+import ./shapes { Shape }
+
+// A bed that was described differently in the two holes changes over in the middle.
+pub view Bed(shape: Shape, index: Size, frame: Frame) {
+  <g class="bed" class.wedge={shape.course is :tapers(_, _)}>
+    <linearGradient
+      id="paint-{index}"
+      gradientUnits="userSpaceOnUse"
+      x1={frame.left_x}
+      x2={frame.right_x}
+    >
+      <stop offset="0.35" stop-color={shape.left.color.paint}/>
+      <stop offset="0.65" stop-color={shape.right.color.paint}/>
+    </linearGradient>
+    <polygon class="outline" points={shape.outline()} fill="url(#paint-{index})"/>
+    <polygon points={shape.left_half()} fill="url(#hatch-{Int(shape.left.soil.hatch)})"/>
+    <polygon points={shape.right_half()} fill="url(#hatch-{Int(shape.right.soil.hatch)})"/>
+  </g>
+}
+
+pub view Contacts(shapes: [Shape]) {
+  lines = contacts.of(shapes)
+
+  <g fill="none" stroke="#2b241c" stroke-linecap="round" pointer-events="none">
+    <path class="contacts" d={lines.real}/>
+    <path class="seams" d={lines.dashed} stroke-dasharray="2 5" stroke-opacity="0.7"/>
+  </g>
+}

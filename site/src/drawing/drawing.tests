@@ -1,0 +1,33 @@
+import test_tabs { css }
+import ../pages { lens_survey, open_with }
+
+with test_tabs
+
+// In these tests a meter of height is 50 units, with 5 m at y = 74, and a meter along is 5.3 units.
+test "the beds are drawn where the logs put them" {
+  tab = open_with(lens_survey())
+  expect tab.count(css(".bed")) == 4
+  expect tab.attribute(css(".bed.wedge .outline"), "points")
+    == "226.0,174.0 385.0,211.5 491.0,244.0 597.0,276.5 597.0,276.5 491.0,279.0 385.0,281.5 226.0,274.0"
+}
+
+test "the holes and the scales are labeled" {
+  tab = open_with(lens_survey())
+  expect tab.texts(css(".hole-left .soil")) == ["Clay", "Sand", "Clay", "Graywacke"]
+  expect tab.texts(css(".hole-right .depth")) == ["7.00", "9.00"]
+  expect tab.texts(css(".height-tick")) == ["-4", "-2", "0", "2", "4"]
+  expect tab.texts(css(".offset-tick")) == ["0 m", "20 m", "40 m", "60 m", "80 m", "100 m"]
+  expect tab.is_visible("Vertical scale ×9.4")
+}
+
+test "the seam of a split and the end of the drilling are dashed, since they aren't contacts" {
+  tab = open_with(lens_survey())
+  expect tab.attribute(css(".seams"), "d")
+    == [
+      "M597.0,276.5 756.0,299.0",
+      "M226.0,524.0 385.0,539.0",
+      "M385.0,539.0 491.0,549.0",
+      "M491.0,549.0 597.0,559.0",
+      "M597.0,559.0 756.0,574.0",
+    ].join("")
+}

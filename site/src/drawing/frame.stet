@@ -1,0 +1,94 @@
+// Where things go in the drawing.
+import ../rules/decisions { Side }
+import ../rules/survey { Survey }
+
+pub const hole_width = 30.0
+const top_margin = 74.0
+const bottom_margin = 46.0
+
+// The beds run from `left_x` to `right_x`, and the holes are drawn just outside those.
+pub data Frame {
+  width: F64,
+  height: F64,
+  left_x: F64,
+  right_x: F64,
+  has_labels: Bool,
+  distance_cm: Int,
+  highest_cm: Int,
+  lowest_cm: Int,
+}
+
+// A phone has no room for the layers' names beside the holes.
+pub fn Frame.new(survey: Survey, is_narrow: Bool) -> Frame {
+  (left, right) = (survey.left, survey.right)
+  highest_cm = max(left.surface_cm, right.surface_cm)
+  deepest = min(left.surface_cm - left.log.depth(), right.surface_cm - right.log.depth())
+  is_blank = left.log.size() == 0 and right.log.size() == 0
+  (width, height, left_x, right_x) = if is_narrow {
+    (400.0, 500.0, 106.0, 330.0)
+  } else {
+    (940.0, 620.0, 226.0, 756.0)
+  }
+
+  Frame {
+    width,
+    height,
+    left_x,
+    right_x,
+    has_labels: not is_narrow,
+    distance_cm: survey.distance_cm,
+    highest_cm,
+    lowest_cm: if is_blank { deepest - 10_00 } else { deepest },
+  }
+}
+
+pub fn Frame.top_y(self) -> F64 { top_margin }
+
+pub fn Frame.bottom_y(self) -> F64 { @height - bottom_margin }
+
+pub fn Frame.x(self, offset_cm: Int) -> F64 { @left_x + F64(offset_cm) * @x_scale() }
+
+pub fn Frame.y(self, height_cm: Int) -> F64 {
+  top_margin + F64(@highest_cm - height_cm) * @y_scale()
+}
+
+// The left edge of a hole.
+pub fn Frame.hole_x(self, side: Side) -> F64 {
+  if side == :left { @left_x - hole_width } else { @right_x }
+}
+
+// How many times taller than life the section is drawn.
+pub fn Frame.exaggeration(self) -> F64 { @y_scale() / @x_scale() }
+
+fn Frame.x_scale(self) -> F64 { (@right_x - @left_x) / F64(@distance_cm) }
+
+fn Frame.y_scale(self) -> F64 { (@bottom_y() - top_margin) / F64(@highest_cm - @lowest_cm) }
+
+pub fn Frame.height_ticks(self) -> List<Int> { ticks(@lowest_cm, @highest_cm, 9) }
+
+pub fn Frame.offset_ticks(self) -> List<Int> {
+  ticks(0, @distance_cm, if @has_labels { 9 } else { 5 })
+}
+
+// Round numbers from `low` to `high`, no more than about `most` of them.
+fn ticks(low: Int, high: Int, most: Int) -> List<Int> {
+  step = round_step((high - low).ceil_div(most))
+  first = low.ceil_div(step)
+  List.filled_by(high.floor_div(step) - first + 1, i => (first + i) * step)
+}
+
+// The first of 1, 2, 5, 10, 20 and so on that's at least `least`.
+fn round_step(least: Int) -> Int {
+  var power = 1
+  loop {
+    for factor in [1, 2, 5] {
+      if factor * power >= least { return factor * power }
+    }
+
+    power *= 10
+  }
+}
+
+expect ticks(-2690, 540, 9) == [-2500, -2000, -1500, -1000, -500, 0, 500]
+expect ticks(0, 80_00, 5) == [0, 20_00, 40_00, 60_00, 80_00]
+expect ticks(-1, 0, 9) == [-1, 0]

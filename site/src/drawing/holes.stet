@@ -1,0 +1,83 @@
+// A borehole as it was logged.
+import ../rules/borehole { Borehole }
+import ../rules/decisions { Side }
+import ../rules/meters
+import ./frame { Frame, hole_width }
+import ./hatches { Block }
+
+// How much height a line of text needs.
+const line_height = 12.0
+
+pub view Hole(hole: Borehole, side: Side, frame: Frame) {
+  x = if side == :left { frame.left_x } else { frame.right_x }
+  surface_y = frame.y(hole.surface_cm)
+
+  <g class="hole hole-{side.name}">
+    <g fill="currentColor" text-anchor={anchor(side)}>
+      <text x={x} y={surface_y - 24.0} font-size="14" font-weight="700">
+        {shortened(hole.name, if frame.has_labels { 16 } else { 7 })}
+      </text>
+      <text x={x} y={surface_y - 9.0} font-size="11">"{meters.show(hole.surface_cm)} m"</text>
+    </g>
+    for index in 0..hole.log.size() {
+      <LoggedLayer hole={hole} side={side} index={index} frame={frame}/>
+    }
+  </g>
+}
+
+view LoggedLayer(hole: Borehole, side: Side, index: Size, frame: Frame) {
+  material = hole.log.material(index)
+  x = frame.hole_x(side)
+  top_y = frame.y(hole.surface_cm - hole.log.top(index))
+  base_y = frame.y(hole.surface_cm - hole.log.base(index))
+  height = base_y - top_y
+
+  (edge_x, outward) = if side == :left { (x, -1.0) } else { (x + hole_width, 1.0) }
+
+  <g class="layer">
+    <Block material={material} x={x} y={top_y} width={hole_width} height={height}/>
+    <g fill="currentColor" text-anchor={anchor(side)}>
+      if height >= line_height {
+        <text
+          class="depth"
+          x={edge_x + 5.0 * outward}
+          y={base_y + 3.5}
+          font-size="10"
+          opacity="0.72"
+        >
+          {meters.show(hole.log.base(index))}
+        </text>
+      }
+      if frame.has_labels and height >= line_height {
+        label_x = edge_x + 38.0 * outward
+        has_two_lines = height >= 2.2 * line_height
+        label_y = top_y + height / 2.0 + (if has_two_lines { -2.0 } else { 4.0 })
+        <text class="soil" x={label_x} y={label_y} font-size="12.5" font-weight="600">
+          {material.soil.label}
+        </text>
+        if has_two_lines {
+          <text x={label_x} y={label_y + line_height} font-size="10" opacity="0.72">
+            "{material.firmness_word()}, {material.color.label.lower_ascii()}"
+          </text>
+        }
+      }
+    </g>
+  </g>
+}
+
+// Words go on the side of a hole that faces away from the section.
+fn anchor(side: Side) -> Literal {
+  if side == :left { "end" } else { "start" }
+}
+
+fn shortened(name: Str, most_letters: Size) -> Text {
+  if name.char_count() <= most_letters { return name }
+  var start = ""
+  for letter in name.chars {
+    if start.char_count() < most_letters - 1 { start.push_char(letter) }
+  }
+
+  "{start}…"
+}
+
+expect shortened("Küçükçekmece", 7) == "Küçükç…" and shortened("Avcılar", 7) == "Avcılar"

@@ -1,0 +1,29 @@
+// What the page tests share.
+import json
+import test_tabs { BrowserTab, open_blank_tab }
+import ./rules/helpers { hole, layer }
+import ./rules/survey { Survey }
+
+// Small enough to work out by hand. The clay splits round a sand lens in hole A, and its base drops
+// 2 m toward hole B, whose ground is 1 m lower. Heights run from 5 m down to -5 m.
+pub fn lens_survey() -> Survey {
+  var a = hole(
+    [
+      layer(200, :clay),
+      layer(400, :sand, :yellow, :soft),
+      layer(600, :clay),
+      layer(900, :graywacke, firmness: :hard),
+    ],
+    surface_cm: 5_00,
+  )
+  var b = hole([layer(700, :silty_clay), layer(900, :graywacke, firmness: :hard)], surface_cm: 4_00)
+  (a.name, b.name) = ("A", "B")
+  Survey(a, b, 100_00)
+}
+
+pub fn open_with(survey: Survey) -> BrowserTab {
+  tab = open_blank_tab()
+  tab.store(:local, "survey", json.encode(survey))
+  tab.visit("/")
+  tab
+}
