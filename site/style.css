@@ -6,9 +6,10 @@
   --font-heading: "Iowan Old Style", "Palatino Linotype", Palatino, Georgia, serif;
   --font-size: 14px;
   --paper: light-dark(#fffdf7, #211e1b);
+  --chosen: #1546d8;
 }
 
-body { background: light-dark(#f3eee3, #161412) }
+html { background: light-dark(#f3eee3, #161412) }
 
 .app { max-width: 1800px; margin: auto; padding: 0 20px 20px }
 
@@ -30,3 +31,22 @@ body { background: light-dark(#f3eee3, #161412) }
 }
 
 #section { display: block; width: 100%; margin: auto; user-select: none }
+
+#section .bed, #section .layer, #section .cut-mark { cursor: pointer }
+#section .bed:hover, #section .layer:hover > rect { filter: brightness(1.08) }
+
+#section .chosen, #section .proposed {
+  stroke: var(--chosen);
+  stroke-width: 3;
+  stroke-linejoin: round;
+  filter: drop-shadow(0 0 1.5px white);
+  pointer-events: none;
+}
+
+#section .proposed { stroke-dasharray: 8 5 }
+
+.toolbar { display: flex; flex-wrap: wrap; align-items: center; gap: 4px }
+
+.decision { display: flex; gap: 6px }
+.decision .pin[aria-pressed="true"], .standing-pinned { background: #0f5c68; color: white }
+.decision .cut[aria-pressed="true"], .standing-cut { background: #b3261e; color: white }

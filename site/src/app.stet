@@ -1,5 +1,8 @@
 // Joins the layers of two boreholes into a cross section.
+import widgets/tooltips
 import ./drawing/drawing { Drawing }
+import ./panels/inspector { Inspector }
+import ./toolbar { Toolbar }
 
 view Page() {
   <div class="app">
@@ -8,9 +11,14 @@ view Page() {
         <h1>"Layers Between Two Boreholes"</h1>
         <p>"Decide which beds continue, and see the ground in between."</p>
       </hgroup>
+      <Toolbar/>
     </header>
     <main>
-      <section class="sheet" aria-label="Section"><Drawing/></section>
+      <div class="sheet">
+        <Drawing/>
+        <Inspector/>
+      </div>
     </main>
+    <tooltips.Tooltips/>
   </div>
 }

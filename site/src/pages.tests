@@ -1,6 +1,6 @@
 // What the page tests share.
 import json
-import test_tabs { BrowserTab, open_blank_tab }
+import test_tabs { BrowserTab, css, open_blank_tab }
 import ./rules/helpers { hole, layer }
 import ./rules/survey { Survey }
 
@@ -27,3 +27,12 @@ pub fn open_with(survey: Survey) -> BrowserTab {
   tab.visit("/")
   tab
 }
+
+// Layers are counted from 1 here, as a person would.
+pub fn click_layer(tab: BrowserTab, side: Literal, number: Int) {
+  tab.click(css(".hole-{side} .layer:nth-of-type({number + 1})"))
+}
+
+pub fn inspector_button(name: Literal) -> Text { css(".inspector .{name}") }
+
+pub fn verdict(tab: BrowserTab) -> Text { tab.texts(css(".verdict > *")).join(", ") }

@@ -1,11 +1,16 @@
 // The beds between the holes.
+import ../selection
 import ./contacts
 import ./frame { Frame }
 import ./shapes { Shape }
 
 // A bed that was described differently in the two holes changes over in the middle.
 pub view Bed(shape: Shape, index: Size, frame: Frame) {
-  <g class="bed" class.wedge={shape.course is :tapers(_, _)}>
+  <g
+    class="bed"
+    class.wedge={shape.course is :tapers(_, _)}
+    on.click={selection.choose(shape.course)}
+  >
     <linearGradient
       id="paint-{index}"
       gradientUnits="userSpaceOnUse"

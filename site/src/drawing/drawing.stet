@@ -5,6 +5,7 @@ import ./beds { Bed, Contacts }
 import ./frame { Frame }
 import ./hatches { Patterns }
 import ./holes { Hole }
+import ./marks { Marks }
 import ./shapes
 
 const narrow_screen = "(max-width: 640px)"
@@ -35,5 +36,6 @@ pub view Drawing() {
     <Contacts shapes={@beds}/>
     <Hole hole={workspace.survey.left} side={:left} frame={@frame}/>
     <Hole hole={workspace.survey.right} side={:right} frame={@frame}/>
+    <Marks shapes={@beds} frame={@frame}/>
   </svg>
 }

@@ -52,6 +52,8 @@ pub fn Frame.y(self, height_cm: Int) -> F64 {
   top_margin + F64(@highest_cm - height_cm) * @y_scale()
 }
 
+pub fn Frame.tall(self, thickness_cm: Int) -> F64 { F64(thickness_cm) * @y_scale() }
+
 // The left edge of a hole.
 pub fn Frame.hole_x(self, side: Side) -> F64 {
   if side == :left { @left_x - hole_width } else { @right_x }

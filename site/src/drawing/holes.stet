@@ -2,6 +2,8 @@
 import ../rules/borehole { Borehole }
 import ../rules/decisions { Side }
 import ../rules/meters
+import ../selection
+import ../words
 import ./frame { Frame, hole_width }
 import ./hatches { Block }
 
@@ -22,6 +24,16 @@ pub view Hole(hole: Borehole, side: Side, frame: Frame) {
     for index in 0..hole.log.size() {
       <LoggedLayer hole={hole} side={side} index={index} frame={frame}/>
     }
+    if selection.layer(side) is some(index) {
+      <rect
+        class="chosen"
+        x={frame.hole_x(side)}
+        y={frame.y(hole.surface_cm - hole.log.top(index))}
+        width={hole_width}
+        height={frame.tall(hole.log.thickness(index))}
+        fill="none"
+      />
+    }
   </g>
 }
 
@@ -34,7 +46,8 @@ view LoggedLayer(hole: Borehole, side: Side, index: Size, frame: Frame) {
 
   (edge_x, outward) = if side == :left { (x, -1.0) } else { (x + hole_width, 1.0) }
 
-  <g class="layer">
+  <g class="layer" on.click={selection.click_layer(side, index)}>
+    <title>"{material.description()}, {words.depths(hole.log, index)}"</title>
     <Block material={material} x={x} y={top_y} width={hole_width} height={height}/>
     <g fill="currentColor" text-anchor={anchor(side)}>
       if height >= line_height {

@@ -1,0 +1,87 @@
+// The bar under the drawing, which compares the two chosen layers and lets them be pinned or cut.
+import ../rules/decisions { Link, Side }
+import ../rules/likeness
+import ../rules/standing
+import ../selection
+import ../words
+import ../workspace
+import ./decide { DecisionButtons }
+
+pub view Inspector() {
+  <section class="inspector" aria-label="Chosen layers">
+    <div class="pickers">
+      for side in Side.all { <LayerPicker side={side}/> }
+    </div>
+    if selection.pair is some(link) {
+      <Comparison link={link}/>
+    } else {
+      <p class="advice" role="status">{advice()}</p>
+    }
+  </section>
+}
+
+view LayerPicker(side: Side) {
+  hole = workspace.survey.hole(side)
+
+  <label>
+    <span>{hole.name}</span>
+    <select
+      aria-label="Layer in {hole.name}"
+      value={selection.layer(side)}
+      on.change={selection.set_layer(side, value)}
+    >
+      <option value="">"Choose a layer"</option>
+      for index in 0..hole.log.size() {
+        <option value={index}>{words.layer(hole.log, index)}</option>
+      }
+    </select>
+  </label>
+}
+
+fn advice() -> Text {
+  for side in Side.all {
+    index = selection.layer(side) else continue
+    other = workspace.survey.hole(side.other()).name
+    if workspace.section.has(:tapers(side, index)) {
+      return "This layer tapers out before {other}. To connect it, choose a layer there."
+    }
+
+    return "Now choose a layer in {other} to compare it with."
+  }
+
+  "Click a bed to pin or cut it. To make a connection of your own, click a layer in each hole."
+}
+
+view Comparison(link: Link) {
+  scores = likeness.of(workspace.survey, link)
+  status = standing.of(link, workspace.survey, workspace.section)
+
+  <div class="comparison">
+    <p class="verdict" role="status">
+      <strong>"{scores.total}% match"</strong>
+      <span class="badge standing-{status.name}">{status.label}</span>
+    </p>
+    <dl class="scores">
+      <Score label="Soil" percent={scores.soil}/>
+      <Score label="Color" percent={scores.color}/>
+      <Score label="Firmness" percent={scores.firmness}/>
+      <Score label="Position" percent={scores.position}/>
+    </dl>
+    <DecisionButtons link={link} standing={status}/>
+    if workspace.survey.decisions.pin_crossed_by(link) is some(pin) {
+      <p class="obstacle" role="alert">
+        "This would cross your pin from {words.link(workspace.survey, pin)}. "
+        <button class="link" on.click={workspace.change(survey => survey.release(pin))}>
+          "Release that pin"
+        </button>
+      </p>
+    }
+  </div>
+}
+
+view Score(label: Str, percent: Int) {
+  <div>
+    <dt>{label}</dt>
+    <dd>"{percent}"<span class="bar"><span style.width="{percent}%"></span></span></dd>
+  </div>
+}

@@ -1,0 +1,69 @@
+import test_tabs { css, open_tab }
+import ../pages { click_layer, inspector_button, lens_survey, open_with, verdict }
+
+with test_tabs
+
+test "a bed explains its score when it's clicked" {
+  tab = open_with(lens_survey())
+  expect tab.texts(css(".score-mark")) == ["88%", "88%", "100%"]
+  tab.click(css(".bed:nth-of-type(2) .outline"))
+  expect verdict(tab) == "88% match, Suggested"
+  expect tab.texts(css(".scores dd")) == ["88", "100", "100", "100"]
+}
+
+test "a cut leaves a layer tapering, until it's taken back" {
+  tab = open_with(lens_survey())
+  click_layer(tab, "left", 1)
+  click_layer(tab, "right", 1)
+  tab.click(inspector_button("cut"))
+  expect verdict(tab) == "88% match, Cut"
+  expect tab.count(css(".wedge")) == 2 and tab.count(css(".cut-mark")) == 1
+  tab.click(inspector_button("cut"))
+  expect verdict(tab) == "88% match, Suggested" and tab.count(css(".wedge")) == 1
+}
+
+test "a wedge is connected by pinning it, which lasts through a reload" {
+  tab = open_with(lens_survey())
+  click_layer(tab, "left", 2)
+  expect tab.is_visible("This layer tapers out before B. To connect it, choose a layer there.")
+  tab.type("Layer in B", "Graywacke, 7.00–9.00 m")
+  expect verdict(tab) == "0% match, Not connected"
+  tab.click(inspector_button("pin"))
+  tab.reload()
+
+  // The lower clay would have crossed the pin, so it tapers out instead.
+  expect tab.count(css(".pin-mark")) == 1
+  expect tab.texts(css(".score-mark")) == ["88%", "100%"]
+}
+
+test "a pin that would cross another has to wait until that one is released" {
+  tab = open_with(lens_survey())
+  click_layer(tab, "left", 3)
+  click_layer(tab, "right", 1)
+  tab.click(inspector_button("pin"))
+  click_layer(tab, "left", 2)
+  click_layer(tab, "right", 2)
+  expect tab.is_disabled(inspector_button("pin"))
+  expect tab.has_text(css(".obstacle"), "clay (4.00–6.00 m) to silty clay (0.00–7.00 m)")
+  tab.click("Release that pin")
+  tab.click(inspector_button("pin"))
+  expect verdict(tab) == "0% match, Pinned" and tab.count(css(".pin-mark")) == 1
+}
+
+test "decisions can be undone and redone, but not over another tab's work" {
+  tab = open_with(lens_survey())
+  expect tab.is_disabled("Undo")
+  click_layer(tab, "left", 1)
+  click_layer(tab, "right", 1)
+  tab.click(inspector_button("pin"))
+  tab.click("Undo")
+  expect verdict(tab) == "88% match, Suggested"
+  tab.click("Redo")
+  expect verdict(tab) == "88% match, Pinned"
+
+  other = open_tab("/")
+  click_layer(other, "left", 4)
+  click_layer(other, "right", 2)
+  other.click(inspector_button("pin"))
+  expect tab.count(css(".pin-mark")) == 2 and tab.is_disabled("Undo")
+}

@@ -1,0 +1,24 @@
+// How the page names things.
+import ./rules/borehole { Log }
+import ./rules/decisions { Link }
+import ./rules/meters
+import ./rules/survey { Survey }
+
+// Such as "3.20–5.60 m".
+pub fn depths(log: Log, index: Size) -> Text {
+  "{meters.show(log.top(index))}–{meters.show(log.base(index))} m"
+}
+
+// Such as "Sandy clay, 3.20–5.60 m".
+pub fn layer(log: Log, index: Size) -> Text {
+  "{log.material(index).soil.label}, {depths(log, index)}"
+}
+
+// Such as "clay (5.60–16.40 m) to silty clay (12.30–16.80 m)".
+pub fn link(survey: Survey, named: Link) -> Text {
+  "{in_sentence(survey.left.log, named.left)} to {in_sentence(survey.right.log, named.right)}"
+}
+
+fn in_sentence(log: Log, index: Size) -> Text {
+  "{log.material(index).soil.label.lower_ascii()} ({depths(log, index)})"
+}
