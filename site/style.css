@@ -24,11 +24,13 @@ html { background: light-dark(#f3eee3, #161412) }
 
 .top-bar h1 { font-size: 1.5rem; margin: 0 }
 
-.sheet {
+.sheet, .side-panel {
   background: var(--paper);
   border: 1px solid var(--border);
   border-radius: 12px;
 }
+
+.canvas { margin: 8px }
 
 #section { display: block; width: 100%; margin: auto; user-select: none }
 
@@ -50,3 +52,40 @@ html { background: light-dark(#f3eee3, #161412) }
 .decision { display: flex; gap: 6px }
 .decision .pin[aria-pressed="true"], .standing-pinned { background: #0f5c68; color: white }
 .decision .cut[aria-pressed="true"], .standing-cut { background: #b3261e; color: white }
+
+main { display: grid; gap: 16px; grid-template-columns: minmax(0, 1fr) }
+
+.side-panel { display: flex; flex-direction: column; min-height: 0 }
+.side-panel [role="tablist"] { flex: none; padding: 4px 16px 0 }
+.side-panel [role="tabpanel"] { padding: 12px 16px 16px; overflow-y: auto }
+.side-panel [role="tabpanel"] > * + * { margin-top: 14px }
+.side-panel h2 { font-size: 1.1rem; margin: 0 }
+.side-panel :is(td, th) { padding: 4px 6px; background: var(--paper) }
+
+/* On a wide screen the page fits the window, so the section stays in view while a log is edited. */
+@media screen and (min-width: 1100px) {
+  .app { display: flex; flex-direction: column; height: 100dvh; min-height: 640px }
+  main { flex: 1; min-height: 0; grid-template-columns: minmax(0, 1fr) 480px }
+  .sheet { display: flex; flex-direction: column; min-height: 0 }
+  .canvas { flex: 1; display: flex; container-type: size }
+
+  /* The drawing has to fill its element exactly, for the pointer's position to be right. */
+  #section { width: min(100cqw, 100cqh * 940 / 620) }
+}
+
+.swatch { flex: none; width: 24px; height: 24px }
+
+.layer-name { display: flex; align-items: center; gap: 8px; text-align: start; line-height: 1.2 }
+.layer-name small { display: block; color: var(--muted-foreground); white-space: nowrap }
+
+.connections tr:has([aria-current="true"]) td { background: color-mix(in srgb, var(--chosen) 12%, var(--paper)) }
+.connections tr:has(.cut[aria-pressed="true"]) .soil { text-decoration: line-through }
+.connections .decision { justify-content: end }
+.connections .decision button { width: 32px; min-height: 30px; height: 30px; padding: 0 }
+.connections .decision span { position: absolute; clip-path: inset(50%) }
+
+.settings { display: grid; gap: 8px }
+.slider { display: flex; align-items: center; gap: 10px; font-weight: normal }
+.slider > :first-child { flex: 0 0 12em }
+.slider input { flex: 1; min-width: 0 }
+.slider .number { flex: 0 0 2.8em; text-align: end }

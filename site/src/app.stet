@@ -2,6 +2,7 @@
 import widgets/tooltips
 import ./drawing/drawing { Drawing }
 import ./panels/inspector { Inspector }
+import ./panels/side_panel { SidePanel }
 import ./toolbar { Toolbar }
 
 view Page() {
@@ -15,9 +16,10 @@ view Page() {
     </header>
     <main>
       <div class="sheet">
-        <Drawing/>
+        <div class="canvas"><Drawing/></div>
         <Inspector/>
       </div>
+      <SidePanel/>
     </main>
     <tooltips.Tooltips/>
   </div>

@@ -21,8 +21,10 @@ pub view Bed(shape: Shape, index: Size, frame: Frame) {
       <stop offset="0.65" stop-color={shape.right.color.paint}/>
     </linearGradient>
     <polygon class="outline" points={shape.outline()} fill="url(#paint-{index})"/>
-    <polygon points={shape.left_half()} fill="url(#hatch-{Int(shape.left.soil.hatch)})"/>
-    <polygon points={shape.right_half()} fill="url(#hatch-{Int(shape.right.soil.hatch)})"/>
+    <g pointer-events="none">
+      <polygon points={shape.left_half()} fill="url(#hatch-{Int(shape.left.soil.hatch)})"/>
+      <polygon points={shape.right_half()} fill="url(#hatch-{Int(shape.right.soil.hatch)})"/>
+    </g>
   </g>
 }
 

@@ -9,8 +9,9 @@
 }
 
 .pickers { display: grid; gap: 6px; flex: 0 1 290px; min-width: 0 }
-.pickers label { grid-template-columns: 52px minmax(0, 1fr); align-items: center }
-.pickers span { overflow: hidden; text-overflow: ellipsis; white-space: nowrap }
+.pickers label { display: flex; align-items: center; gap: 8px }
+.pickers select { flex: 1; min-width: 0 }
+.pickers span { flex: 0 0 48px; overflow: hidden; text-overflow: ellipsis; white-space: nowrap }
 
 .advice, .comparison { flex: 1 1 300px; margin: 0 }
 .advice { color: var(--muted-foreground) }

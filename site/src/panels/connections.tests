@@ -1,0 +1,45 @@
+import test_tabs { BrowserTab, css }
+import ../pages { lens_survey, open_with, verdict }
+
+with test_tabs
+
+fn decide(tab: BrowserTab, row: Int, button: Literal) {
+  tab.click(css(".connections tbody tr:nth-child({row}) .{button}"))
+}
+
+test "every layer is listed, as connected or as tapering out" {
+  tab = open_with(lens_survey())
+  expect tab.texts(css(".bed-end")).chunks(2).map(ends => ends.join(" | ")) == [
+    "Clay 0.00–2.00 m | Silty clay 0.00–7.00 m",
+    "Sand 2.00–4.00 m | tapers out",
+    "Clay 4.00–6.00 m | Silty clay 0.00–7.00 m",
+    "Graywacke 6.00–9.00 m | Graywacke 7.00–9.00 m",
+  ]
+  expect tab.texts(css(".match")) == ["88%", "88%", "100%"]
+  tab.click("Clay 4.00–6.00 m")
+  expect verdict(tab) == "88% match, Suggested"
+}
+
+test "a pin survives the strictest suggestion, and a cut the most eager" {
+  tab = open_with(lens_survey())
+  decide(tab, 1, "pin")
+  decide(tab, 4, "cut")
+  expect tab.texts(css(".tally")) == ["1 pin and 1 cut, which every suggestion keeps."]
+  tab.type("Least match to suggest", "100")
+  expect tab.count(css(".pin-mark")) == 1 and tab.count(css(".score-mark")) == 0
+  tab.type("Least match to suggest", "0")
+  expect tab.count(css(".pin-mark")) == 1 and not tab.texts(css(".score-mark")).has("100%")
+  tab.click("Release all")
+  expect tab.count(css(".pin-mark")) == 0 and tab.texts(css(".score-mark")).has("100%")
+}
+
+test "each movement of a slider is one step to undo" {
+  tab = open_with(lens_survey())
+  tab.type("Reach of tapering layers", "90")
+  expect (tab.attribute(css(".wedge .outline"), "points") else "").contains(" 703.0,")
+  tab.type("Weight of position", "10")
+  tab.click("Undo")
+  expect tab.value("Weight of position") == "60" and tab.value("Reach of tapering layers") == "90"
+  tab.click("Undo")
+  expect tab.value("Reach of tapering layers") == "70" and tab.is_disabled("Undo")
+}

@@ -1,0 +1,61 @@
+// The sliders that tune the suggestions.
+import ../rules/survey { Settings }
+import ../workspace
+
+pub view SettingSliders() {
+  settings = workspace.survey.settings
+  decisions = workspace.survey.decisions
+
+  <section class="settings" aria-label="Suggestions">
+    <h2>"Tune the suggestions"</h2>
+    <Slider
+      label="Least match to suggest"
+      percent={settings.least_match}
+      low={0}
+      high={100}
+      on.slide={workspace.slide(Settings { ..workspace.survey.settings, least_match: value })}
+    />
+    <Slider
+      label="Weight of position"
+      percent={settings.position_weight}
+      low={0}
+      high={100}
+      on.slide={workspace.slide(Settings { ..workspace.survey.settings, position_weight: value })}
+    />
+    <Slider
+      label="Reach of tapering layers"
+      percent={settings.reach}
+      low={55}
+      high={95}
+      on.slide={workspace.slide(Settings { ..workspace.survey.settings, reach: value })}
+    />
+    <p class="row">
+      <span class="muted tally">
+        "{decisions.pins.size.with_noun("pin", "pins")} and {decisions.cuts.size.with_noun("cut", "cuts")}, which every suggestion keeps."
+      </span>
+      <button
+        class="small end"
+        disabled={decisions.pins.is_empty() and decisions.cuts.is_empty()}
+        on.click={workspace.change(survey => survey.release_all())}
+      >
+        "Release all"
+      </button>
+    </p>
+  </section>
+}
+
+view Slider(label: Str, percent: Int, low: Int, high: Int, on.slide: Int) {
+  <label class="slider">
+    <span>{label}</span>
+    <input
+      type="range"
+      aria-label={label}
+      min={low}
+      max={high}
+      value={percent}
+      on.input={on.slide(value)}
+      on.change={workspace.stop_sliding()}
+    />
+    <span class="number">"{percent}%"</span>
+  </label>
+}
