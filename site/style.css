@@ -89,3 +89,14 @@ main { display: grid; gap: 16px; grid-template-columns: minmax(0, 1fr) }
 .slider > :first-child { flex: 0 0 12em }
 .slider input { flex: 1; min-width: 0 }
 .slider .number { flex: 0 0 2.8em; text-align: end }
+
+#section .probe { cursor: ew-resize; touch-action: none }
+
+.point-picker { display: grid; grid-template-columns: 10em minmax(0, 1fr); align-items: end; gap: 16px }
+
+.figures { display: grid; grid-template-columns: repeat(3, 1fr); gap: 8px }
+.figures > div { display: block; padding: 8px 10px; border-radius: 8px; background: var(--muted) }
+.figures dt { font-size: 0.8rem; color: var(--muted-foreground) }
+.figures dd { margin: 0; font-size: 1.2rem; font-weight: 600; font-variant-numeric: tabular-nums }
+
+.column .layer-name { white-space: normal }

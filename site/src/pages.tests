@@ -36,3 +36,8 @@ pub fn click_layer(tab: BrowserTab, side: Literal, number: Int) {
 pub fn inspector_button(name: Literal) -> Text { css(".inspector .{name}") }
 
 pub fn verdict(tab: BrowserTab) -> Text { tab.texts(css(".verdict > *")).join(", ") }
+
+// Each row of a table, with bars between its cells.
+pub fn rows(tab: BrowserTab, table: Literal, cell_count: Size) -> List<Text> {
+  tab.texts(css(".{table} td")).chunks(cell_count).map(cells => cells.join(" | "))
+}

@@ -48,6 +48,13 @@ pub fn Frame.bottom_y(self) -> F64 { @height - bottom_margin }
 
 pub fn Frame.x(self, offset_cm: Int) -> F64 { @left_x + F64(offset_cm) * @x_scale() }
 
+// The offset that's drawn at `x`, as a round number that's about as fine as a pointer can aim.
+pub fn Frame.offset_at(self, x: F64) -> Int {
+  step = round_step(@distance_cm / 1000)
+  steps = ((x - @left_x) / @x_scale() / F64(step)).round().to_int_clamped(0, @distance_cm)
+  min(steps * step, @distance_cm)
+}
+
 pub fn Frame.y(self, height_cm: Int) -> F64 {
   top_margin + F64(@highest_cm - height_cm) * @y_scale()
 }

@@ -1,9 +1,10 @@
 // The tabs beside the drawing.
 import widgets/tabs
+import ./column_panel { ColumnPanel }
 import ./connections { Connections }
 import ./settings { SettingSliders }
 
-pub type Tab = connections
+pub type Tab = connections | column
 
 var shown = Tab.connections
 
@@ -18,11 +19,23 @@ pub view SidePanel() {
       selected={@shown}
       on.select={show(value)}
     >
-      view label(tab) { "Connections" }
+      view label(tab) { {title(tab)} }
     </tabs.Tabs>
     <tabs.Panel id="panel">
-      <Connections/>
-      <SettingSliders/>
+      match @shown {
+        :connections => {
+          <Connections/>
+          <SettingSliders/>
+        }
+        :column => <ColumnPanel/>
+      }
     </tabs.Panel>
   </div>
+}
+
+fn title(tab: Tab) -> Text {
+  match tab {
+    :connections => "Connections"
+    :column => "Column"
+  }
 }

@@ -1,4 +1,5 @@
 // The log that a borehole would be expected to have, if it were drilled between the two.
+import fields
 import ./courses { Course }
 import ./decisions { Side }
 import ./section { Section }
@@ -9,6 +10,8 @@ import ./survey { Survey }
 pub data Source { side: Side, layer: Size }
 
 pub data Row { top_cm: Int, base_cm: Int, material: Material, source: Source, is_tapering: Bool }
+
+pub Row is fields.Fields
 
 pub data Column { offset_cm: Int, surface_cm: Int, rows: List<Row> }
 
@@ -47,6 +50,8 @@ pub fn source_of(course: Course, nearer: Side) -> Source {
 pub fn Source.material(self, survey: Survey) -> Material { survey.hole(@side).log.material(@layer) }
 
 pub fn Row.thickness(self) -> Int { @base_cm - @top_cm }
+
+pub fn Column.depth(self) -> Int { @rows.last()?.base_cm else 0 }
 
 pub fn Column.depth_to_rock(self) -> Int? {
   @rows.first_where(row => row.material.soil.is_rock())?.top_cm

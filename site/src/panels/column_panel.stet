@@ -1,0 +1,105 @@
+// The interpolated column, as figures and as a log.
+import extra/data_table
+import ../probe
+import ../rules/column { Column, Row }
+import ../rules/entries
+import ../rules/meters
+import ../workspace
+import ./parts { Swatch, one_page }
+
+pub view ColumnPanel() {
+  <PointPicker/>
+  <Figures column={probe.ground}/>
+  <Layers column={probe.ground}/>
+  <p class="muted">
+    "This is an estimate from two holes, and not a log. Each bed is described as it was in the nearer "
+    "hole that has it, and the column ends where the drilling did."
+  </p>
+}
+
+view PointPicker() {
+  var problem: Text? = none
+
+  fn enter(text: Str) {
+    @problem = none
+    probe.move_to(entries.offset(text, workspace.survey.distance_cm)) catch mistake {
+      @problem = mistake.message
+    }
+  }
+
+  task forget_problem {
+    restart on probe.offset_cm
+    @problem = none
+  }
+
+  <div class="point-picker">
+    <label>
+      "Meters from {workspace.survey.left.name}"
+      <input inputmode="decimal" value={meters.show(probe.offset_cm)} on.change={enter(value)}/>
+    </label>
+    <input
+      type="range"
+      aria-label="Point, in centimeters"
+      min="0"
+      max={workspace.survey.distance_cm}
+      value={probe.offset_cm}
+      on.input={probe.move_to(value)}
+    />
+  </div>
+  if @problem is some(message) { <p class="alert danger" role="alert">{message}</p> }
+}
+
+view Figures(column: Column) {
+  <dl class="figures">
+    <div><dt>"Ground height"</dt><dd>"{meters.show(column.surface_cm)} m"</dd></div>
+    <div><dt>"Soft or loose soil"</dt><dd>"{meters.show(column.soft_thickness())} m"</dd></div>
+    <div>
+      <dt>"Depth to rock"</dt>
+      <dd>
+        if column.depth_to_rock() is some(depth) { "{meters.show(depth)} m" } else { "Not reached" }
+      </dd>
+    </div>
+  </dl>
+}
+
+const columns = [
+  data_table.column("material", "Layer", has_data: false),
+  data_table.column("top_cm", "Top (m)", sortable: false),
+  data_table.column("base_cm", "Base (m)", sortable: false),
+  data_table.column("thickness", "Thick (m)", numeric: true, has_data: false),
+]
+
+view Layers(column: Column) {
+  live table = data_table.table(column.rows, row => "{row.top_cm}", columns, one_page)
+
+  <data_table.Table
+    table={@table}
+    label="Interpolated column"
+    class="column"
+    cards={false}
+    empty="There are no layers at this point."
+  >
+    view cell(row, field) {
+      match field {
+        "material" => <LayerName row={row}/>
+        "top_cm" => "{meters.show(row.top_cm)}"
+        "base_cm" => "{meters.show(row.base_cm)}"
+        else => "{meters.show(row.thickness())}"
+      }
+    }
+  </data_table.Table>
+}
+
+view LayerName(row: Row) {
+  hole = workspace.survey.hole(row.source.side).name
+
+  <div class="layer-name">
+    <Swatch material={row.material}/>
+    <span>
+      "{row.material.description()} "
+      <small>
+        if row.is_tapering { "tapering from {hole}" } else { "as in {hole}" }
+      </small>
+    </span>
+  </div>
+}

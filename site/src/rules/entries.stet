@@ -1,0 +1,37 @@
+// Reads the lengths that people type, and says what's wrong with them.
+import ./borehole { Depth, Height, max_depth, max_height }
+import ./meters
+import ./survey { Distance, max_distance }
+
+pub data Mistake { message: Text }
+
+pub fn depth(text: Str) -> Depth { length_between(text, "A depth", 1, max_depth) }
+
+pub fn height(text: Str) -> Height { length_between(text, "A height", -max_height, max_height) }
+
+pub fn distance(text: Str) -> Distance { length_between(text, "The distance", 1_00, max_distance) }
+
+pub fn offset(text: Str, distance_cm: Int) -> Int {
+  length_between(text, "The point", 0, distance_cm)
+}
+
+fn length_between(text: Str, subject: Str, low: Int, high: Int) -> Int {
+  claim if succeeds { low <= result <= high }
+
+  if text.is_blank() { fail Mistake { message: "{subject} is needed, in meters." } }
+  length = meters.parse(text) else fail Mistake {
+    message: "“{text.trim()}” isn't a number of meters with at most two decimals.",
+  }
+
+  if length < low or length > high {
+    range = "from {meters.show_briefly(low)} to {meters.show_briefly(high)} m"
+    fail Mistake { message: "{subject} has to be {range}." }
+  }
+
+  length
+}
+
+expect depth("0,01") == 1 and height("-3.5") == -350 and offset("80", 80_00) == 80_00
+expect depth("0") fails Mistake { message: "A depth has to be from 0.01 to 2000 m." }
+expect distance(" ") fails Mistake { message: "The distance is needed, in meters." }
+expect offset("80.01", 80_00) fails Mistake { message: "The point has to be from 0 to 80 m." }
