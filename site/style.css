@@ -65,7 +65,7 @@ main { display: grid; gap: 16px; grid-template-columns: minmax(0, 1fr) }
 /* On a wide screen the page fits the window, so the section stays in view while a log is edited. */
 @media screen and (min-width: 1100px) {
   .app { display: flex; flex-direction: column; height: 100dvh; min-height: 640px }
-  main { flex: 1; min-height: 0; grid-template-columns: minmax(0, 1fr) 480px }
+  main { flex: 1; min-height: 0; grid-template-columns: minmax(0, 1fr) 510px }
   .sheet { display: flex; flex-direction: column; min-height: 0 }
   .canvas { flex: 1; display: flex; container-type: size }
 
@@ -100,3 +100,24 @@ main { display: grid; gap: 16px; grid-template-columns: minmax(0, 1fr) }
 .figures dd { margin: 0; font-size: 1.2rem; font-weight: 600; font-variant-numeric: tabular-nums }
 
 .column .layer-name { white-space: normal }
+
+.side-panel [role="tab"] { min-width: 0 }
+.side-panel [role="tab"] span { max-width: 8em; overflow: hidden; text-overflow: ellipsis }
+
+/* A long log scrolls, and the reason for a refusal has to stay in view. */
+.problem { position: sticky; bottom: 0; z-index: 2 }
+
+.hole-fields { display: grid; grid-template-columns: 1fr 1.2fr 1.1fr; align-items: end; gap: 10px }
+.hole-fields input { min-width: 0 }
+
+.side-panel .log :is(td, th) { padding: 3px 2px }
+.log :is(input, select, button), .new-layer :is(input, select) { min-height: 32px; font-size: 0.8rem }
+.log select, .new-layer select { width: 100%; padding-inline: 5px 16px; background-position: right 10px center, right 5px center }
+.log input { width: 4.4em; padding-inline: 6px; text-align: end }
+.log .layer-name { gap: 4px }
+.log button { width: 28px; min-width: 0; padding: 0 }
+
+.new-layer { display: grid; grid-template-columns: 5em repeat(3, minmax(0, 1fr)); gap: 8px; max-width: none }
+.new-layer > :not(label) { grid-column: 1 / -1 }
+.new-layer .submit { display: flex; align-items: center; justify-content: space-between; gap: 16px }
+.new-layer button { flex: none }

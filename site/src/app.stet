@@ -1,4 +1,5 @@
 // Joins the layers of two boreholes into a cross section.
+import widgets/toasts
 import widgets/tooltips
 import ./drawing/drawing { Drawing }
 import ./panels/inspector { Inspector }
@@ -21,6 +22,7 @@ view Page() {
       </div>
       <SidePanel/>
     </main>
+    <toasts.ToastList/>
     <tooltips.Tooltips/>
   </div>
 }

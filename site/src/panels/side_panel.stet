@@ -1,10 +1,15 @@
 // The tabs beside the drawing.
 import widgets/tabs
+import ../rules/decisions { Side }
+import ../workspace
 import ./column_panel { ColumnPanel }
 import ./connections { Connections }
+import ./log_editor { LogEditor }
 import ./settings { SettingSliders }
 
-pub type Tab = connections | column
+pub type Tab = connections | column | log(Side)
+
+const all_tabs = [Tab.connections, :column, :log(:left), :log(:right)]
 
 var shown = Tab.connections
 
@@ -15,11 +20,11 @@ pub view SidePanel() {
     <tabs.Tabs
       id="panel"
       aria-label="Details"
-      items={Tab.all}
+      items={all_tabs}
       selected={@shown}
       on.select={show(value)}
     >
-      view label(tab) { {title(tab)} }
+      view label(tab) { <span>{title(tab)}</span> }
     </tabs.Tabs>
     <tabs.Panel id="panel">
       match @shown {
@@ -28,6 +33,7 @@ pub view SidePanel() {
           <SettingSliders/>
         }
         :column => <ColumnPanel/>
+        :log(side) => <LogEditor side={side} key={side}/>
       }
     </tabs.Panel>
   </div>
@@ -37,5 +43,6 @@ fn title(tab: Tab) -> Text {
   match tab {
     :connections => "Connections"
     :column => "Column"
+    :log(side) => "Log {workspace.survey.hole(side).name}"
   }
 }

@@ -1,5 +1,5 @@
 // Reads the lengths that people type, and says what's wrong with them.
-import ./borehole { Depth, Height, max_depth, max_height }
+import ./borehole { Depth, Height, LogRefusal, max_depth, max_height, max_layers }
 import ./meters
 import ./survey { Distance, max_distance }
 
@@ -13,6 +13,16 @@ pub fn distance(text: Str) -> Distance { length_between(text, "The distance", 1_
 
 pub fn offset(text: Str, distance_cm: Int) -> Int {
   length_between(text, "The point", 0, distance_cm)
+}
+
+pub fn explain(refusal: LogRefusal) -> Text {
+  match refusal {
+    :full => "A log can have at most {max_layers} layers."
+    :depth_taken => "Another layer already ends at that depth."
+    :not_below(top) => "That base has to be deeper than the layer's top, at {meters.show(top)} m."
+    :not_above(next_base) =>
+      "That base has to be above the next one, at {meters.show(next_base)} m."
+  }
 }
 
 fn length_between(text: Str, subject: Str, low: Int, high: Int) -> Int {

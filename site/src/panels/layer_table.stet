@@ -1,0 +1,99 @@
+// A borehole's layers, each of which can be corrected in place.
+import fields
+import icons { Icon }
+import extra/data_table
+import ../rules/decisions { Side }
+import ../rules/entries
+import ../rules/meters
+import ../rules/soil { Material }
+import ../workspace
+import ./log_changes { attempt, remove_layer }
+import ./material_fields { ColorSelect, FirmnessSelect, SoilSelect }
+import ./parts { Problem, Swatch, one_page }
+
+data Entry { index: Size, base_cm: Int, material: Material }
+
+Entry is fields.Fields
+
+const columns = [
+  data_table.column("base", "Base (m)", has_data: false),
+  data_table.column("soil", "Soil", has_data: false),
+  data_table.column("color", "Color", has_data: false),
+  data_table.column("firmness", "Firmness", has_data: false),
+  data_table.actions_column("Remove", width: 48),
+]
+
+pub view LayerTable(side: Side) {
+  var problem: Text? = none
+
+  live log = workspace.survey.hole(side).log
+  live rows = List.filled_by(@log.size(), index => Entry {
+    index,
+    base_cm: @log.base(index),
+    material: @log.material(index),
+  })
+
+  live table = data_table.table(@rows, entry => "{entry.index}", columns, one_page)
+
+  fn move_base(index: Size, text: Str) {
+    @problem = attempt(survey => survey.move_base(side, index, entries.depth(text)))
+  }
+
+  <data_table.Table
+    table={@table}
+    label="Layers"
+    class="log"
+    cards={false}
+    empty="No layers yet. Add them from the ground down."
+  >
+    view cell(entry, field) {
+      <Cell side={side} entry={entry} field={field} on.base={move_base(entry.index, value)}/>
+    }
+  </data_table.Table>
+  <Problem message={edit @problem}/>
+}
+
+view Cell(side: Side, entry: Entry, field: Str, on.base: Text) {
+  fn describe(material: Material) {
+    workspace.change(survey => survey.describe(side, entry.index, material))
+  }
+
+  layer = "layer {entry.index + 1}"
+  material = entry.material
+
+  match field {
+    "base" => <div class="layer-name">
+      <Swatch material={material}/>
+      <input
+        aria-label="Base of {layer}"
+        inputmode="decimal"
+        value={meters.show(entry.base_cm)}
+        on.change={on.base(value)}
+      />
+    </div>
+    "soil" => <SoilSelect
+      aria-label="Soil of {layer}"
+      material={material}
+      on.choose={describe(value)}
+    />
+    "color" => <ColorSelect
+      aria-label="Color of {layer}"
+      material={material}
+      on.choose={describe(value)}
+    />
+    "firmness" => <FirmnessSelect
+      aria-label="Firmness of {layer}"
+      material={material}
+      on.choose={describe(value)}
+    />
+
+    // The second half of a double click would land on the next layer's button.
+    else => <button
+      class="ghost icon"
+      aria-label="Remove {layer}"
+      on.click={if event.click_count < 2 { remove_layer(side, entry.index) }}
+    >
+      <Icon name={icons.x}/>
+    </button>
+  }
+}

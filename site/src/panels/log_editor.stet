@@ -1,0 +1,85 @@
+// Where one borehole is entered.
+import icons { Icon }
+import ../rules/borehole { Layer }
+import ../rules/decisions { Side }
+import ../rules/entries { Mistake }
+import ../rules/meters
+import ../rules/soil { Material }
+import ../workspace
+import ./layer_table { LayerTable }
+import ./log_changes { attempt }
+import ./material_fields { ColorSelect, FirmnessSelect, SoilSelect }
+import ./parts { Problem }
+
+pub view LogEditor(side: Side) {
+  <HoleFields side={side}/>
+  <LayerTable side={side}/>
+  <NewLayerForm side={side}/>
+}
+
+view HoleFields(side: Side) {
+  var problem: Text? = none
+
+  fn rename(text: Str) {
+    @problem = attempt(survey => {
+      if text.is_blank() { fail Mistake { message: "A borehole needs a name." } }
+      survey.rename(side, text.trim())
+    })
+  }
+
+  hole = workspace.survey.hole(side)
+
+  <div class="hole-fields">
+    <label>"Name" <input maxlength="40" value={hole.name} on.change={rename(value)}/></label>
+    <label>
+      "Surface height (m)"
+      <input
+        value={meters.show(hole.surface_cm)}
+        on.change={@problem = attempt(survey => survey.set_surface(side, entries.height(value)))}
+      />
+    </label>
+    <label>
+      "Holes apart (m)"
+      <input
+        inputmode="decimal"
+        value={meters.show(workspace.survey.distance_cm)}
+        on.change={@problem = attempt(survey => survey.distance_cm = entries.distance(value))}
+      />
+    </label>
+  </div>
+  <Problem message={edit @problem}/>
+}
+
+view NewLayerForm(side: Side) {
+  var base = ""
+  var material = Material { soil: :clay, color: :brown, firmness: :firm }
+  var problem: Text? = none
+
+  fn add() {
+    (text, chosen) = (@base, @material)
+    @problem = attempt(survey => survey.add_layer(side, Layer {
+      base_cm: entries.depth(text),
+      material: chosen,
+    }))
+
+    if @problem is none { @base = "" }
+    Window.focus("new-base")
+  }
+
+  <form class="new-layer" aria-label="New layer" on.submit={add()}>
+    <h2>"Add a layer"</h2>
+    <label>
+      "Base (m)" <input id="new-base" inputmode="decimal" autocomplete="off" value={edit @base}/>
+    </label>
+    <label>"Soil" <SoilSelect material={@material} on.choose={@material = value}/></label>
+    <label>"Color" <ColorSelect material={@material} on.choose={@material = value}/></label>
+    <label>"Firmness" <FirmnessSelect material={@material} on.choose={@material = value}/></label>
+    <Problem message={edit @problem}/>
+    <div class="submit">
+      <small class="muted">
+        "The base is the depth where it ends. A depth inside another layer divides that one."
+      </small>
+      <button class="primary"><Icon name={icons.plus}/>"Add layer"</button>
+    </div>
+  </form>
+}

@@ -1,0 +1,106 @@
+import test_tabs { BrowserTab, css, role }
+import ../examples
+import ../pages { click_layer, inspector_button, lens_survey, open_with, verdict }
+import ../rules/decisions { Link }
+
+with test_tabs
+
+fn enter(tab: BrowserTab, field: Str, text: Str) {
+  tab.type(field, text)
+  tab.press("enter")
+}
+
+fn add_layer(tab: BrowserTab, base: Str, soil: Str) {
+  tab.type("Base (m)", base)
+  tab.type("Soil", soil)
+  tab.click("Add layer")
+}
+
+fn depths(tab: BrowserTab) -> List<Text> { tab.texts(css(".hole-left .depth")) }
+
+test "two holes are entered from nothing, and joined" {
+  tab = open_with(examples.blank())
+  expect tab.is_visible("There are no layers to connect yet.")
+  tab.click("Log BH-1")
+  enter(tab, "Name", " Fatih ")
+  enter(tab, "Surface height (m)", "-1,25")
+  add_layer(tab, "3,07", "Clay")
+  add_layer(tab, "8", "Sand")
+  expect depths(tab) == ["3.07", "8.00"] and tab.count(css(".wedge")) == 2
+  tab.click("Log BH-2")
+  enter(tab, "Holes apart (m)", "40")
+  add_layer(tab, "6", "Sand")
+
+  // The sands are 2 m out of line, of the 8 m that's tolerated, which loses 60% of 25%.
+  expect tab.texts(css(".score-mark")) == ["85%"] and tab.count(css(".wedge")) == 1
+  tab.reload()
+  tab.click("Log Fatih")
+  expect tab.value("Surface height (m)") == "-1.25" and tab.value("Holes apart (m)") == "40.00"
+  expect tab.value("Base of layer 1") == "3.07" and tab.value("Soil of layer 2") == "sand"
+}
+
+test "a mistake is explained, and changes nothing" {
+  tab = open_with(lens_survey())
+  tab.click("Log A")
+  for (text, message) in [
+    ("2", "That base has to be deeper than the layer's top, at 2.00 m."),
+    ("6.5", "That base has to be above the next one, at 6.00 m."),
+    ("4.125", "“4.125” isn't a number of meters with at most two decimals."),
+    ("", "A depth is needed, in meters."),
+  ] {
+    enter(tab, "Base of layer 2", text)
+    expect tab.texts(role(:alert)) == [message] and tab.value("Base of layer 2") == "4.00"
+  }
+
+  add_layer(tab, "6", "Peat")
+  expect tab.is_visible("Another layer already ends at that depth.")
+    and tab.value("Base (m)") == "6"
+  enter(tab, "Name", " ")
+  expect tab.is_visible("A borehole needs a name.") and tab.is_disabled("Undo")
+  enter(tab, "Base of layer 2", "4.5")
+  expect tab.count(role(:alert)) == 0 and depths(tab) == ["2.00", "4.50", "6.00", "9.00"]
+}
+
+test "a pin stays with its layers while the log is corrected" {
+  tab = open_with(lens_survey())
+  click_layer(tab, "left", 3)
+  click_layer(tab, "right", 1)
+  tab.click(inspector_button("pin"))
+  tab.click("Log A")
+  tab.type("Soil of layer 3", "Gravel")
+  expect verdict(tab) == "0% match, Pinned"
+  add_layer(tab, "1", "Fill")
+  expect tab.value("Layer in A") == ""
+  click_layer(tab, "left", 4)
+  click_layer(tab, "right", 1)
+  expect verdict(tab) == "0% match, Pinned"
+}
+
+test "a removal says what else it changed, and can be undone" {
+  var survey = lens_survey()
+  survey.pin(Link { left: 2, right: 0 })
+  tab = open_with(survey)
+  tab.click("Log A")
+  tab.double_click("Remove layer 3")
+  expect tab.is_visible("Removed the clay and its 1 pin. The layer below now begins at 4.00 m.")
+  expect depths(tab) == ["2.00", "4.00", "9.00"] and tab.count(css(".pin-mark")) == 0
+  tab.click("Undo")
+  expect depths(tab) == ["2.00", "4.00", "6.00", "9.00"] and tab.count(css(".pin-mark")) == 1
+}
+
+test "the last layer can be removed while it's chosen" {
+  tab = open_with(lens_survey())
+  click_layer(tab, "left", 4)
+  tab.click("Log A")
+  tab.click("Remove layer 4")
+  expect tab.value("Layer in A") == "" and depths(tab) == ["2.00", "4.00", "6.00"]
+}
+
+test "the point stays between the holes when they're moved closer" {
+  tab = open_with(lens_survey())
+  tab.click("Column")
+  enter(tab, "Meters from A", "90")
+  tab.click("Log B")
+  enter(tab, "Holes apart (m)", "20")
+  expect tab.texts(css(".probe .handle")) == ["20.00 m"]
+}
