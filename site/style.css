@@ -121,3 +121,7 @@ main { display: grid; gap: 16px; grid-template-columns: minmax(0, 1fr) }
 .new-layer > :not(label) { grid-column: 1 / -1 }
 .new-layer .submit { display: flex; align-items: center; justify-content: space-between; gap: 16px }
 .new-layer button { flex: none }
+
+dialog.paste { width: min(36rem, 100vw - 2rem) }
+.paste textarea { min-height: 9lh; max-height: 40dvh; font-family: ui-monospace, monospace }
+.known-words p { margin: 0 0 4px; font-size: 0.8rem }

@@ -10,11 +10,20 @@ import ./layer_table { LayerTable }
 import ./log_changes { attempt }
 import ./material_fields { ColorSelect, FirmnessSelect, SoilSelect }
 import ./parts { Problem }
+import ./paste_dialog { PasteDialog }
 
 pub view LogEditor(side: Side) {
+  var is_pasting = false
+
   <HoleFields side={side}/>
   <LayerTable side={side}/>
   <NewLayerForm side={side}/>
+  <button on.click={@is_pasting = true}>
+    <Icon name={icons.clipboard_paste}/>"Paste from a spreadsheet"
+  </button>
+  if @is_pasting {
+    <PasteDialog side={side} on.close={@is_pasting = false}/>
+  }
 }
 
 view HoleFields(side: Side) {

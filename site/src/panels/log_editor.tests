@@ -104,3 +104,22 @@ test "the point stays between the holes when they're moved closer" {
   enter(tab, "Holes apart (m)", "20")
   expect tab.texts(css(".probe .handle")) == ["20.00 m"]
 }
+
+test "a pasted log replaces the old one only once it can all be read" {
+  var survey = lens_survey()
+  survey.pin(Link { left: 0, right: 0 })
+  tab = open_with(survey)
+  tab.click("Log A")
+  tab.click("Paste from a spreadsheet")
+  expect tab.has_text(css("dialog"), "releases every pin and cut")
+  tab.type(css("#pasted-log"), "2.5\tfill\tbrown\tloose\n7\tclay\tpink\tsoft")
+  tab.click("Replace the log")
+  expect tab.is_visible("Line 2: “pink” isn't a color that this page knows.")
+  expect depths(tab) == ["2.00", "4.00", "6.00", "9.00"]
+  tab.type(css("#pasted-log"), "2.5\tfill\tbrown\tloose\n7\tclay\tgray\tsoft")
+  tab.click("Replace the log")
+  expect tab.count(css("dialog")) == 0 and depths(tab) == ["2.50", "7.00"]
+  expect tab.count(css(".pin-mark")) == 0
+  tab.click("Undo")
+  expect tab.count(css(".pin-mark")) == 1
+}

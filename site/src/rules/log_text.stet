@@ -1,0 +1,105 @@
+// A log as rows of text, to and from a spreadsheet.
+import csv
+import ./borehole { Layer, Log }
+import ./column { Column }
+import ./entries { Mistake }
+import ./meters
+import ./soil { Color, Firmness, Material, Soil }
+
+// Reads a row for each layer, with its base, soil, color and firmness. Any later cells are ignored,
+// and so is a row of headings.
+pub fn read_log(text: Str) -> Log {
+  var log = Log()
+  for index, line in text.lines() {
+    if line.is_blank() { continue }
+    add_row(edit log, line) catch mistake {
+      fail Mistake { message: "Line {index + 1}: {mistake.message}" }
+    }
+  }
+
+  if log.size() == 0 { fail Mistake { message: "There are no layers to read." } }
+  log
+}
+
+fn add_row(edit log: Log, line: Str) {
+  cells = cells_of(line)
+  [base, soil, color, firmness, ..] = cells[..]
+    else fail Mistake { message: "A layer needs a base, a soil, a color and a firmness." }
+
+  if log.size() == 0 and is_heading(base, soil) { return }
+  material = Material {
+    soil: read_soil(soil),
+    color: read_color(color),
+    firmness: read_firmness(firmness),
+  }
+
+  base_cm = entries.depth(base)
+
+  // In a typed log, a depth that's out of order is far likelier to be a slip than an insertion.
+  if base_cm <= log.depth() {
+    fail Mistake { message: entries.explain(:not_below(log.depth())) }
+  }
+
+  _ = log.insert(Layer { base_cm, material }) catch refusal {
+    fail Mistake { message: entries.explain(refusal) }
+  }
+}
+
+// A first layer whose depth is merely missing or mistyped mustn't be skipped as a heading.
+fn is_heading(base: Str, soil: Str) -> Bool {
+  not base.bytes.any(byte => byte.is_digit()) and not Soil.all.any(it => is_named(it.label, soil))
+}
+
+// A comma separates cells only if nothing else does, since it may be a decimal mark.
+fn cells_of(line: Str) -> List<Text> {
+  separator: csv.Separator = if line.has('\t') { '\t' } else if line.has(';') { ';' } else { ',' }
+  rows = csv.rows(line, separator) catch _ {
+    fail Mistake { message: "A quotation mark is out of place." }
+  }
+
+  rows.first() else []
+}
+
+fn read_soil(word: Str) -> Soil {
+  Soil.all.first_where(it => is_named(it.label, word)) else fail unknown(word, "soil")
+}
+
+fn read_color(word: Str) -> Color {
+  Color.all.first_where(it => is_named(it.label, word)) else fail unknown(word, "color")
+}
+
+fn read_firmness(word: Str) -> Firmness {
+  Firmness.all.first_where(it => is_named(it.label, word) or is_named(it.granular_label, word))
+    else fail unknown(word, "firmness")
+}
+
+fn unknown(word: Str, kind: Str) -> Mistake {
+  Mistake { message: "“{word.trim()}” isn't a {kind} that this page knows." }
+}
+
+fn is_named(label: Str, word: Str) -> Bool { plain(label) == plain(word) }
+
+fn plain(words: Str) -> Text {
+  words.trim().lower_ascii().replace("-", " ").replace("grey", "gray")
+}
+
+// The first four columns are a log's, so a column can be read back in as a borehole.
+pub fn write_column(column: Column) -> Text {
+  var out = csv.Writer.for_programs(',')
+  out.write_row([
+    "Base (m)", "Soil", "Color", "Firmness", "Top (m)", "Thickness (m)", "Height of base (m)",
+  ])
+  for row in column.rows {
+    out.write_row([
+      meters.show(row.base_cm),
+      row.material.soil.label,
+      row.material.color.label,
+      row.material.firmness_word(),
+      meters.show(row.top_cm),
+      meters.show(row.thickness()),
+      meters.show(column.surface_cm - row.base_cm),
+    ])
+  }
+
+  out.take_text()
+}
