@@ -34,6 +34,7 @@ html { background: light-dark(#f3eee3, #161412) }
 
 #section { display: block; width: 100%; margin: auto; user-select: none }
 
+#section .paper { fill: transparent }
 #section .bed, #section .layer, #section .cut-mark { cursor: pointer }
 #section .bed:hover, #section .layer:hover > rect { filter: brightness(1.08) }
 

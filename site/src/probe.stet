@@ -11,3 +11,5 @@ pub live offset_cm =
 pub live ground = column.at(workspace.survey, workspace.section, @offset_cm)
 
 pub fn move_to(target_cm: Int) { @chosen_cm = target_cm }
+
+pub fn reset() { @chosen_cm = none }

@@ -1,5 +1,10 @@
 // The buttons along the top of the page.
 import icons { Icon }
+import uploads
+import widgets/menus
+import ./examples { Example }
+import ./files
+import ./panels/side_panel
 import ./workspace
 
 pub view Toolbar() {
@@ -22,5 +27,43 @@ pub view Toolbar() {
     >
       <Icon name={icons.redo_2}/>
     </button>
+    <NewMenu/>
+    <uploads.FileButton
+      class="ghost"
+      accept=".json,application/json"
+      multiple={false}
+      on.files={for file in value { files.open_file(file) }}
+    >
+      <Icon name={icons.folder_open}/>"Open"
+    </uploads.FileButton>
+    <SaveMenu/>
   </div>
+}
+
+view NewMenu() {
+  fn start_blank() {
+    files.open_survey(examples.blank(), "Started with two empty holes.")
+    side_panel.show(:log(:left))
+  }
+
+  <menus.Menu class="ghost">
+    view label() { <Icon name={icons.file_plus}/>"New" }
+    <menus.MenuItem on.click={start_blank()}>"Two empty holes"</menus.MenuItem>
+    for example in Example.all {
+      <menus.MenuItem
+        on.click={files.open_survey(example.survey(), "This example's logs are invented.")}
+      >
+        "Example: {example.label}"
+      </menus.MenuItem>
+    }
+  </menus.Menu>
+}
+
+view SaveMenu() {
+  <menus.Menu class="ghost">
+    view label() { <Icon name={icons.download}/>"Save" }
+    <menus.MenuItem on.click={files.save_survey()}>"Logs and pins, to open again"</menus.MenuItem>
+    <menus.MenuItem on.click={files.save_drawing()}>"Drawing, as SVG"</menus.MenuItem>
+    <menus.MenuItem on.click={files.save_column()}>"Column, as CSV"</menus.MenuItem>
+  </menus.Menu>
 }

@@ -1,6 +1,7 @@
 // The cross section, as an SVG.
 import ../panels/side_panel
 import ../probe
+import ../selection
 import ../workspace
 import ./axes { Axes }
 import ./beds { Bed, Contacts }
@@ -51,6 +52,13 @@ pub view Drawing() {
     on.pointercancel={@dragged_x = none}
   >
     <defs><Patterns/></defs>
+    <rect
+      class="paper"
+      width={@frame.width}
+      height={@frame.height}
+      fill="#fffdf7"
+      on.click={selection.clear()}
+    />
     <Axes frame={@frame}/>
     for index, shape in @beds key index { <Bed shape={shape} index={index} frame={@frame}/> }
     <Contacts shapes={@beds}/>

@@ -1,0 +1,71 @@
+import test_tabs { BrowserTab, css, open_tab }
+import ./examples { Example }
+import ./pages { lens_survey, open_with }
+import ./rules/decisions { Link }
+
+with test_tabs
+
+fn save(tab: BrowserTab, item: Str) -> (Text, Text) {
+  tab.click("Save")
+  tab.click(item)
+  file = tab.downloads().last() else panic("nothing was downloaded")
+  (file.name, file.text())
+}
+
+fn open(tab: BrowserTab, name: Str, text: Str) {
+  tab.add_file(name, "application/json", text.bytes)
+  tab.type(css("input[type=file]"), name)
+}
+
+test "a saved section opens in another browser, with its pins" {
+  var survey = lens_survey()
+  survey.pin(Link { left: 1, right: 0 })
+  (name, text) = save(open_with(survey), "Logs and pins, to open again")
+  expect name == "A to B section.json"
+  other = open_tab("/", browser: "colleague")
+  open(other, name, text)
+  expect other.texts(css(".hole-right .depth")) == ["7.00", "9.00"]
+  expect other.count(css(".pin-mark")) == 1
+}
+
+test "a file that isn't a section changes nothing" {
+  tab = open_with(lens_survey())
+  open(tab, "notes.json", "[1, 2]")
+  expect tab.is_visible("notes.json isn't a section from this page, or it's damaged.")
+  expect tab.count(css(".bed")) == 4 and tab.is_disabled("Undo")
+}
+
+test "the column is saved as it's shown" {
+  tab = open_with(lens_survey())
+  tab.click("Column")
+  tab.type("Point, in centimeters", "8000")
+  (name, text) = save(tab, "Column, as CSV")
+  expect name == "A to B column at 80.00 m.csv"
+  expect text.lines()[1..]
+    == ["6.80,Silty clay,Gray,Firm,0.00,6.80,-2.60", "9.00,Graywacke,Gray,Hard,6.80,2.20,-4.80"]
+}
+
+test "the saved drawing stands by itself" {
+  (_, text) = save(open_with(lens_survey()), "Drawing, as SVG")
+  expect text.contains(`xmlns="http://www.w3.org/2000/svg"`)
+  expect text.contains("<pattern") and text.contains(">Graywacke<")
+}
+
+test "starting again can be undone" {
+  tab = open_with(lens_survey())
+  tab.click("New")
+  tab.click("Two empty holes")
+  expect tab.count(css(".bed")) == 0 and tab.value("Name") == "BH-1"
+  tab.click("Undo")
+  expect tab.count(css(".bed")) == 4 and tab.value("Name") == "A"
+}
+
+test "every example has beds that connect and beds that taper" {
+  tab = open_with(lens_survey())
+  for example in Example.all {
+    tab.click("New")
+    tab.click("Example: {example.label}")
+    expect tab.is_visible("Log {example.survey().left.name}")
+    expect 0 < tab.count(css(".wedge")) < tab.count(css(".bed"))
+  }
+}
