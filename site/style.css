@@ -56,12 +56,12 @@ html { background: light-dark(#f3eee3, #161412) }
 
 main { display: grid; gap: 16px; grid-template-columns: minmax(0, 1fr) }
 
-.side-panel { display: flex; flex-direction: column; min-height: 0 }
+.side-panel { --background: var(--paper); display: flex; flex-direction: column; min-height: 0 }
 .side-panel [role="tablist"] { flex: none; padding: 4px 16px 0 }
 .side-panel [role="tabpanel"] { padding: 12px 16px 16px; overflow-y: auto }
-.side-panel [role="tabpanel"] > * + * { margin-top: 14px }
+.side-panel [role="tabpanel"] > * + :not(dialog) { margin-top: 14px }
 .side-panel h2 { font-size: 1.1rem; margin: 0 }
-.side-panel :is(td, th) { padding: 4px 6px; background: var(--paper) }
+.side-panel :is(td, th) { padding: 4px 6px }
 
 /* On a wide screen the page fits the window, so the section stays in view while a log is edited. */
 @media screen and (min-width: 1100px) {
@@ -79,7 +79,7 @@ main { display: grid; gap: 16px; grid-template-columns: minmax(0, 1fr) }
 .layer-name { display: flex; align-items: center; gap: 8px; text-align: start; line-height: 1.2 }
 .layer-name small { display: block; color: var(--muted-foreground); white-space: nowrap }
 
-.connections tr:has([aria-current="true"]) td { background: color-mix(in srgb, var(--chosen) 12%, var(--paper)) }
+.connections tr:has([aria-current="true"]) { --row-background: color-mix(in srgb, var(--chosen) 12%, var(--paper)) }
 .connections tr:has(.cut[aria-pressed="true"]) .soil { text-decoration: line-through }
 .connections .decision { justify-content: end }
 .connections .decision button { width: 32px; min-height: 30px; height: 30px; padding: 0 }
@@ -126,3 +126,31 @@ main { display: grid; gap: 16px; grid-template-columns: minmax(0, 1fr) }
 dialog.paste { width: min(36rem, 100vw - 2rem) }
 .paste textarea { min-height: 9lh; max-height: 40dvh; font-family: ui-monospace, monospace }
 .known-words p { margin: 0 0 4px; font-size: 0.8rem }
+
+dialog.help { width: min(38rem, 100vw - 2rem) }
+.help h2 { outline: none }
+.help p { margin: 10px 0; color: inherit }
+
+@media (max-width: 640px) {
+  .app { padding: 0 8px 8px }
+  .top-bar h1 { font-size: 1.3rem }
+  .toolbar { width: 100%; justify-content: space-between; gap: 0 }
+  .toolbar button:not(.icon) { padding-inline: 8px }
+  .side-panel [role="tablist"], .side-panel [role="tabpanel"] { padding-inline: 10px }
+  .connections .swatch { display: none }
+  .figures dd { font-size: 1rem }
+  .new-layer { grid-template-columns: 1fr 1fr }
+  .slider { flex-wrap: wrap; row-gap: 0 }
+  .slider > :first-child { flex-basis: 100% }
+
+  /* Each layer of a log takes two lines. */
+  .log thead { display: none }
+  .log tbody tr { display: grid; grid-template-columns: 1fr 1fr 36px; padding: 4px 0; border-bottom: 1px solid var(--border) }
+  .log td { width: auto; max-width: none; border: none }
+  .log td:nth-child(5) { grid-area: 1 / 3 }
+  .log td:nth-child(3) { grid-column: 1 }
+  .log td:only-child { grid-column: 1 / -1 }
+  .log input { flex: 1 }
+  .log .layer-name::after { content: "m"; padding-inline-end: 6px }
+  .hole-fields { grid-template-columns: 1fr 1.5fr 1.3fr }
+}

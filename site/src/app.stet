@@ -1,13 +1,16 @@
 // Joins the layers of two boreholes into a cross section.
 import widgets/toasts
 import widgets/tooltips
+import ./commands
 import ./drawing/drawing { Drawing }
+import ./help { Help }
 import ./panels/inspector { Inspector }
 import ./panels/side_panel { SidePanel }
 import ./toolbar { Toolbar }
+import ./workspace
 
 view Page() {
-  <div class="app">
+  <div class="app" on.keydown={commands.press(event)}>
     <header class="top-bar">
       <hgroup>
         <h1>"Layers Between Two Boreholes"</h1>
@@ -15,6 +18,11 @@ view Page() {
       </hgroup>
       <Toolbar/>
     </header>
+    if workspace.is_unreadable {
+      <p class="alert warning" role="alert">
+        "The section that was kept in this browser couldn't be read, so this is an example."
+      </p>
+    }
     <main>
       <div class="sheet">
         <div class="canvas"><Drawing/></div>
@@ -22,6 +30,7 @@ view Page() {
       </div>
       <SidePanel/>
     </main>
+    <Help/>
     <toasts.ToastList/>
     <tooltips.Tooltips/>
   </div>

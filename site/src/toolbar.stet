@@ -4,6 +4,7 @@ import uploads
 import widgets/menus
 import ./examples { Example }
 import ./files
+import ./help
 import ./panels/side_panel
 import ./workspace
 
@@ -37,6 +38,14 @@ pub view Toolbar() {
       <Icon name={icons.folder_open}/>"Open"
     </uploads.FileButton>
     <SaveMenu/>
+    <button
+      class="ghost icon"
+      aria-label="How it works"
+      data-tip="How it works"
+      on.click={help.open()}
+    >
+      <Icon name={icons.info}/>
+    </button>
   </div>
 }
 

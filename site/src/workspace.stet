@@ -17,6 +17,7 @@ pub live survey = @saved.value
 // There's no button to suggest again. Every change makes a new suggestion, round the pins and cuts.
 pub live section = Section(@survey)
 
+pub live is_unreadable = @saved.is_unreadable
 pub live can_undo = @history.can_undo()
 pub live can_redo = @history.can_redo()
 
