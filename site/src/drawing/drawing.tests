@@ -8,7 +8,7 @@ test "the beds are drawn where the logs put them" {
   tab = open_with(lens_survey())
   expect tab.count(css(".bed")) == 4
   expect tab.attribute(css(".bed.wedge .outline"), "points")
-    == "226.0,174.0 385.0,211.5 491.0,244.0 597.0,276.5 597.0,276.5 491.0,279.0 385.0,281.5 226.0,274.0"
+    == "226.0,174.0 385.0,211.5 491.0,248.0 597.0,284.0 597.0,284.0 491.0,283.0 385.0,281.5 226.0,274.0"
 }
 
 test "the holes and the scales are labeled" {
@@ -24,7 +24,7 @@ test "the seam of a split and the end of the drilling are dashed, since they are
   tab = open_with(lens_survey())
   expect tab.attribute(css(".seams"), "d")
     == [
-      "M597.0,276.5 756.0,299.0",
+      "M597.0,284.0 756.0,299.0",
       "M226.0,524.0 385.0,539.0",
       "M385.0,539.0 491.0,549.0",
       "M491.0,549.0 597.0,559.0",

@@ -10,6 +10,23 @@ pub spec fn has_same_courses(a: [Slice], b: [Slice]) -> Bool {
   a.size == b.size and every i in 0..a.size { a[i].course == b[i].course }
 }
 
+// A connected bed's top and base lie between their depths in `a` and in `b`.
+pub spec fn stays_between(slices: [Slice], a: [Slice], b: [Slice]) -> Bool {
+  every i in 0..slices.size {
+    if slices[i].course is :connects(_) {
+      min(a[i].top_cm, b[i].top_cm) <= slices[i].top_cm <= max(a[i].top_cm, b[i].top_cm)
+        and min(a[i].base_cm, b[i].base_cm) <= slices[i].base_cm <= max(a[i].base_cm, b[i].base_cm)
+    }
+  }
+}
+
+// The wedges from one hole have no thickness in these slices.
+pub spec fn lacks_wedges(slices: [Slice], from: Side) -> Bool {
+  every i in 0..slices.size {
+    if is_wedge(slices[i], from) { slices[i].thickness() == 0 }
+  }
+}
+
 // The value that's `part / whole` of the way from `a` to `b`, to the nearest centimeter.
 pub fn mix(a: Height, b: Height, part: Int, whole: Span) -> Int {
   require 0 <= part <= whole
@@ -35,6 +52,7 @@ pub fn blend(a: [Slice], b: [Slice], part: Int, whole: Span) -> List<Slice> {
   proved require is_stacked(a) and is_stacked(b) and has_same_courses(a, b)
   require 0 <= part <= whole
   claim is_stacked(result) and has_same_courses(result, a)
+  claim stays_between(result, a, b)
   claim if part == 0 { result == a }
   claim if part == whole { result == b }
   claim every i in 0..a.size {
@@ -54,23 +72,18 @@ pub fn blend(a: [Slice], b: [Slice], part: Int, whole: Span) -> List<Slice> {
   })
 }
 
-// Closes up the wedges that come from one hole. The beds just above and below take up the room, so
-// no other boundary moves.
-pub fn pinch_out(slices: [Slice], from: Side) -> List<Slice> {
-  proved require is_stacked(slices)
+// Closes up the wedges that come from one hole, given the slices in the `far` hole, which lacks
+// them. The beds just above and below take up the room, so no other boundary moves.
+pub fn pinch_out(slices: [Slice], far: [Slice], from: Side) -> List<Slice> {
+  proved require is_stacked(slices) and is_stacked(far) and has_same_courses(slices, far)
+  proved require lacks_wedges(far, from)
   claim is_stacked(result) and has_same_courses(result, slices)
-  claim every i in 0..slices.size {
-    if is_wedge(slices[i], from) {
-      result[i].thickness() == 0
-    } else {
-      result[i].top_cm <= slices[i].top_cm and result[i].base_cm >= slices[i].base_cm
-    }
-  }
+  claim lacks_wedges(result, from) and stays_between(result, slices, far)
 
   List.filled_by(slices.size, i => Slice {
     course: slices[i].course,
-    top_cm: closed_boundary(slices, i, from),
-    base_cm: closed_boundary(slices, i + 1, from),
+    top_cm: closed_boundary(slices, i, from, far[i].top_cm),
+    base_cm: closed_boundary(slices, i + 1, from, far[i].base_cm),
   })
 }
 
@@ -78,10 +91,12 @@ pub fn is_wedge(slice: Slice, from: Side) -> Bool {
   slice.course is :tapers(side, _) and side == from
 }
 
-// Where the beds on each side of the boundary above `index` meet, once the wedges have gone. The
-// thicker bed takes more of the room, so that a thin marker bed doesn't swell.
-fn closed_boundary(slices: [Slice], index: Size, from: Side) -> Below {
-  proved require is_stacked(slices) and index <= slices.size
+// Where the beds on each side of the boundary above `index` meet, once the wedges have gone. A
+// wedge from the far hole takes all the room. Otherwise they meet as near as they can to the depth
+// at which they meet in the far hole, so that the section has no high or low that neither log
+// shows.
+fn closed_boundary(slices: [Slice], index: Size, from: Side, far_depth: Below) -> Below {
+  proved require is_stacked(slices) and 0 < slices.size and index <= slices.size
   claim if index < slices.size and not is_wedge(slices[index], from) {
     result <= slices[index].top_cm
   }
@@ -91,9 +106,12 @@ fn closed_boundary(slices: [Slice], index: Size, from: Side) -> Below {
   }
 
   proof stack_descends(slices)
-  upper = slices[..index].last_where(slice => not is_wedge(slice, from)) else return 0
+  upper = slices[..index].last_where(slice => not is_wedge(slice, from))
   lower = slices[index..].first_where(slice => not is_wedge(slice, from))
-    else return slices[slices.size - 1].base_cm
-  both = upper.thickness() + lower.thickness()
-  mix(upper.base_cm, lower.top_cm, upper.thickness(), max(both, 1))
+  (top, base) = (upper?.base_cm else 0, lower?.top_cm else slices[slices.size - 1].base_cm)
+  match (upper?.course is some(:tapers(_, _)), lower?.course is some(:tapers(_, _))) {
+    (true, false) => base
+    (false, true) => top
+    else => far_depth.clamp(top, base)
+  }
 }

@@ -1,6 +1,6 @@
 // The cross section. The drawing and the interpolated column both come from `slices_at`, so they
 // can't disagree.
-import ./between { blend, has_same_courses, is_wedge, mix, pinch_out }
+import ./between { blend, has_same_courses, lacks_wedges, mix, pinch_out, stays_between }
 import ./borehole { Height }
 import ./courses { Course }
 import ./decisions { Link, Side }
@@ -25,16 +25,10 @@ pub type Section {
   claim is_stacked(@at_right) and is_stacked(@near_right)
   claim has_same_courses(@at_left, @near_left) and has_same_courses(@at_left, @near_right)
   claim has_same_courses(@at_left, @at_right)
-  claim every i in 0..@at_left.size {
-    if is_wedge(@at_left[i], :left) {
-      @near_right[i].thickness() == 0 and @at_right[i].thickness() == 0
-    }
-  }
-  claim every i in 0..@at_left.size {
-    if is_wedge(@at_left[i], :right) {
-      @near_left[i].thickness() == 0 and @at_left[i].thickness() == 0
-    }
-  }
+  claim lacks_wedges(@near_right, :left) and lacks_wedges(@at_right, :left)
+  claim lacks_wedges(@near_left, :right) and lacks_wedges(@at_left, :right)
+  claim stays_between(@near_left, @at_left, @at_right)
+  claim stays_between(@near_right, @at_left, @at_right)
 
 pub fn Section.new(survey: Survey) -> Section {
   claim result.distance_cm == survey.distance_cm
@@ -56,8 +50,8 @@ pub fn Section.new(survey: Survey) -> Section {
     margin_cm,
     left_surface_cm: survey.left.surface_cm,
     right_surface_cm: survey.right.surface_cm,
-    near_left: pinch_out(blend(at_left, at_right, margin_cm, distance_cm), :right),
-    near_right: pinch_out(blend(at_right, at_left, margin_cm, distance_cm), :left),
+    near_left: pinch_out(blend(at_left, at_right, margin_cm, distance_cm), at_left, :right),
+    near_right: pinch_out(blend(at_right, at_left, margin_cm, distance_cm), at_right, :left),
     at_left,
     at_right,
   }
@@ -85,13 +79,11 @@ pub fn Section.slices_at(self, offset_cm: Int) -> List<Slice> {
   claim is_stacked(result) and has_same_courses(result, @at_left)
   claim if offset_cm == 0 { result == @at_left }
   claim if offset_cm == @distance_cm { result == @at_right }
-  claim every slice in result {
-    if is_wedge(slice, :left) and offset_cm >= @tip(:left) { slice.thickness() == 0 }
-  }
+  claim if offset_cm >= @tip(:left) { lacks_wedges(result, :left) }
+  claim if offset_cm <= @tip(:right) { lacks_wedges(result, :right) }
 
-  claim every slice in result {
-    if is_wedge(slice, :right) and offset_cm <= @tip(:right) { slice.thickness() == 0 }
-  }
+  // Nobody is told that the rock is shallower, or the clay deeper, than either hole found it.
+  claim stays_between(result, @at_left, @at_right)
 
   (first_bend, second_bend) = (@tip(:right), @tip(:left))
   if offset_cm <= first_bend {

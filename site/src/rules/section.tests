@@ -27,7 +27,7 @@ test "a lens tapers to nothing, without moving the beds further down" {
   expect bases_at(section, 42_00) == [300, 300, 600, 900]
 }
 
-test "a thin bed beside a thick wedge doesn't swell to fill its place" {
+test "a wedge gives its place to the bed that has it in the other hole" {
   section = Section(
     survey_of(
       [layer(20, :peat), layer(1020, :sand), layer(2000, :clay)],
@@ -35,7 +35,7 @@ test "a thin bed beside a thick wedge doesn't swell to fill its place" {
     )
   )
 
-  expect bases_at(section, section.tip(:left)) == [24, 24, 2000]
+  expect bases_at(section, section.tip(:left)) == [20, 20, 2000]
 }
 
 test "holes with nothing in common meet in two wedges" {
@@ -56,4 +56,26 @@ test "a column is never deeper than the deeper hole" (sketch: Sketch, step: u8) 
   survey = sketch.survey()
   bases = bases_at(Section(survey), 60_00 * Int(step) / 255)
   expect bases.all(base => base <= max(survey.left.log.depth(), survey.right.log.depth()))
+}
+
+test "rock that's at one depth in both holes doesn't rise where the soil over it changes" {
+  rock = layer(3000, :graywacke)
+  for right in [[layer(1000, :gravel), rock], [layer(1000, :fill), rock]] {
+    section = Section(survey_of([layer(200, :fill), layer(1000, :clay), rock], right))
+    for offset_cm in 0..=60_00 by 6_00 {
+      expect section.slices_at(offset_cm).last()?.top_cm == 1000
+    }
+  }
+}
+
+test "a boundary stays straight under wedges from both holes" {
+  section = Section(
+    survey_of(
+      [layer(1000, :clay), layer(3000, :graywacke)],
+      [layer(500, :gravel), layer(3000, :graywacke)],
+    )
+  )
+
+  expect bases_at(section, 18_00) == [850, 850, 3000]
+  expect bases_at(section, 42_00) == [0, 650, 3000]
 }
