@@ -71,7 +71,7 @@ main { display: grid; gap: 16px; grid-template-columns: minmax(0, 1fr) }
   .canvas { flex: 1; display: flex; container-type: size }
 
   /* The drawing has to fill its element exactly, for the pointer's position to be right. */
-  #section { width: min(100cqw, 100cqh * 940 / 620) }
+  #section { width: min(100cqw, 100cqh * var(--aspect)) }
 }
 
 .swatch { flex: none; width: 24px; height: 24px }

@@ -21,8 +21,10 @@ pub fn lens_survey() -> Survey {
   Survey(a, b, 100_00)
 }
 
+// The window's size makes the drawing 940 by 620, which gives round numbers.
 pub fn open_with(survey: Survey) -> BrowserTab {
   tab = open_blank_tab()
+  tab.resize(1524, 832)
   tab.store(:local, "survey", json.encode(survey))
   tab.visit("/")
   tab

@@ -8,6 +8,7 @@ import ./shapes { Shape }
 pub view Bed(shape: Shape, index: Size, frame: Frame) {
   <g
     class="bed"
+    role="presentation"
     class.wedge={shape.course is :tapers(_, _)}
     on.click={selection.choose(shape.course)}
   >

@@ -16,8 +16,8 @@ pub fn of(shapes: [Shape]) -> Lines {
         lines.real.add("M{point(from.x, from.top_y)} {point(to.x, to.top_y)}")
       }
 
-      below = shapes[index + 1..].first_where(other => is_present(other, rib))
-      is_real = below is some(next) and not are_branches(shape.course, next.course)
+      below = shapes[index + 1..].first_where(other => is_present(other, rib))?.course
+      is_real = below is some(next) and not are_branches(shape.course, next)
       edit path = if is_real { lines.real } else { lines.dashed }
       path.add("M{point(from.x, from.base_y)} {point(to.x, to.base_y)}")
     }

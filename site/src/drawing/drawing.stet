@@ -10,21 +10,22 @@ import ./hatches { Patterns }
 import ./holes { Hole }
 import ./marks { Marks }
 import ./probe_column { ProbeColumn }
+import ./room
 import ./shapes
 
-const narrow_screen = "(max-width: 640px)"
-
-var is_narrow = Window.matches_media(narrow_screen)
+// The drawing is laid out for the window, so that its words stay at a size that can be read.
+var window_size = Window.size()
 
 task follow_window {
   loop {
     await Window.wait_for(["resize"])
-    @is_narrow = Window.matches_media(narrow_screen)
+    @window_size = Window.size()
   }
 }
 
+// Clicks in the drawing are a shortcut. The inspector and the tabs do the same for a keyboard.
 pub view Drawing() {
-  live frame = Frame(workspace.survey, @is_narrow)
+  live frame = Frame(workspace.survey, room.in_window(@window_size.0, @window_size.1))
   live beds = shapes.of(workspace.survey, workspace.section, @frame)
 
   // Where the probe has been dragged to, which may be past a hole.
@@ -44,6 +45,7 @@ pub view Drawing() {
   <svg
     id="section"
     viewBox="0 0 {@frame.width} {@frame.height}"
+    style.--aspect={@frame.width / @frame.height}
     font-family="system-ui, sans-serif"
     role="group"
     aria-label="Cross section"
@@ -54,6 +56,7 @@ pub view Drawing() {
     <defs><Patterns/></defs>
     <rect
       class="paper"
+      role="presentation"
       width={@frame.width}
       height={@frame.height}
       fill="#fffdf7"
@@ -64,7 +67,28 @@ pub view Drawing() {
     <Contacts shapes={@beds}/>
     <Hole hole={workspace.survey.left} side={:left} frame={@frame}/>
     <Hole hole={workspace.survey.right} side={:right} frame={@frame}/>
-    <ProbeColumn column={probe.ground} frame={@frame} on.grab={grab_probe()}/>
+    if workspace.survey.is_blank() {
+      <EmptyGround frame={@frame}/>
+    } else {
+      <ProbeColumn column={probe.ground} frame={@frame} on.grab={grab_probe()}/>
+    }
     <Marks shapes={@beds} frame={@frame}/>
   </svg>
+}
+
+view EmptyGround(frame: Frame) {
+  (left_y, right_y) =
+    (frame.y(workspace.survey.left.surface_cm), frame.y(workspace.survey.right.surface_cm))
+
+  <path d="M{frame.left_x} {left_y}L{frame.right_x} {right_y}" stroke="currentColor"/>
+  <text
+    x={(frame.left_x + frame.right_x) / 2.0}
+    y={frame.height / 2.0}
+    text-anchor="middle"
+    font-size="15"
+    fill="currentColor"
+    opacity="0.72"
+  >
+    "Nothing has been logged yet."
+  </text>
 }

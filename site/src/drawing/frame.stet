@@ -1,6 +1,7 @@
 // Where things go in the drawing.
 import ../rules/decisions { Side }
 import ../rules/survey { Survey }
+import ./room { Room }
 
 pub const hole_width = 30.0
 const top_margin = 74.0
@@ -19,26 +20,20 @@ pub data Frame {
 }
 
 // A phone has no room for the layers' names beside the holes.
-pub fn Frame.new(survey: Survey, is_narrow: Bool) -> Frame {
+pub fn Frame.new(survey: Survey, room: Room) -> Frame {
   (left, right) = (survey.left, survey.right)
   highest_cm = max(left.surface_cm, right.surface_cm)
   deepest = min(left.surface_cm - left.log.depth(), right.surface_cm - right.log.depth())
-  is_blank = left.log.size() == 0 and right.log.size() == 0
-  (width, height, left_x, right_x) = if is_narrow {
-    (400.0, 500.0, 106.0, 330.0)
-  } else {
-    (940.0, 620.0, 226.0, 756.0)
-  }
-
+  (left_margin, right_margin) = if room.is_phone { (106.0, 70.0) } else { (226.0, 184.0) }
   Frame {
-    width,
-    height,
-    left_x,
-    right_x,
-    has_labels: not is_narrow,
+    width: F64(room.width),
+    height: F64(room.height),
+    left_x: left_margin,
+    right_x: F64(room.width) - right_margin,
+    has_labels: not room.is_phone,
     distance_cm: survey.distance_cm,
     highest_cm,
-    lowest_cm: if is_blank { deepest - 10_00 } else { deepest },
+    lowest_cm: if survey.is_blank() { deepest - 10_00 } else { deepest },
   }
 }
 

@@ -46,7 +46,7 @@ view LoggedLayer(hole: Borehole, side: Side, index: Size, frame: Frame) {
 
   (edge_x, outward) = if side == :left { (x, -1.0) } else { (x + hole_width, 1.0) }
 
-  <g class="layer" on.click={selection.click_layer(side, index)}>
+  <g class="layer" role="presentation" on.click={selection.click_layer(side, index)}>
     <title>"{material.description()}, {words.depths(hole.log, index)}"</title>
     <Block material={material} x={x} y={top_y} width={hole_width} height={height}/>
     <g fill="currentColor" text-anchor={anchor(side)}>

@@ -73,6 +73,7 @@ view CutMark(link: Link, frame: Frame) {
     <g
       transform="translate({x} {y})"
       pointer-events="all"
+      role="presentation"
       on.click={selection.choose(:connects(link))}
     >
       <circle r="9" fill={paper}/>

@@ -45,7 +45,6 @@ test "a point beyond the holes is refused" {
 
 test "the column follows a drag, stops at a hole, and stays where it's let go" {
   tab = open_with(lens_survey())
-  tab.resize(1440, 900)
   drawing = css("#section")
   tab.point_at(drawing, 557.25, 17.0)
   tab.pointer_down()

@@ -40,6 +40,11 @@ view LayerPicker(side: Side) {
 
 fn advice() -> Text {
   for side in Side.all {
+    hole = workspace.survey.hole(side)
+    if hole.log.size() == 0 { return "Enter the layers of {hole.name} in its Log tab." }
+  }
+
+  for side in Side.all {
     index = selection.layer(side) else continue
     other = workspace.survey.hole(side.other()).name
     if workspace.section.has(:tapers(side, index)) {

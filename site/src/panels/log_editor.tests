@@ -21,12 +21,14 @@ fn depths(tab: BrowserTab) -> List<Text> { tab.texts(css(".hole-left .depth")) }
 test "two holes are entered from nothing, and joined" {
   tab = open_with(examples.blank())
   expect tab.is_visible("There are no layers to connect yet.")
+  expect tab.is_visible("Nothing has been logged yet.")
   tab.click("Log BH-1")
   enter(tab, "Name", " Fatih ")
   enter(tab, "Surface height (m)", "-1,25")
   add_layer(tab, "3,07", "Clay")
   add_layer(tab, "8", "Sand")
   expect depths(tab) == ["3.07", "8.00"] and tab.count(css(".wedge")) == 2
+  expect tab.is_visible("Enter the layers of BH-2 in its Log tab.")
   tab.click("Log BH-2")
   enter(tab, "Holes apart (m)", "40")
   add_layer(tab, "6", "Sand")

@@ -42,6 +42,8 @@ pub fn Survey.hole(self, side: Side) -> read Borehole {
   if side == :left { @left } else { @right }
 }
 
+pub fn Survey.is_blank(self) -> Bool { @left.log.size() == 0 and @right.log.size() == 0 }
+
 pub fn Survey.has_layers_of(self, link: Link) -> Bool {
   link.left < @left.log.size() and link.right < @right.log.size()
 }
