@@ -1,4 +1,4 @@
-// Every bed of the section from the ground down, followed by the connections that were cut.
+// Every bed of the section from the ground down, with the connections that were cut.
 import fields
 import extra/data_table
 import ../rules/courses { Course }
@@ -26,12 +26,26 @@ fn Ends.at(self, side: Side) -> Size? {
 
 fn Ends.link(self) -> Link? { Link { left: try @left, right: try @right } }
 
+fn Ends.is_above(self, link: Link) -> Bool {
+  Side.all.any(side => @at(side) is some(layer) and layer < link.at(side))
+}
+
 fn Ends.id(self) -> Text { "{@left else -1} {@right else -1}" }
+
+// A cut is listed where its bed was, so that its button stays at hand to take it back.
+fn listed(beds: [Course], cuts: [Link]) -> List<Ends> {
+  var rows = beds.map(Ends.of)
+  for cut in cuts {
+    index = rows.find_where(row => not row.is_above(cut))
+    rows.insert(index else rows.size, Ends.of(:connects(cut)))
+  }
+
+  rows
+}
 
 pub view Connections() {
   live survey = workspace.survey
-  live rows = workspace.section.courses().map(Ends.of)
-    + @survey.decisions.cuts.map(cut => Ends.of(:connects(cut)))
+  live rows = listed(workspace.section.courses(), @survey.decisions.cuts)
   live columns = [
     data_table.column("left", @survey.left.name, has_data: false),
     data_table.column("right", @survey.right.name, has_data: false),

@@ -43,3 +43,13 @@ test "each movement of a slider is one step to undo" {
   tab.click("Undo")
   expect tab.value("Reach of tapering layers") == "70" and tab.is_disabled("Undo")
 }
+
+test "a cut keeps its place in the list, so a second press takes it back" {
+  tab = open_with(lens_survey())
+  for row in [1, 3, 4] {
+    decide(tab, row, "cut")
+    expect tab.count(css(".cut-mark")) == 1
+    decide(tab, row, "cut")
+    expect tab.count(css(".cut-mark")) == 0
+  }
+}
