@@ -1,0 +1,15 @@
+import test_tabs { css }
+import ./pages { open_with }
+import ./rules/borehole { max_layers }
+import ./rules/helpers { layer, survey_of }
+
+with test_tabs
+
+// Every pair of these layers is a candidate, which is the most work that a suggestion can be.
+test "two full logs of like layers are joined" {
+  set_time_limit(120s)
+  layers = List.filled_by(max_layers, index => layer((index + 1) * 5, :clay))
+  tab = open_with(survey_of(layers, layers))
+  tab.type("Weight of position", "0")
+  expect tab.count(css(".bed")) == max_layers and tab.count(css(".wedge")) == 0
+}
