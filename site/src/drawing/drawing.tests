@@ -1,5 +1,8 @@
 import test_tabs { css }
 import ../pages { lens_survey, open_with }
+import ../rules/helpers { layer, survey_of }
+import ../rules/soil { Color, Soil }
+import ../rules/survey { Survey }
 
 with test_tabs
 
@@ -30,4 +33,30 @@ test "the seam of a split and the end of the drilling are dashed, since they are
       "M491.0,549.0 597.0,559.0",
       "M597.0,559.0 756.0,574.0",
     ].join("")
+}
+
+test "each layer is drawn in its hole at its recorded height and thickness" {
+  tab = open_with(lens_survey())
+  for (side, number, top, height) in [
+    ("left", 2, "174", "100"), ("left", 4, "374", "150"), ("right", 1, "124", "350"),
+  ] {
+    block = css(".hole-{side} .layer:nth-of-type({number + 1}) > rect[stroke]")
+    expect tab.attribute(block, "y") == top and tab.attribute(block, "height") == height
+  }
+}
+
+test "a wedge from the right ends short of the left hole" {
+  survey = lens_survey()
+  tab = open_with(Survey(survey.right, survey.left, survey.distance_cm))
+  expect tab.attribute(css(".bed.wedge .outline"), "points")
+    == "385.0,284.0 491.0,248.0 597.0,211.5 756.0,174.0 756.0,274.0 597.0,281.5 491.0,283.0 385.0,284.0"
+}
+
+test "a bed changes from one hole's description to the other's" {
+  tab = open_with(survey_of([layer(500, :clay, :gray)], [layer(500, :silty_clay, :green_gray)]))
+  expect tab.attribute(css("stop:first-child"), "stop-color") == Color.gray.paint
+  expect tab.attribute(css("stop:last-child"), "stop-color") == Color.green_gray.paint
+  expect tab.attribute(css(".bed g > :first-child"), "fill") == "url(#hatch-{Int(Soil.clay.hatch)})"
+  expect tab.attribute(css(".bed g > :last-child"), "fill")
+    == "url(#hatch-{Int(Soil.silty_clay.hatch)})"
 }

@@ -53,3 +53,16 @@ test "a cut keeps its place in the list, so a second press takes it back" {
     expect tab.count(css(".cut-mark")) == 0
   }
 }
+
+test "a slider that's dragged through several values is undone at once" {
+  tab = open_with(lens_survey())
+  slider = "Least match to suggest"
+  width = tab.bounding_box(slider).width
+  tab.point_at(slider, 0.55 * width, 8.0)
+  tab.pointer_down()
+  for share in [0.7, 0.8, 1.0] { tab.point_at(slider, share * width, 8.0) }
+  expect tab.texts(css(".score-mark")) == ["100%"]
+  tab.pointer_up()
+  tab.click("Undo")
+  expect tab.value(slider) == "55" and tab.is_disabled("Undo")
+}

@@ -37,7 +37,12 @@ pub fn Log.top(self, index: Size) -> Int {
 
 pub fn Log.base(self, index: Size) -> Int { @layers[index].base_cm }
 
-pub fn Log.thickness(self, index: Size) -> Int { @base(index) - @top(index) }
+pub fn Log.thickness(self, index: Size) -> Int {
+  claim result > 0
+  claim result == @layers[index].base_cm - (if index > 0 { @layers[index - 1].base_cm } else { 0 })
+
+  @base(index) - @top(index)
+}
 
 pub fn Log.material(self, index: Size) -> Material { @layers[index].material }
 

@@ -39,6 +39,7 @@ pub fn Section.new(survey: Survey) -> Section {
   }
 
   claim every link in suggest.connections(survey) { result.has(:connects(link)) }
+  claim every pin in survey.decisions.pins { result.has(:connects(pin)) }
 
   order = courses.in_order(survey, suggest.connections(survey))
   at_left = slices.in_hole(order, :left, survey.left.log, survey.right.log)

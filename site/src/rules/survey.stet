@@ -50,12 +50,17 @@ pub fn Survey.has_layers_of(self, link: Link) -> Bool {
 
 pub fn Survey.pin(edit self, link: Link) {
   require @has_layers_of(link)
+  claim fails == (old @decisions.pins).any(pin => pin.crosses(link))
+  claim fails or @decisions.pins.has(link)
+  claim every pin in old @decisions.pins { @decisions.pins.has(pin) }
 
   @decisions.pin(link)
 }
 
 pub fn Survey.cut(edit self, link: Link) {
   require @has_layers_of(link)
+  claim @decisions.cuts.has(link)
+  claim every pin in old @decisions.pins { pin == link or @decisions.pins.has(pin) }
 
   @decisions.cut(link)
 }
