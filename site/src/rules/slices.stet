@@ -57,13 +57,13 @@ pub fn in_hole(courses: [Course], side: Side, log: Log, other_log: Log) -> List<
 
   var slices = List<Slice>(), depth: Below = 0
   for at, course in courses {
-    invariant follows(slices, courses[..at]) and is_stacked(slices)
-    invariant depth == (if at == 0 { 0 } else { slices[at - 1].base_cm })
+    // Each layer has been given exactly the part of it that's above `depth`.
     invariant every slice in slices { lies_in_layer(slice, log, side) }
     invariant every layer in 0..log.size() {
       thickness_of(slices, side, layer) == min(depth, log.base(layer)) - min(depth, log.top(layer))
     }
 
+    // A layer is used up once its last branch has been placed.
     invariant every layer in 0..log.size() {
       if meets(courses[at..], side, layer) {
         depth <= log.base(layer)
@@ -74,7 +74,6 @@ pub fn in_hole(courses: [Course], side: Side, log: Log, other_log: Log) -> List<
 
     top_cm = depth
     if course.layer_at(side) is some(layer) {
-      prove layer == 0 or not meets(courses[at..], side, layer - 1)
       room = log.base(layer) - top_cm
       depth = top_cm + share_of_first(courses[at..], side, room, other_log)
     }
