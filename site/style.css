@@ -56,12 +56,14 @@ html { background: light-dark(#f3eee3, #161412) }
 
 main { display: grid; gap: 16px; grid-template-columns: minmax(0, 1fr) }
 
-.side-panel { --background: var(--paper); display: flex; flex-direction: column; min-height: 0 }
+.side-panel { display: flex; flex-direction: column; min-height: 0 }
 .side-panel [role="tablist"] { flex: none; padding: 4px 16px 0 }
 .side-panel [role="tabpanel"] { padding: 12px 16px 16px; overflow-y: auto }
 .side-panel [role="tabpanel"] > * + :not(dialog) { margin-top: 14px }
 .side-panel h2 { font-size: 1.1rem; margin: 0 }
 .side-panel :is(td, th) { padding: 4px 6px }
+.side-panel tr { --row-background: var(--paper) }
+.side-panel th { background: var(--paper) }
 
 /* On a wide screen the page fits the window, so the section stays in view while a log is edited. */
 @media screen and (min-width: 1100px) {

@@ -54,7 +54,7 @@ view Figures(column: Column) {
     <div><dt>"Ground height"</dt><dd>"{meters.show(column.surface_cm)} m"</dd></div>
     <div><dt>"Soft or loose soil"</dt><dd>"{meters.show(column.soft_thickness())} m"</dd></div>
     <div>
-      <dt>"Depth to rock"</dt>
+      <dt>"Depth to first rock"</dt>
       <dd>
         if column.depth_to_rock() is some(depth) { "{meters.show(depth)} m" } else { "Not reached" }
       </dd>
