@@ -93,7 +93,9 @@ main { display: grid; gap: 16px; grid-template-columns: minmax(0, 1fr) }
 .slider input { flex: 1; min-width: 0 }
 .slider .number { flex: 0 0 2.8em; text-align: end }
 
-#section .probe { cursor: ew-resize; touch-action: none }
+/* A finger that moves sideways drags the column. Chromium ignores this on the parts of an SVG. */
+#section { touch-action: pan-y pinch-zoom }
+#section .probe { cursor: ew-resize }
 
 .point-picker { display: grid; grid-template-columns: 10em minmax(0, 1fr); align-items: end; gap: 16px }
 

@@ -20,6 +20,9 @@ test "the holes and the scales are labeled" {
   expect tab.texts(css(".hole-right .depth")) == ["7.00", "9.00"]
   expect tab.texts(css(".height-tick")) == ["-4", "-2", "0", "2", "4"]
   expect tab.texts(css(".offset-tick")) == ["0 m", "20 m", "40 m", "60 m", "80 m", "100 m"]
+  expect tab.attribute(css(".height-tick", text: "-4"), "y") == "528"
+  expect tab.attribute(css(".offset-tick", text: "40 m"), "x") == "438"
+  expect tab.texts(css(".hole > g:first-child text")) == ["A", "5.00 m", "B", "4.00 m"]
   expect tab.is_visible("Vertical scale ×9.4")
 }
 

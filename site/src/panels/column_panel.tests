@@ -57,3 +57,13 @@ test "the column follows a drag, stops at a hole, and stays where it's let go" {
   // A pixel is about 20 cm here.
   expect ((tab.value("Meters from A").to_float() else 0.0) - 20.0).abs() <= 0.2
 }
+
+test "a finger drags the column, and a touch that's interrupted lets go of it" {
+  tab = open_with(lens_survey())
+  drawing = css("#section")
+  tab.finger_down(drawing, 557.0, 17.0)
+  for x in [500.0, 300.0, 100.0] { tab.finger_move(drawing, x, 17.0) }
+  tab.cancel_touch()
+  for x in [100.0, 400.0, 700.0] { tab.point_at(drawing, x, 40.0) }
+  expect tab.value("Meters from A") == "0.00"
+}

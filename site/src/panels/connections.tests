@@ -1,5 +1,6 @@
 import test_tabs { BrowserTab, css }
 import ../pages { lens_survey, open_with, verdict }
+import ../rules/helpers { layer, survey_of }
 
 with test_tabs
 
@@ -65,4 +66,17 @@ test "a slider that's dragged through several values is undone at once" {
   tab.pointer_up()
   tab.click("Undo")
   expect tab.value(slider) == "55" and tab.is_disabled("Undo")
+}
+
+test "the weight of position decides whether a bed that's far out of line is connected" {
+  tab = open_with(
+    survey_of(
+      [layer(100, :sand), layer(2000, :peat)],
+      [layer(1900, :graywacke), layer(2000, :sand)],
+    )
+  )
+
+  expect tab.count(css(".match")) == 0
+  tab.type("Weight of position", "30")
+  expect tab.texts(css(".match")) == ["70%"]
 }

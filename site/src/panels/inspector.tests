@@ -1,5 +1,6 @@
 import test_tabs { css, open_tab }
 import ../pages { click_layer, inspector_button, lens_survey, open_with, verdict }
+import ../rules/helpers { layer, survey_of }
 
 with test_tabs
 
@@ -66,4 +67,35 @@ test "decisions can be undone and redone, but not over another tab's work" {
   click_layer(other, "right", 2)
   other.click(inspector_button("pin"))
   expect tab.count(css(".pin-mark")) == 2 and tab.is_disabled("Undo")
+}
+
+test "each part of a score is under its own heading" {
+  tab = open_with(
+    survey_of(
+      [layer(400, :clay, :gray, :soft)],
+      [layer(200, :fill), layer(800, :silty_clay, :dark_gray, :firm)],
+    )
+  )
+
+  click_layer(tab, "left", 1)
+  click_layer(tab, "right", 2)
+  expect tab.texts(css(".scores :is(dt, dd)")).join(" ")
+    == "Soil 88 Color 70 Firmness 65 Position 80"
+}
+
+test "a pair that isn't connected is shown by a line between the middles of its layers" {
+  tab = open_with(lens_survey())
+  click_layer(tab, "left", 2)
+  click_layer(tab, "right", 1)
+  expect tab.attribute(css(".proposed"), "d") == "M226 224L756 299"
+}
+
+test "a chosen layer is let go when another tab removes it" {
+  tab = open_with(lens_survey())
+  click_layer(tab, "left", 4)
+  click_layer(tab, "right", 2)
+  other = open_tab("/")
+  other.click("Log A")
+  other.click("Remove layer 4")
+  expect tab.value("Layer in A") == "" and tab.count(css(".hole-left .layer")) == 3
 }

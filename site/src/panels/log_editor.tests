@@ -125,3 +125,16 @@ test "a pasted log replaces the old one only once it can all be read" {
   tab.click("Undo")
   expect tab.count(css(".pin-mark")) == 1
 }
+
+test "a correction goes to the hole whose tab is open" {
+  tab = open_with(lens_survey())
+  tab.click("Log B")
+  tab.type("Soil of layer 1", "Sand")
+  tab.type("Color of layer 1", "Beige")
+  tab.type("Firmness of layer 1", "Very loose")
+  enter(tab, "Base of layer 1", "6.5")
+  enter(tab, "Surface height (m)", "3")
+  expect tab.is_visible("Very loose, beige") and tab.is_visible("3.00 m")
+  expect tab.texts(css(".hole .soil")) == ["Clay", "Sand", "Clay", "Graywacke", "Sand", "Graywacke"]
+  expect tab.texts(css(".hole-right .depth")) == ["6.50", "9.00"]
+}
