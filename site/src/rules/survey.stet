@@ -65,7 +65,11 @@ pub fn Survey.cut(edit self, link: Link) {
   @decisions.cut(link)
 }
 
-pub fn Survey.release(edit self, link: Link) { @decisions.release(link) }
+pub fn Survey.release(edit self, link: Link) {
+  claim every pin in old @decisions.pins { pin == link or @decisions.pins.has(pin) }
+
+  @decisions.release(link)
+}
 
 pub fn Survey.release_all(edit self) { @decisions = Decisions() }
 
