@@ -2,6 +2,7 @@ import test_tabs { BrowserTab, css, open_tab }
 import ./examples { Example }
 import ./pages { lens_survey, open_with }
 import ./rules/decisions { Link }
+import ./rules/helpers { uneven_survey }
 
 with test_tabs
 
@@ -43,6 +44,16 @@ test "the column is saved as it's shown" {
   expect name == "A to B column at 80.00 m.csv"
   expect text.lines()[1..]
     == ["6.80,Silty clay,Gray,Firm,0.00,6.80,-2.60", "9.00,Graywacke,Gray,Hard,6.80,2.20,-4.80"]
+}
+
+test "the saved files have the rock that only one hole met at its logged depth" {
+  tab = open_with(uneven_survey())
+  tab.click("Column")
+  tab.type("Point, in centimeters", "1800")
+  (_, column) = save(tab, "Column, as CSV")
+  expect column.lines()[4] == "26.00,Weathered rock,Brown,Stiff,22.00,4.00,-21.00"
+  (_, drawing) = save(tab, "Drawing, as SVG")
+  expect drawing.contains(`points="226.0,349.0 385.0,349.0 `)
 }
 
 test "the saved drawing stands by itself" {

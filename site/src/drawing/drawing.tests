@@ -1,6 +1,6 @@
 import test_tabs { css }
 import ../pages { lens_survey, open_with }
-import ../rules/helpers { layer, survey_of }
+import ../rules/helpers { layer, survey_of, uneven_survey }
 import ../rules/soil { Color, Soil }
 import ../rules/survey { Survey }
 
@@ -62,4 +62,17 @@ test "a bed changes from one hole's description to the other's" {
   expect tab.attribute(css(".bed g > :first-child"), "fill") == "url(#hatch-{Int(Soil.clay.hatch)})"
   expect tab.attribute(css(".bed g > :last-child"), "fill")
     == "url(#hatch-{Int(Soil.silty_clay.hatch)})"
+}
+
+// Here a meter of height is 12.5 units. The base passes the three tops at 38.61, 28.91 and 24.06 m.
+test "the tops of layers below the stop run level until they meet the base" {
+  tab = open_with(uneven_survey())
+  for (bed, top_y, tip_x) in [(2, 249.0, 567.0), (3, 349.0, 481.4), (4, 399.0, 438.6)] {
+    points = (tab.attribute(css("#paint-{bed} + .outline"), "points") else "").split(' ').list()
+    tops = points[..points.size / 2].map(it => it.split(',').list().filter_map(n => n.to_float()))
+    expect tops.all(top => top[1] == top_y)
+    expect tops[0][0] == 226.0 and tops[tops.size - 1][0] == tip_x
+  }
+
+  expect tab.count(css(".connections em", text: "tapers out")) == 3
 }

@@ -1,5 +1,6 @@
 import test_tabs { css, role }
 import ../pages { lens_survey, open_with, rows }
+import ../rules/helpers { uneven_survey }
 
 with test_tabs
 
@@ -30,6 +31,15 @@ test "past the lens, the clay is one layer again" {
     "Hard gray graywacke as in B | 6.80 | 9.00 | 2.20",
   ]
   expect tab.texts(css(".figures dd")) == ["4.20 m", "0.00 m", "6.80 m"]
+}
+
+test "rock that only the deeper hole met is at its logged depth, or isn't reached" {
+  tab = open_with(uneven_survey())
+  tab.click("Column")
+  tab.type("Point, in centimeters", "1800")
+  expect tab.texts(css(".figures dd")) == ["5.00 m", "14.00 m", "22.00 m"]
+  tab.type("Point, in centimeters", "3000")
+  expect tab.texts(css(".figures dd")) == ["5.00 m", "14.00 m", "Not reached"]
 }
 
 test "a point beyond the holes is refused" {

@@ -1,4 +1,5 @@
-import ./helpers { Sketch, layer, survey_of }
+import ../examples { Example }
+import ./helpers { Sketch, layer, mirrored, survey_of, uneven_survey }
 
 fn summary(survey: Survey, offset_cm: Int) -> List<Text> {
   at(survey, Section(survey), offset_cm).rows
@@ -44,4 +45,58 @@ test "a column has no gaps and no empty rows" (sketch: Sketch, step: u8) {
     expect row.top_cm == depth and row.thickness() > 0
     depth = row.base_cm
   }
+}
+
+test "layers below the other hole's stop keep their depths, until the base cuts them off" {
+  for (offset_cm, under_fill) in [
+    (18_00, "200-1400 clay, 1400-2200 sand, 2200-2600 weathered_rock, 2600-3100 graywacke"),
+    (30_00, "200-1400 clay, 1400-2110 sand"),
+    (40_00, "200-1285 clay"),
+    (54_00, "200-1040 clay"),
+  ] {
+    expected = "0-200 fill, {under_fill}"
+    expect summary(uneven_survey(), offset_cm).join(", ") == expected
+    expect summary(mirrored(uneven_survey()), 60_00 - offset_cm).join(", ") == expected
+  }
+}
+
+test "rock keeps its depth where the other hole stopped in the sand just over it" {
+  expect summary(uneven_survey(14_00, [layer(20_00, :sand, :yellow)]), 30_00) == [
+    "0-200 fill",
+    "200-1400 clay",
+    "1400-2200 sand",
+    "2200-2600 weathered_rock",
+    "2600-2730 graywacke",
+  ]
+}
+
+test "nothing below the stop rises where the other hole ends in a layer that tapers" {
+  survey = uneven_survey(9_00, [layer(10_00, :gravel, firmness: :stiff)])
+  section = Section(survey)
+  expect section.has(:tapers(:right, 2))
+  for offset_cm in 0..=60_00 {
+    for row in at(survey, section, offset_cm).rows {
+      match row.material.soil {
+        :sand => expect row.top_cm >= 14_00
+        :weathered_rock => expect row.top_cm >= 22_00
+        :graywacke => expect row.top_cm >= 26_00
+        else => {}
+      }
+    }
+  }
+
+  expect at(survey, section, 30_00).depth() == 25_00
+  expect summary(survey, 60_00) == ["0-200 fill", "200-900 clay", "900-1000 gravel"]
+  expect summary(survey, 0) == [
+    "0-200 fill",
+    "200-1400 clay",
+    "1400-2200 sand",
+    "2200-2600 weathered_rock",
+    "2600-4000 graywacke",
+  ]
+}
+
+test "rock that both holes met runs straight between them, though one hole is deeper" {
+  survey = Example.shore.survey()
+  expect at(survey, Section(survey), 50_00).depth_to_rock() == 21_36
 }

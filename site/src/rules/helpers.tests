@@ -24,6 +24,29 @@ pub fn survey_of(left: [Layer], right: [Layer]) -> Survey { Survey(hole(left), h
 
 pub fn link(left: Size, right: Size) -> Link { Link { left, right } }
 
+// A 40 m hole that met rock at 22 m, on the left of one that was stopped early. That one has the
+// same 2 m of fill and the same clay, and then the layers in `under_clay`.
+pub fn uneven_survey(clay_base_cm: Depth = 10_00, under_clay: [Layer] = []) -> Survey {
+  fill = layer(2_00, :fill, :brown, :soft)
+  var deep = hole(
+    [
+      fill,
+      layer(14_00, :clay, :blue_gray, :soft),
+      layer(22_00, :sand, :yellow),
+      layer(26_00, :weathered_rock, :brown, :stiff),
+      layer(40_00, :graywacke, :dark_gray, :hard),
+    ],
+    surface_cm: 5_00,
+  )
+  clay = layer(clay_base_cm, :clay, :blue_gray, :soft)
+  var short = hole([fill, clay].list() + under_clay.list(), surface_cm: 5_00)
+  (deep.name, short.name) = ("A", "B")
+  Survey(deep, short, 60_00)
+}
+
+// The same holes, each on the other side.
+pub fn mirrored(survey: Survey) -> Survey { Survey(survey.right, survey.left, survey.distance_cm) }
+
 // A generated survey, with few enough kinds of layer that many of them match.
 pub data Sketch {
   left: List<SketchedLayer>,
