@@ -2,7 +2,7 @@
 import ./borehole { Borehole, Depth, Height, Layer, Log }
 import ./decisions { Link }
 import ./soil { Color, Firmness, Material, Soil }
-import ./survey { Survey }
+import ./survey { Reach, Survey }
 
 pub fn layer(
   base_cm: Depth,
@@ -68,6 +68,16 @@ pub fn Sketch.survey(self, most_layers: Size = 20) -> Survey {
     if survey.decisions.pin_crossed_by(pin) is none { survey.pin(pin) }
   }
 
+  survey
+}
+
+// A generated survey whose holes may be close enough for the base to be steep.
+pub data Site { sketch: Sketch, extra_cm: u8, reach: Reach }
+
+pub fn Site.survey(self) -> Survey {
+  var survey = @sketch.survey(most_layers: 8)
+  survey.distance_cm = 1_00 + Int(@extra_cm)
+  survey.settings.reach = @reach
   survey
 }
 

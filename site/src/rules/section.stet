@@ -95,3 +95,20 @@ pub fn Section.slices_at(self, offset_cm: Int) -> List<Slice> {
     blend(@near_right, @at_right, offset_cm - second_bend, @margin_cm)
   }
 }
+
+// A layer is below the stop when its top is at least as deep as the other hole was drilled, and
+// neither it nor any layer under it is connected.
+spec fn is_below_stop(survey: Survey, side: Side, layer: Size) -> Bool {
+  survey.hole(side).log.top(layer) >= survey.hole(side.other()).log.depth()
+    and every link in suggest.connections(survey) { link.at(side) < layer }
+}
+
+// Nobody is told that a layer is shallower than it was logged, just because the other hole stopped.
+pub proof fn nothing_rises_to_a_stop(survey: Survey, offset_cm: Int) {
+  require 0 <= offset_cm <= survey.distance_cm
+  claim every slice in Section(survey).slices_at(offset_cm) {
+    if slice.course is :tapers(side, layer) and is_below_stop(survey, side, layer) {
+      slice.thickness() == 0 or slice.top_cm >= survey.hole(side).log.top(layer)
+    }
+  }
+}

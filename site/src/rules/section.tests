@@ -1,4 +1,5 @@
-import ./helpers { Sketch, hole, layer, link, survey_of }
+import ./helpers { Site, Sketch, hole, layer, link, survey_of }
+import ./survey { Reach }
 
 fn bases_at(section: Section, offset_cm: Int) -> List<Int> {
   section.slices_at(offset_cm).map(slice => slice.base_cm)
@@ -78,4 +79,50 @@ test "a boundary stays straight under wedges from both holes" {
 
   expect bases_at(section, 18_00) == [850, 850, 3000]
   expect bases_at(section, 42_00) == [0, 650, 3000]
+}
+
+// The layers of one hole that are below the other's stop, from the top down.
+fn below_stop(survey: Survey, side: Side) -> List<Size> {
+  (log, links) = (survey.hole(side).log, suggest.connections(survey))
+  List.filled_by(log.size(), index => Size(index)).filter(index => {
+    log.top(index) >= survey.hole(side.other()).log.depth()
+      and not links.any(it => it.at(side) >= index)
+  })
+}
+
+test "a layer below the stop is never shallower than logged, and lies on the base" (site: Site) {
+  survey = site.survey()
+  section = Section(survey)
+  for side in Side.all {
+    (log, other) = (survey.hole(side).log, survey.hole(side.other()).log)
+    layers = below_stop(survey, side)
+    first = layers.first() else continue
+    is_exact = suggest.connections(survey)
+      .any(it => it.at(side) == first - 1 and it.at(side.other()) == other.size() - 1)
+    for offset_cm in 0..=survey.distance_cm {
+      var is_under_stop = false
+      for slice in section.slices_at(offset_cm).filter(it => it.thickness() > 0) {
+        if slice.course is :tapers(from, index) and from == side and layers.has(index) {
+          expect slice.top_cm >= log.top(index)
+          if is_exact { expect slice.top_cm == log.top(index) }
+          is_under_stop = true
+        } else {
+          expect not is_under_stop
+        }
+      }
+    }
+  }
+}
+
+// The holes are 60 m apart, and nothing has less than 3 m in which to rise or fall.
+test "no boundary has a sudden step" (sketch: Sketch, reach: Reach) {
+  var survey = sketch.survey(most_layers: 4)
+  survey.settings.reach = reach
+  section = Section(survey)
+  steepest = max(survey.left.log.depth(), survey.right.log.depth()) / 3_00 + 1
+  for offset_cm in section.bends().flat_map(bend => [bend - 1, bend]) {
+    if not 0 <= offset_cm < survey.distance_cm { continue }
+    next = bases_at(section, offset_cm + 1)
+    for bed, base in bases_at(section, offset_cm) { expect (next[bed] - base).abs() <= steepest }
+  }
 }

@@ -1,0 +1,51 @@
+import ../rules/helpers { Site }
+
+// A frame in which a unit is a centimeter, both along and down.
+fn life_size(distance_cm: Int) -> Frame {
+  Frame {
+    width: F64(distance_cm),
+    height: 121.0,
+    left_x: 0.0,
+    right_x: F64(distance_cm),
+    has_labels: false,
+    distance_cm,
+    highest_cm: 0,
+    lowest_cm: -1,
+  }
+}
+
+fn corners(points: Str) -> List<List<F64>> {
+  points.words().list().map(it => it.split(',').list().filter_map(number => number.to_float()))
+}
+
+// The top and the bottom of a polygon at `x`, or none if it doesn't get there.
+fn cut_through(polygon: [List<F64>], x: F64) -> (F64, F64)? {
+  var ys = List<F64>()
+  for index, from in polygon {
+    to = polygon[(index + 1) % polygon.size]
+    if from[0] != to[0] and min(from[0], to[0]) <= x <= max(from[0], to[0]) {
+      ys.push(from[1] + (to[1] - from[1]) * (x - from[0]) / (to[0] - from[0]))
+    }
+  }
+
+  (try ys.min(), try ys.max())
+}
+
+// The ground and a depth are each rounded to the centimeter, both at a corner and in the column. So
+// the two can be up to 2 cm apart.
+test "the drawing and the column agree at every point" (site: Site) {
+  survey = site.survey()
+  (section, frame) = (Section(survey), life_size(survey.distance_cm))
+  outlines = of(survey, section, frame).map(shape => corners(shape.outline()))
+  for offset_cm in 0..=survey.distance_cm {
+    ground_y = frame.y(section.surface_at(offset_cm))
+    for bed, slice in section.slices_at(offset_cm) {
+      if cut_through(outlines[bed], frame.x(offset_cm)) is some((top_y, base_y)) {
+        expect (top_y - ground_y - F64(slice.top_cm)).abs() <= 2.0
+        expect (base_y - ground_y - F64(slice.base_cm)).abs() <= 2.0
+      } else {
+        expect slice.thickness() == 0
+      }
+    }
+  }
+}
