@@ -1,6 +1,7 @@
 // Puts the connections, and the layers that have none, in one order from the ground down.
 import ./borehole { Log }
 import ./decisions { Link, Side }
+import ./stop
 import ./suggest { is_top_down }
 import ./survey { Survey }
 
@@ -58,8 +59,15 @@ pub fn in_order(survey: Survey, links: [Link]) -> List<Course> {
     next = Link { left: link.left + 1, right: link.right + 1 }
   }
 
+  // The layers below a stop go last, since they're deeper than all that the other hole found.
+  below = Link {
+    left: stop.first_below(survey, links, :left),
+    right: stop.first_below(survey, links, :right),
+  }
+
   end = Link { left: survey.left.log.size(), right: survey.right.log.size() }
-  courses.extend(wedges_between(survey, next, end))
+  courses.extend(wedges_between(survey, next, below))
+  courses.extend(wedges_between(survey, below, end))
   courses
 }
 

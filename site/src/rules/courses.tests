@@ -20,3 +20,12 @@ test "a wedge of soil lies over a wedge of rock, whichever hole has the rock" {
   expect in_order(survey_of(rock, clay), []) == [:tapers(:right, 0), :tapers(:left, 0)]
   expect in_order(survey_of(clay, rock), []) == [:tapers(:left, 0), :tapers(:right, 0)]
 }
+
+test "a layer below the stop lies under the other hole's wedges, even if it seems younger" {
+  deep = [layer(500, :clay), layer(900, :sand, firmness: :soft)]
+  short = [layer(400, :clay), layer(500, :limestone)]
+  expect in_order(survey_of(deep, short), [link(0, 0)])[1..]
+    == [:tapers(:right, 1), :tapers(:left, 1)]
+  expect in_order(survey_of(short, deep), [link(0, 0)])[1..]
+    == [:tapers(:left, 1), :tapers(:right, 1)]
+}
