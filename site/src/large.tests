@@ -13,3 +13,14 @@ test "two full logs of like layers are joined" {
   tab.type("Weight of position", "0")
   expect tab.count(css(".bed")) == max_layers and tab.count(css(".wedge")) == 0
 }
+
+test "a full log below the stop of another keeps its depths" {
+  set_time_limit(120s)
+  deep = List.filled_by(max_layers, index => layer((index + 1) * 20_00, :graywacke))
+  short = List.filled_by(max_layers, index => layer((index + 1) * 20, :clay))
+  tab = open_with(survey_of(deep, short))
+  expect tab.count(css(".wedge")) == 2 * max_layers
+  tab.click("Column")
+  tab.type("Point, in centimeters", "1800")
+  expect tab.texts(css(".column td")).last_items(3) == ["1400.00", "1406.00", "6.00"]
+}

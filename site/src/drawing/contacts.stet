@@ -1,6 +1,6 @@
 // The lines between the beds.
 import ../rules/courses { Course }
-import ./shapes { Shape, point }
+import ./shapes { Shape }
 
 // Each is an SVG path. A line is dashed where the ground doesn't change across it: between two
 // branches of one bed, and along the bottom, where the drilling merely stopped.
@@ -13,13 +13,20 @@ pub fn of(shapes: [Shape]) -> Lines {
       if not is_present(shape, rib) { continue }
       (from, to) = (shape.ribs[rib - 1], shape.ribs[rib])
       if not shapes[..index].any(above => is_present(above, rib)) {
-        lines.real.add("M{point(from.x, from.top_y)} {point(to.x, to.top_y)}")
+        lines.real.add("M{from.top().text()} {to.top().text()}")
       }
 
-      below = shapes[index + 1..].first_where(other => is_present(other, rib))?.course
-      is_real = below is some(next) and not are_branches(shape.course, next)
+      below: read Shape? = shapes[index + 1..].first_where(other => is_present(other, rib))
+      is_real = below is some(next) and not are_branches(shape.course, next.course)
+
+      // A contact goes no further than the bed under it.
+      var start = from.base(), end = to.base()
+      if below is some(next) and next.top_corner is some(corner) and from.x < corner.x < to.x {
+        if next.ribs[rib].height() > 0.0 { start = corner } else { end = corner }
+      }
+
       edit path = if is_real { lines.real } else { lines.dashed }
-      path.add("M{point(from.x, from.base_y)} {point(to.x, to.base_y)}")
+      path.add("M{start.text()} {end.text()}")
     }
   }
 

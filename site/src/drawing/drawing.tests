@@ -1,6 +1,6 @@
 import test_tabs { css }
 import ../pages { lens_survey, open_with }
-import ../rules/helpers { layer, survey_of, uneven_survey }
+import ../rules/helpers { layer, mirrored, survey_of, uneven_survey }
 import ../rules/soil { Color, Soil }
 import ../rules/survey { Survey }
 
@@ -67,7 +67,7 @@ test "a bed changes from one hole's description to the other's" {
 // Here a meter of height is 12.5 units. The base passes the three tops at 38.61, 28.91 and 24.06 m.
 test "the tops of layers below the stop run level until they meet the base" {
   tab = open_with(uneven_survey())
-  for (bed, top_y, tip_x) in [(2, 249.0, 567.0), (3, 349.0, 481.4), (4, 399.0, 438.6)] {
+  for (bed, top_y, tip_x) in [(2, 249.0, 567.0), (3, 349.0, 481.4), (4, 399.0, 438.5)] {
     points = (tab.attribute(css("#paint-{bed} + .outline"), "points") else "").split(' ').list()
     tops = points[..points.size / 2].map(it => it.split(',').list().filter_map(n => n.to_float()))
     expect tops.all(top => top[1] == top_y)
@@ -75,4 +75,25 @@ test "the tops of layers below the stop run level until they meet the base" {
   }
 
   expect tab.count(css(".connections em", text: "tapers out")) == 3
+}
+
+test "the contacts of layers below the stop end at the base, which is dotted all the way" {
+  tab = open_with(uneven_survey())
+  contacts = tab.attribute(css(".contacts"), "d") else ""
+  expect contacts.ends_with(
+    [
+      "M226.0,249.0 385.0,249.0M385.0,249.0 491.0,249.0M491.0,249.0 567.0,249.0",
+      "M226.0,349.0 385.0,349.0M385.0,349.0 481.4,349.0",
+      "M226.0,399.0 385.0,399.0M385.0,399.0 438.5,399.0",
+    ].join("")
+  )
+  expect (tab.attribute(css(".seams"), "d") else "").split('M').list()[1..].sorted() == [
+    "226.0,574.0 385.0,461.5",
+    "385.0,461.5 491.0,337.8",
+    "491.0,337.8 597.0,214.0",
+    "597.0,214.0 756.0,199.0",
+  ]
+
+  from_right = open_with(mirrored(uneven_survey())).attribute(css(".contacts"), "d") else ""
+  expect from_right.ends_with("M543.5,399.0 597.0,399.0M597.0,399.0 756.0,399.0")
 }

@@ -2,65 +2,114 @@
 import ../rules/column
 import ../rules/courses { Course }
 import ../rules/section { Section }
+import ../rules/slices { Slice, depth_of }
 import ../rules/soil { Material }
 import ../rules/survey { Survey }
 import ./frame { Frame }
+
+pub data Point { x: F64, y: F64 }
 
 // A bed's top and base at one place along the section.
 pub data Rib { x: F64, top_y: F64, base_y: F64 }
 
 // The ribs are at the left hole, the first bend, the middle, the second bend and the right hole.
-pub data Shape { course: Course, left: Material, right: Material, ribs: List<Rib> }
+// A top or a base has a corner between them where the section's base cuts it off.
+pub data Shape {
+  course: Course,
+  left: Material,
+  right: Material,
+  ribs: List<Rib>,
+  top_corner: Point?,
+  base_corner: Point?,
+}
 
 const middle_rib = 2
 
 pub fn of(survey: Survey, section: Section, frame: Frame) -> List<Shape> {
-  var shapes = section.courses().map(course => Shape {
-    course,
-    left: column.source_of(course, :left).material(survey),
-    right: column.source_of(course, :right).material(survey),
-    ribs: [],
-  })
-
   var offsets = section.bends()
   offsets.insert(middle_rib, section.distance_cm / 2)
-  for offset_cm in offsets {
-    surface_cm = section.surface_at(offset_cm)
-    for index, slice in section.slices_at(offset_cm) {
-      shapes[index].ribs.push(Rib {
-        x: frame.x(offset_cm),
-        top_y: frame.y(surface_cm - slice.top_cm),
-        base_y: frame.y(surface_cm - slice.base_cm),
-      })
+  verticals = offsets.map(offset_cm => Vertical {
+    x: frame.x(offset_cm),
+    surface_cm: section.surface_at(offset_cm),
+    slices: section.slices_at(offset_cm),
+  })
+
+  courses = section.courses()
+  List.filled_by(courses.size, bed => Shape {
+    course: courses[bed],
+    left: column.source_of(courses[bed], :left).material(survey),
+    right: column.source_of(courses[bed], :right).material(survey),
+    ribs: verticals.map(it => it.rib(bed, frame)),
+    top_corner: corner_above(bed, verticals, section, frame),
+    base_corner: corner_above(bed + 1, verticals, section, frame),
+  })
+}
+
+// All the beds, at the place of one rib.
+data Vertical { x: F64, surface_cm: Int, slices: List<Slice> }
+
+fn Vertical.rib(self, bed: Size, frame: Frame) -> Rib {
+  Rib {
+    x: @x,
+    top_y: frame.y(@surface_cm - @slices[bed].top_cm),
+    base_y: frame.y(@surface_cm - @slices[bed].base_cm),
+  }
+}
+
+fn Vertical.depth(self) -> Int { depth_of(@slices) }
+
+// Where a bed's top meets the section's base, if it's below the stop and keeps its depth until
+// then. That's seldom a whole centimeter along, so it's found on the line that's drawn for the
+// base.
+fn corner_above(bed: Size, verticals: [Vertical], section: Section, frame: Frame) -> Point? {
+  stop = try section.stop
+  for rib in 1..verticals.size {
+    (deep, shallow) = if stop.deeper == :left { (rib - 1, rib) } else { (rib, rib - 1) }
+    (from, to) = (verticals[deep], verticals[shallow])
+    top_cm = (try from.slices.get(bed)).top_cm
+    is_cut_off = to.slices[bed].top_cm == to.depth() and to.depth() <= top_cm < from.depth()
+    if top_cm >= stop.top_cm and is_cut_off {
+      share = F64(from.depth() - top_cm) / F64(from.depth() - to.depth())
+      (from_y, to_y) = (frame.y(from.surface_cm - top_cm), frame.y(to.surface_cm - top_cm))
+      return Point { x: from.x + share * (to.x - from.x), y: from_y + share * (to_y - from_y) }
     }
   }
 
-  shapes
+  none
 }
 
 pub fn Rib.height(self) -> F64 { @base_y - @top_y }
 
+pub fn Rib.top(self) -> Point { Point { x: @x, y: @top_y } }
+
+pub fn Rib.base(self) -> Point { Point { x: @x, y: @base_y } }
+
 pub fn Shape.middle(self) -> Rib { @ribs[middle_rib] }
 
-pub fn Shape.outline(self) -> Text { points_round(@ribs[@first_rib()..=@last_rib()]) }
-
-pub fn Shape.left_half(self) -> Text { points_round(@ribs[..=middle_rib]) }
-
-pub fn Shape.right_half(self) -> Text { points_round(@ribs[middle_rib..]) }
-
-// A wedge's outline stops at its tip.
-fn Shape.first_rib(self) -> Size {
-  if @course is :tapers(:right, _) { 1 } else { 0 }
+// A wedge's outline stops at its tip, or sooner where the section's base cuts it off.
+pub fn Shape.outline(self) -> Text {
+  (left_x, right_x) = (@ribs[0].x, @ribs[4].x)
+  match @course {
+    :connects(_) => @points_round(left_x, right_x)
+    :tapers(:left, _) => @points_round(left_x, min(@ribs[3].x, @top_corner?.x else right_x))
+    :tapers(:right, _) => @points_round(max(@ribs[1].x, @top_corner?.x else left_x), right_x)
+  }
 }
 
-fn Shape.last_rib(self) -> Size {
-  if @course is :tapers(:left, _) { 3 } else { 4 }
+pub fn Shape.left_half(self) -> Text { @points_round(@ribs[0].x, @middle().x) }
+
+pub fn Shape.right_half(self) -> Text { @points_round(@middle().x, @ribs[4].x) }
+
+fn Shape.points_round(self, from_x: F64, to_x: F64) -> Text {
+  tops = line_through(@ribs.map(Rib.top), [@top_corner])
+  bases = line_through(@ribs.map(Rib.base), [@top_corner, @base_corner])
+  (tops + bases.reversed()).filter(it => from_x <= it.x <= to_x).map(Point.text).join(" ")
 }
 
-fn points_round(ribs: [Rib]) -> Text {
-  tops = ribs.map(rib => point(rib.x, rib.top_y))
-  bases = ribs.map(rib => point(rib.x, rib.base_y))
-  (tops + bases.reversed()).join(" ")
+fn line_through(take points: List<Point>, corners: [Point?]) -> List<Point> {
+  points.extend(corners.filter_map(corner => corner))
+  points.sort_with((a, b) => a.x < b.x)
+  points
 }
 
-pub fn point(x: F64, y: F64) -> Text { "{x.to_fixed(1)},{y.to_fixed(1)}" }
+pub fn Point.text(self) -> Text { "{@x.to_fixed(1)},{@y.to_fixed(1)}" }

@@ -1,12 +1,14 @@
 import ../rules/helpers { Site }
 
-// A frame in which a unit is a centimeter, both along and down.
-fn life_size(distance_cm: Int) -> Frame {
+// A point is written to a tenth of a unit, which at this scale loses nothing even on a steep base.
+const centimeter = 10_000.0
+
+fn magnified(distance_cm: Int) -> Frame {
   Frame {
-    width: F64(distance_cm),
-    height: 121.0,
+    width: F64(distance_cm) * centimeter,
+    height: 120.0 + centimeter,
     left_x: 0.0,
-    right_x: F64(distance_cm),
+    right_x: F64(distance_cm) * centimeter,
     has_labels: false,
     distance_cm,
     highest_cm: 0,
@@ -35,14 +37,14 @@ fn cut_through(polygon: [List<F64>], x: F64) -> (F64, F64)? {
 // the two can be up to 2 cm apart.
 test "the drawing and the column agree at every point" (site: Site) {
   survey = site.survey()
-  (section, frame) = (Section(survey), life_size(survey.distance_cm))
+  (section, frame) = (Section(survey), magnified(survey.distance_cm))
   outlines = of(survey, section, frame).map(shape => corners(shape.outline()))
   for offset_cm in 0..=survey.distance_cm {
     ground_y = frame.y(section.surface_at(offset_cm))
     for bed, slice in section.slices_at(offset_cm) {
       if cut_through(outlines[bed], frame.x(offset_cm)) is some((top_y, base_y)) {
-        expect (top_y - ground_y - F64(slice.top_cm)).abs() <= 2.0
-        expect (base_y - ground_y - F64(slice.base_cm)).abs() <= 2.0
+        expect ((top_y - ground_y) / centimeter - F64(slice.top_cm)).abs() <= 2.0
+        expect ((base_y - ground_y) / centimeter - F64(slice.base_cm)).abs() <= 2.0
       } else {
         expect slice.thickness() == 0
       }

@@ -1,15 +1,15 @@
-// The cross section. The drawing and the interpolated column both come from `slices_at`, so they
-// can't disagree.
+// The cross section. The drawing and the interpolated column both come from `slices_at`.
 import ./between { blend, has_same_courses, lacks_wedges, mix, pinch_out, stays_between }
 import ./borehole { Height }
 import ./courses { Course }
 import ./decisions { Link, Side }
 import ./slices { Slice, is_stacked, shows_log }
+import ./stop { Stop }
 import ./suggest
 import ./survey { Distance, Survey }
 
-// The slices are kept at the four places where a boundary can bend: the two holes, and the places
-// short of them where the other hole's wedges end.
+// The slices are kept at the two holes, and at the places short of them where the other hole's
+// wedges end. A boundary bends only there, and where the base cuts off a layer below the stop.
 pub type Section {
   pub readonly distance_cm: Distance,
   margin_cm: Int,
@@ -19,6 +19,7 @@ pub type Section {
   near_left: List<Slice>,
   near_right: List<Slice>,
   at_right: List<Slice>,
+  pub readonly stop: Stop?,
 }
   claim 0 < @margin_cm and 2 * @margin_cm < @distance_cm
   claim is_stacked(@at_left) and is_stacked(@near_left)
@@ -40,21 +41,36 @@ pub fn Section.new(survey: Survey) -> Section {
 
   claim every link in suggest.connections(survey) { result.has(:connects(link)) }
   claim every pin in survey.decisions.pins { result.has(:connects(pin)) }
+  claim result.stop == stop.find(survey, suggest.connections(survey))
 
-  order = courses.in_order(survey, suggest.connections(survey))
+  links = suggest.connections(survey)
+  order = courses.in_order(survey, links)
   at_left = slices.in_hole(order, :left, survey.left.log, survey.right.log)
   at_right = slices.in_hole(order, :right, survey.right.log, survey.left.log)
   distance_cm = survey.distance_cm
   margin_cm = distance_cm * (100 - survey.settings.reach) / 100
+  var near_left = pinch_out(blend(at_left, at_right, margin_cm, distance_cm), at_left, :right)
+  var near_right = pinch_out(blend(at_right, at_left, margin_cm, distance_cm), at_right, :left)
+
+  // The shorter hole's wedges have to open from the depth to which the beds have sunk.
+  found = stop.find(survey, links)
+  if found is some(it) {
+    match it.deeper {
+      :left => near_left = it.sink(near_left, at_left, in_reach: false)
+      :right => near_right = it.sink(near_right, at_right, in_reach: false)
+    }
+  }
+
   Section {
     distance_cm,
     margin_cm,
     left_surface_cm: survey.left.surface_cm,
     right_surface_cm: survey.right.surface_cm,
-    near_left: pinch_out(blend(at_left, at_right, margin_cm, distance_cm), at_left, :right),
-    near_right: pinch_out(blend(at_right, at_left, margin_cm, distance_cm), at_right, :left),
     at_left,
+    near_left,
+    near_right,
     at_right,
+    stop: found,
   }
 }
 
@@ -62,7 +78,12 @@ pub fn Section.courses(self) -> List<Course> { @at_left.map(slice => slice.cours
 
 pub fn Section.has(self, course: Course) -> Bool { @at_left.any(slice => slice.course == course) }
 
-// Every boundary is straight from each of these offsets to the next.
+fn Section.in_hole(self, side: Side) -> [Slice] {
+  if side == :left { @at_left } else { @at_right }
+}
+
+// Every boundary is straight from each of these offsets to the next, except that one below the stop
+// may meet the base on the way, and then follows it.
 pub fn Section.bends(self) -> List<Int> { [0, @margin_cm, @distance_cm - @margin_cm, @distance_cm] }
 
 // The offset at which the wedges from one hole end.
@@ -85,15 +106,25 @@ pub fn Section.slices_at(self, offset_cm: Int) -> List<Slice> {
 
   // Nobody is told that the rock is shallower, or the clay deeper, than either hole found it.
   claim stays_between(result, @at_left, @at_right)
+  claim if @stop is some(it) { it.is_respected(result, @in_hole(it.deeper)) }
 
   (first_bend, second_bend) = (@tip(:right), @tip(:left))
-  if offset_cm <= first_bend {
+  straight = if offset_cm <= first_bend {
     blend(@at_left, @near_left, offset_cm, first_bend)
   } else if offset_cm < second_bend {
     blend(@near_left, @near_right, offset_cm - first_bend, second_bend - first_bend)
   } else {
     blend(@near_right, @at_right, offset_cm - second_bend, @margin_cm)
   }
+
+  found = @stop else return straight
+  if not @is_in_reach(found.deeper, offset_cm) { return straight }
+  found.sink(straight, @in_hole(found.deeper), @is_in_reach(found.deeper.other(), offset_cm))
+}
+
+// Whether the wedges from one hole can get as far as an offset.
+fn Section.is_in_reach(self, from: Side, offset_cm: Int) -> Bool {
+  if from == :left { offset_cm < @tip(:left) } else { offset_cm > @tip(:right) }
 }
 
 // A layer is below the stop when its top is at least as deep as the other hole was drilled, and
@@ -106,9 +137,11 @@ spec fn is_below_stop(survey: Survey, side: Side, layer: Size) -> Bool {
 // Nobody is told that a layer is shallower than it was logged, just because the other hole stopped.
 pub proof fn nothing_rises_to_a_stop(survey: Survey, offset_cm: Int) {
   require 0 <= offset_cm <= survey.distance_cm
-  claim every slice in Section(survey).slices_at(offset_cm) {
-    if slice.course is :tapers(side, layer) and is_below_stop(survey, side, layer) {
-      slice.thickness() == 0 or slice.top_cm >= survey.hole(side).log.top(layer)
+  claim if Section.new(survey) returns section {
+    every slice in section.slices_at(offset_cm) {
+      if slice.course is :tapers(side, layer) and is_below_stop(survey, side, layer) {
+        slice.thickness() == 0 or slice.top_cm >= survey.hole(side).log.top(layer)
+      }
     }
   }
 }

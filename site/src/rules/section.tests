@@ -120,9 +120,10 @@ test "no boundary has a sudden step" (sketch: Sketch, reach: Reach) {
   survey.settings.reach = reach
   section = Section(survey)
   steepest = max(survey.left.log.depth(), survey.right.log.depth()) / 3_00 + 1
-  for offset_cm in section.bends().flat_map(bend => [bend - 1, bend]) {
-    if not 0 <= offset_cm < survey.distance_cm { continue }
-    next = bases_at(section, offset_cm + 1)
-    for bed, base in bases_at(section, offset_cm) { expect (next[bed] - base).abs() <= steepest }
+  var last = bases_at(section, 0)
+  for offset_cm in 1..=survey.distance_cm {
+    bases = bases_at(section, offset_cm)
+    for bed, base in bases { expect (base - last[bed]).abs() <= steepest }
+    last = bases
   }
 }

@@ -10,6 +10,9 @@ pub data Slice { course: Course, top_cm: Below, base_cm: Below }
 
 pub fn Slice.thickness(self) -> Int { @base_cm - @top_cm }
 
+// How far down the section's base is.
+pub fn depth_of(slices: [Slice]) -> Below { slices.last()?.base_cm else 0 }
+
 // The slices begin at the ground, and each begins where the one above ends.
 pub spec fn is_stacked(slices: [Slice]) -> Bool {
   every i in 0..slices.size {

@@ -1,7 +1,18 @@
 // The layers of the deeper hole that lie under where the other one stopped. That hole says nothing
 // about them, so they mustn't rise toward its bottom.
+import ./between { has_same_courses, is_wedge }
 import ./decisions { Link, Side }
+import ./slices { Below, Slice, depth_of, is_stacked, stack_descends }
 import ./survey { Survey }
+
+// The deeper hole, and the depth in it at which the layers below the other's stop begin.
+pub data Stop { deeper: Side, top_cm: Int }
+
+pub fn find(survey: Survey, links: [Link]) -> Stop? {
+  deeper = if survey.left.log.depth() > survey.right.log.depth() { Side.left } else { :right }
+  (log, first) = (survey.hole(deeper).log, first_below(survey, links, deeper))
+  if first < log.size() { Stop { deeper, top_cm: log.top(first) } } else { none }
+}
 
 // The first of a hole's layers that's below the other's stop, or the log's size if none is.
 pub fn first_below(survey: Survey, links: [Link], side: Side) -> Size {
@@ -19,4 +30,39 @@ pub fn first_below(survey: Survey, links: [Link], side: Side) -> Size {
   }
 
   log.size()
+}
+
+// No layer below the stop is shallower in the slices than it was `logged` in the deeper hole.
+pub spec fn Stop.is_respected(self, slices: [Slice], logged: [Slice]) -> Bool {
+  every i in 0..slices.size {
+    if is_wedge(logged[i], @deeper) and logged[i].top_cm >= @top_cm {
+      slices[i].thickness() == 0 or slices[i].top_cm >= logged[i].top_cm
+    }
+  }
+}
+
+// Lowers the layers below the stop to their `logged` tops in the deeper hole, or to the base if
+// that comes first. The bed just above takes up the room. That may be a wedge from the other hole,
+// but only where those wedges are `in_reach`. Elsewhere they go down too, and so stay closed.
+pub fn Stop.sink(self, slices: [Slice], logged: [Slice], in_reach: Bool) -> List<Slice> {
+  proved require is_stacked(slices) and is_stacked(logged) and has_same_courses(slices, logged)
+  claim is_stacked(result) and has_same_courses(result, slices)
+  claim depth_of(result) == depth_of(slices)
+  claim @is_respected(result, logged)
+
+  first = logged.find_where(slice => {
+    slice.top_cm >= @top_cm and (is_wedge(slice, @deeper) or not in_reach)
+  }) else return slices.list()
+
+  proof stack_descends(slices)
+  depth_cm = depth_of(slices)
+  List.filled_by(slices.size, i => Slice {
+    course: slices[i].course,
+    top_cm: sunk(slices[i].top_cm, if i >= first { logged[i].top_cm } else { 0 }, depth_cm),
+    base_cm: sunk(slices[i].base_cm, if i + 1 >= first { logged[i].base_cm } else { 0 }, depth_cm),
+  })
+}
+
+fn sunk(boundary_cm: Below, least_cm: Below, base_cm: Below) -> Below {
+  min(max(boundary_cm, least_cm), base_cm)
 }
