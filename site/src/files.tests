@@ -2,7 +2,7 @@ import test_tabs { BrowserTab, css, open_tab }
 import ./examples { Example }
 import ./pages { lens_survey, open_with }
 import ./rules/decisions { Link }
-import ./rules/helpers { uneven_survey }
+import ./rules/helpers { uneven_survey, valley_survey }
 
 with test_tabs
 
@@ -54,6 +54,20 @@ test "the saved files have the rock that only one hole met at its logged depth" 
   expect column.lines()[4] == "26.00,Weathered rock,Brown,Stiff,22.00,4.00,-21.00"
   (_, drawing) = save(tab, "Drawing, as SVG")
   expect drawing.contains(`points="226.0,349.0 385.0,349.0 `)
+}
+
+test "the saved files have the soil over the rock that the shorter hole ended in" {
+  tab = open_with(valley_survey())
+  tab.click("Column")
+  tab.type("Point, in centimeters", "5000")
+  (_, column) = save(tab, "Column, as CSV")
+  expect column.lines()[4..] == [
+    "13.00,Gravel,Gray,Dense,9.00,4.00,-8.00",
+    "17.90,Weathered rock,Brown,Stiff,13.00,4.90,-12.90",
+    "20.00,Graywacke,Dark gray,Hard,17.90,2.10,-15.00",
+  ]
+  (_, drawing) = save(tab, "Drawing, as SVG")
+  expect drawing.contains(`points="226.0,107.3 385.0,107.3 491.0,290.7 597.0,474.0 `)
 }
 
 test "the saved drawing stands by itself" {

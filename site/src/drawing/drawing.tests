@@ -1,6 +1,6 @@
 import test_tabs { css }
 import ../pages { lens_survey, open_with }
-import ../rules/helpers { layer, mirrored, survey_of, uneven_survey }
+import ../rules/helpers { layer, mirrored, survey_of, uneven_survey, valley_survey }
 import ../rules/soil { Color, Soil }
 import ../rules/survey { Survey }
 
@@ -96,4 +96,18 @@ test "the contacts of layers below the stop end at the base, which is dotted all
 
   from_right = open_with(mirrored(uneven_survey())).attribute(css(".contacts"), "d") else ""
   expect from_right.ends_with("M543.5,399.0 597.0,399.0M597.0,399.0 756.0,399.0")
+}
+
+// Here 3 m of height is 50 units. The rock's top is 2 m down at 30 m along, 13 m down at 50 m, and
+// meets the base 24 m down at 70 m.
+test "the rock that the shorter hole ended in slopes down under the other's soil" {
+  tab = open_with(valley_survey())
+  expect tab.attribute(css("#paint-4 + .outline"), "points")
+    == "226.0,107.3 385.0,107.3 491.0,290.7 597.0,474.0 597.0,474.0 491.0,372.3 385.0,270.7 226.0,140.7"
+  expect (tab.attribute(css(".seams"), "d") else "").split('M').list()[1..].sorted() == [
+    "226.0,240.7 385.0,340.7",
+    "385.0,340.7 491.0,407.3",
+    "491.0,407.3 597.0,474.0",
+    "597.0,474.0 756.0,574.0",
+  ]
 }

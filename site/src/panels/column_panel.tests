@@ -1,6 +1,6 @@
-import test_tabs { css, role }
-import ../pages { lens_survey, open_with, rows }
-import ../rules/helpers { uneven_survey }
+import test_tabs { BrowserTab, css, role }
+import ../pages { click_layer, inspector_button, lens_survey, open_with, rows }
+import ../rules/helpers { slab_survey, uneven_survey, valley_survey }
 
 with test_tabs
 
@@ -40,6 +40,57 @@ test "rock that only the deeper hole met is at its logged depth, or isn't reache
   expect tab.texts(css(".figures dd")) == ["5.00 m", "14.00 m", "22.00 m"]
   tab.type("Point, in centimeters", "3000")
   expect tab.texts(css(".figures dd")) == ["5.00 m", "14.00 m", "Not reached"]
+}
+
+test "the rock that the shorter hole ended in is first met under the other's soil" {
+  tab = open_with(valley_survey())
+  tab.click("Column")
+  tab.type("Point, in centimeters", "5000")
+  expect tab.texts(css(".figures dd")) == ["5.00 m", "6.20 m", "13.00 m"]
+  tab.type("Point, in centimeters", "7000")
+  expect tab.texts(css(".figures dd")) == ["5.00 m", "10.40 m", "Not reached"]
+}
+
+fn column_at(tab: BrowserTab, offset_cm: Int) -> List<Text> {
+  tab.click("Column")
+  tab.type("Point, in centimeters", "{offset_cm}")
+  rows(tab, "column", 4)
+}
+
+test "clay is below the stop of a hole that ended in rock only while that rock is connected" {
+  tab = open_with(slab_survey())
+  connected = column_at(tab, 70_00)
+  expect connected == [
+    "Loose brown fill as in B | 0.00 | 2.00 | 2.00",
+    "Hard white limestone as in B | 2.00 | 14.00 | 12.00",
+    "Stiff green clay tapering from B | 14.00 | 24.00 | 10.00",
+  ]
+
+  click_layer(tab, "left", 2)
+  click_layer(tab, "right", 2)
+  tab.click(inspector_button("cut"))
+  expect column_at(tab, 70_00) == [
+    "Loose brown fill as in B | 0.00 | 2.00 | 2.00",
+    "Hard white limestone tapering from B | 2.00 | 12.80 | 10.80",
+    "Stiff green clay tapering from B | 12.80 | 24.00 | 11.20",
+  ]
+
+  tab.click("Undo")
+  expect column_at(tab, 70_00) == connected
+}
+
+test "pinning a hole's last rock, or correcting it to soil, puts layers below its stop again" {
+  tab = open_with(valley_survey())
+  sand = "Medium dense yellow sand tapering from B"
+  click_layer(tab, "left", 3)
+  click_layer(tab, "right", 2)
+  tab.click(inspector_button("pin"))
+  expect column_at(tab, 70_00).has("{sand} | 14.00 | 22.00 | 8.00")
+  tab.click("Undo")
+  expect column_at(tab, 70_00).has("{sand} | 10.40 | 16.00 | 5.60")
+  tab.click("Log A")
+  tab.type("Soil of layer 3", "Marl")
+  expect column_at(tab, 70_00).has("{sand} | 14.00 | 22.00 | 8.00")
 }
 
 test "a point beyond the holes is refused" {

@@ -1,6 +1,6 @@
 import test_tabs { BrowserTab, css }
 import ../pages { lens_survey, open_with, verdict }
-import ../rules/helpers { layer, survey_of }
+import ../rules/helpers { layer, survey_of, valley_survey }
 
 with test_tabs
 
@@ -19,6 +19,18 @@ test "every layer is listed, as connected or as tapering out" {
   expect tab.texts(css(".match")) == ["88%", "88%", "100%"]
   tab.click("Clay 4.00–6.00 m")
   expect verdict(tab) == "88% match, Suggested"
+}
+
+test "the deeper hole's soil is listed above the rock that the other ended in" {
+  tab = open_with(valley_survey())
+  expect tab.texts(css(".bed-end")).chunks(2).map(ends => ends.join(" | ")) == [
+    "Fill 0.00–2.00 m | Fill 0.00–2.00 m",
+    "tapers out | Clay 2.00–14.00 m",
+    "tapers out | Sand 14.00–22.00 m",
+    "tapers out | Gravel 22.00–30.00 m",
+    "Weathered rock 2.00–4.00 m | tapers out",
+    "Graywacke 4.00–10.00 m | tapers out",
+  ]
 }
 
 test "a pin survives the strictest suggestion, and a cut the most eager" {

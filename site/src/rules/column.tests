@@ -1,5 +1,5 @@
 import ../examples { Example }
-import ./helpers { Sketch, layer, mirrored, survey_of, uneven_survey }
+import ./helpers { Sketch, layer, mirrored, survey_of, uneven_survey, valley_survey }
 
 fn summary(survey: Survey, offset_cm: Int) -> List<Text> {
   at(survey, Section(survey), offset_cm).rows
@@ -99,4 +99,40 @@ test "nothing below the stop rises where the other hole ends in a layer that tap
 test "rock that both holes met runs straight between them, though one hole is deeper" {
   survey = Example.shore.survey()
   expect at(survey, Section(survey), 50_00).depth_to_rock() == 21_36
+}
+
+test "soil rests on the rock that the shorter hole ended in" {
+  for (offset_cm, soil, rock) in [
+    (
+      50_00,
+      "200-620 clay, 620-900 sand, 900-1300 gravel",
+      ", 1300-1790 weathered_rock, 1790-2000 graywacke",
+    ),
+    (70_00, "200-1040 clay, 1040-1600 sand, 1600-2400 gravel", ""),
+  ] {
+    expected = "0-200 fill, {soil}{rock}"
+    expect summary(valley_survey(), offset_cm).join(", ") == expected
+    expect summary(mirrored(valley_survey()), 100_00 - offset_cm).join(", ") == expected
+  }
+}
+
+test "rock that both holes ended in lies under all the soil, though none of it is connected" {
+  survey = valley_survey([
+    layer(32_00, :weathered_rock, :brown, :stiff),
+    layer(38_00, :graywacke, :dark_gray, :hard),
+  ])
+  expect summary(survey, 50_00) == [
+    "0-200 fill",
+    "200-620 clay",
+    "620-900 sand",
+    "900-1210 gravel",
+    "1210-1700 weathered_rock",
+    "1700-1860 weathered_rock",
+    "1860-2190 graywacke",
+    "2190-2400 graywacke",
+  ]
+
+  rows = at(survey, Section(survey), 50_00).rows
+  expect rows[4..].map(row => row.source.side) == [:left, :right, :left, :right]
+  expect rows[1..].all(row => row.is_tapering)
 }

@@ -44,6 +44,35 @@ pub fn uneven_survey(clay_base_cm: Depth = 10_00, under_clay: [Layer] = []) -> S
   Survey(deep, short, 60_00)
 }
 
+// A 10 m hole that ended in rock, on the left of one that found 30 m of soil and then the layers in
+// `under_gravel`.
+pub fn valley_survey(under_gravel: [Layer] = []) -> Survey {
+  edge = [layer(4_00, :weathered_rock, :brown, :stiff), layer(10_00, :graywacke, :dark_gray, :hard)]
+  valley = [
+    layer(14_00, :clay, :blue_gray, :soft),
+    layer(22_00, :sand, :yellow),
+    layer(30_00, :gravel, :gray, :stiff),
+  ]
+  under_fill(edge, valley.list() + under_gravel.list())
+}
+
+// A 10 m hole that ended in limestone, on the left of one that went through it into clay.
+pub fn slab_survey() -> Survey {
+  under_fill(
+    [layer(10_00, :limestone, :white, :hard)],
+    [layer(14_00, :limestone, :white, :hard), layer(30_00, :clay, :green, :stiff)],
+  )
+}
+
+// Two holes, 100 m apart, that each begin with the same 2 m of fill.
+fn under_fill(left: [Layer], right: [Layer]) -> Survey {
+  fill: List<Layer> = [layer(2_00, :fill, :brown, :soft)]
+  var a = hole(fill + left.list(), surface_cm: 5_00)
+  var b = hole(fill + right.list(), surface_cm: 5_00)
+  (a.name, b.name) = ("A", "B")
+  Survey(a, b, 100_00)
+}
+
 // The same holes, each on the other side.
 pub fn mirrored(survey: Survey) -> Survey { Survey(survey.right, survey.left, survey.distance_cm) }
 
