@@ -1,9 +1,11 @@
 // The log that a borehole would be expected to have, if it were drilled between the two.
 import fields
+import ./bedrock { has_rock_lowest, joins_like_ground }
 import ./courses { Course }
 import ./decisions { Side }
 import ./section { Section }
 import ./soil { Material }
+import ./suggest
 import ./survey { Survey }
 
 // The logged layer that a part of the column takes its description from.
@@ -62,4 +64,22 @@ pub fn Column.soft_thickness(self) -> Int {
   @rows
     .filter(row => row.material.firmness is :very_soft | :soft and not row.material.soil.is_rock())
     .sum(row => row.thickness())
+}
+
+// Nobody is shown soil under rock, unless a log has it or a connection joins rock to soil.
+pub proof fn soil_rests_on_rock(survey: Survey, offset_cm: Int) {
+  require 0 <= offset_cm <= survey.distance_cm
+  require has_rock_lowest(survey.left.log) and has_rock_lowest(survey.right.log)
+  require every link in suggest.connections(survey) { joins_like_ground(survey, link) }
+  claim if Section.new(survey) returns section {
+    if at(survey, section, offset_cm) returns column {
+      every lower in 0..column.rows.size {
+        every upper in 0..lower {
+          if column.rows[upper].material.soil.is_rock() {
+            column.rows[lower].material.soil.is_rock()
+          }
+        }
+      }
+    }
+  }
 }

@@ -1,5 +1,5 @@
 import ../examples { Example }
-import ./helpers { Sketch, layer, mirrored, survey_of, uneven_survey, valley_survey }
+import ./helpers { Site, Sketch, layer, mirrored, survey_of, uneven_survey, valley_survey }
 
 fn summary(survey: Survey, offset_cm: Int) -> List<Text> {
   at(survey, Section(survey), offset_cm).rows
@@ -44,6 +44,33 @@ test "a column has no gaps and no empty rows" (sketch: Sketch, step: u8) {
   for row in at(survey, Section(survey), 60_00 * Int(step) / 255).rows {
     expect row.top_cm == depth and row.thickness() > 0
     depth = row.base_cm
+  }
+}
+
+// Moves each log's rock under its soil, and releases the pins that then join one to the other.
+fn with_rock_lowest(take survey: Survey) -> Survey {
+  for side in Side.all {
+    materials = survey.hole(side).log.layers.map(it => it.material)
+    for index, material in materials.sorted_by(it => it.soil.is_rock()) {
+      survey.describe(side, index, material)
+    }
+  }
+
+  for pin in copy survey.decisions.pins {
+    (left, right) = (survey.left.log.material(pin.left), survey.right.log.material(pin.right))
+    if left.soil.is_rock() != right.soil.is_rock() { survey.release(pin) }
+  }
+
+  survey
+}
+
+test "no column has soil under rock, if no log or connection puts it there" (site: Site) {
+  survey = with_rock_lowest(site.survey())
+  section = Section(survey)
+  for offset_cm in 0..=survey.distance_cm {
+    column = at(survey, section, offset_cm)
+    rock_cm = column.depth_to_rock() else continue
+    expect column.rows.all(row => row.top_cm < rock_cm or row.material.soil.is_rock())
   }
 }
 

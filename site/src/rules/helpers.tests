@@ -85,7 +85,7 @@ pub data Sketch {
   cuts: List<(u8, u8)>,
 }
 
-pub data SketchedLayer { extra_cm: u8, soil: u8 }
+pub data SketchedLayer { extra_cm: u8, soil: u8, firmness: Firmness }
 
 pub fn Sketch.survey(self, most_layers: Size = 20) -> Survey {
   (left, right) = (stacked(@left, most_layers), stacked(@right, most_layers))
@@ -111,11 +111,11 @@ pub fn Site.survey(self) -> Survey {
 }
 
 fn stacked(sketches: [SketchedLayer], most_layers: Size) -> List<Layer> {
-  soils = [Soil.clay, :silty_clay, :sand, :gravel]
+  soils = [Soil.clay, :silty_clay, :sand, :gravel, :weathered_rock, :graywacke]
   var layers = List<Layer>(), depth = 0
   for sketch in sketches[..min(sketches.size, most_layers)] {
     depth += 1 + Int(sketch.extra_cm)
-    layers.push(layer(depth, soils[sketch.soil % 4]))
+    layers.push(layer(depth, soils[Int(sketch.soil) % soils.size], firmness: sketch.firmness))
   }
 
   layers
