@@ -24,3 +24,16 @@ test "a full log below the stop of another keeps its depths" {
   tab.type("Point, in centimeters", "1800")
   expect tab.texts(css(".column td")).last_items(3) == ["1400.00", "1406.00", "6.00"]
 }
+
+test "a full log of soil rests on a full log of rock that ended far above it" {
+  set_time_limit(120s)
+  deep = List.filled_by(max_layers, index => layer((index + 1) * 20_00, :clay))
+  short = List.filled_by(max_layers, index => layer((index + 1) * 20, :graywacke))
+  tab = open_with(survey_of(deep, short))
+  expect tab.count(css(".wedge")) == 2 * max_layers
+  tab.click("Column")
+  tab.type("Point, in centimeters", "3000")
+
+  // Halfway between the tips, the soil has half of the 1,406 m that it has where the rock ends.
+  expect tab.texts(css(".figures dd"))[2] == "703.00 m"
+}

@@ -1,6 +1,6 @@
 // The log that a borehole would be expected to have, if it were drilled between the two.
 import fields
-import ./bedrock { has_rock_lowest, joins_like_ground }
+import ./bedrock
 import ./courses { Course }
 import ./decisions { Side }
 import ./section { Section }
@@ -18,9 +18,21 @@ pub Row is fields.Fields
 pub data Column { offset_cm: Int, surface_cm: Int, rows: List<Row> }
 
 pub fn at(survey: Survey, section: Section, offset_cm: Int) -> Column {
+  spec is_in_order = bedrock.lies_lowest(survey, section.courses())
+    and every course in section.courses() {
+      if course is :connects(link) { bedrock.joins_like_ground(survey, link) }
+    }
+
+  claim if is_in_order { has_rock_last(result.rows) }
+
   nearer = if 2 * offset_cm <= section.distance_cm { Side.left } else { :right }
   var rows = List<Row>()
-  for slice in section.slices_at(offset_cm) {
+  for bed, slice in section.slices_at(offset_cm) {
+    invariant if is_in_order { has_rock_last(rows) }
+    invariant if is_in_order and rows.any(row => row.material.soil.is_rock()) {
+      bed > 0 and bedrock.is_rock(survey, section.courses()[bed - 1])
+    }
+
     if slice.thickness() == 0 { continue }
     source = source_of(slice.course, nearer)
 
@@ -66,20 +78,20 @@ pub fn Column.soft_thickness(self) -> Int {
     .sum(row => row.thickness())
 }
 
+// No row of soil comes after a row of rock.
+spec fn has_rock_last(rows: [Row]) -> Bool {
+  every lower in 0..rows.size {
+    every upper in 0..lower {
+      if rows[upper].material.soil.is_rock() { rows[lower].material.soil.is_rock() }
+    }
+  }
+}
+
 // Nobody is shown soil under rock, unless a log has it or a connection joins rock to soil.
 pub proof fn soil_rests_on_rock(survey: Survey, offset_cm: Int) {
   require 0 <= offset_cm <= survey.distance_cm
-  require has_rock_lowest(survey.left.log) and has_rock_lowest(survey.right.log)
-  require every link in suggest.connections(survey) { joins_like_ground(survey, link) }
+  require bedrock.is_expected_lowest(survey, suggest.connections(survey))
   claim if Section.new(survey) returns section {
-    if at(survey, section, offset_cm) returns column {
-      every lower in 0..column.rows.size {
-        every upper in 0..lower {
-          if column.rows[upper].material.soil.is_rock() {
-            column.rows[lower].material.soil.is_rock()
-          }
-        }
-      }
-    }
+    if at(survey, section, offset_cm) returns column { has_rock_last(column.rows) }
   }
 }

@@ -1,4 +1,5 @@
 // Puts the connections, and the layers that have none, in one order from the ground down.
+import ./bedrock { has_rock_lowest }
 import ./borehole { Log }
 import ./decisions { Link, Side }
 import ./stop
@@ -45,6 +46,7 @@ pub fn in_order(survey: Survey, links: [Link]) -> List<Course> {
   claim runs_through(result, :right, 0, survey.right.log.size())
   claim every link in links { result.has(:connects(link)) }
   claim every course in result { agrees_with(course, links) }
+  claim if bedrock.is_expected_lowest(survey, links) { bedrock.lies_lowest(survey, result) }
 
   var courses = List<Course>(), next = Link { left: 0, right: 0 }
   for at, link in links {
@@ -53,6 +55,8 @@ pub fn in_order(survey: Survey, links: [Link]) -> List<Course> {
     invariant runs_through(courses, :left, 0, next.left)
     invariant runs_through(courses, :right, 0, next.right)
     invariant every course in courses { agrees_with(course, links) }
+    invariant if bedrock.is_expected_lowest(survey, links) { bedrock.lies_lowest(survey, courses) }
+    invariant if at > 0 { courses.last() == :connects(links[at - 1]) }
 
     courses.extend(wedges_between(survey, next, link))
     courses.push(:connects(link))
@@ -73,12 +77,30 @@ pub fn in_order(survey: Survey, links: [Link]) -> List<Course> {
 
 // Merges both holes' layers, from `first` up to `end`, as beds that taper out.
 fn wedges_between(survey: Survey, first: Link, end: Link) -> List<Course> {
+  proved require end.left <= survey.left.log.size() and end.right <= survey.right.log.size()
   claim runs_through(result, :left, first.left, end.left)
   claim runs_through(result, :right, first.right, end.right)
   claim every course in result { course is :tapers(_, _) }
+  claim if has_rock_lowest(survey.left.log) and has_rock_lowest(survey.right.log) {
+    bedrock.lies_lowest(survey, result)
+  }
 
   var wedges = List<Course>(), left = first.left, right = first.right
   while left < end.left or right < end.right {
+    invariant first.left <= left <= max(first.left, end.left)
+    invariant first.right <= right <= max(first.right, end.right)
+    invariant runs_through(wedges, :left, first.left, left)
+    invariant runs_through(wedges, :right, first.right, right)
+
+    // Once a wedge of rock has been placed, neither hole has any soil left.
+    invariant if has_rock_lowest(survey.left.log) and has_rock_lowest(survey.right.log) {
+      bedrock.lies_lowest(survey, wedges)
+        and if wedges.any(wedge => bedrock.is_rock(survey, wedge)) {
+          (left >= end.left or survey.left.log.material(left).soil.is_rock())
+            and (right >= end.right or survey.right.log.material(right).soil.is_rock())
+        }
+    }
+
     is_left_next = right >= end.right
       or (left < end.left and age(survey.left.log, left) <= age(survey.right.log, right))
     if is_left_next {

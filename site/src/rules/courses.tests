@@ -23,9 +23,18 @@ test "a wedge of soil lies over a wedge of rock, whichever hole has the rock" {
 
 test "a layer below the stop lies under the other hole's wedges, even if it seems younger" {
   deep = [layer(500, :clay), layer(900, :sand, firmness: :soft)]
-  short = [layer(400, :clay), layer(500, :limestone)]
+  short = [layer(400, :clay), layer(500, :marl, firmness: :hard)]
   expect in_order(survey_of(deep, short), [link(0, 0)])[1..]
     == [:tapers(:right, 1), :tapers(:left, 1)]
   expect in_order(survey_of(short, deep), [link(0, 0)])[1..]
     == [:tapers(:left, 1), :tapers(:right, 1)]
+}
+
+test "the rock that a hole ended in lies under the other's soil, however deep that goes" {
+  deep = [layer(500, :clay), layer(900, :sand, firmness: :soft)]
+  short = [layer(400, :clay), layer(500, :limestone)]
+  expect in_order(survey_of(deep, short), [link(0, 0)])[1..]
+    == [:tapers(:left, 1), :tapers(:right, 1)]
+  expect in_order(survey_of(short, deep), [link(0, 0)])[1..]
+    == [:tapers(:right, 1), :tapers(:left, 1)]
 }

@@ -42,6 +42,7 @@ pub fn Section.new(survey: Survey) -> Section {
   claim every link in suggest.connections(survey) { result.has(:connects(link)) }
   claim every pin in survey.decisions.pins { result.has(:connects(pin)) }
   claim result.stop == stop.find(survey, suggest.connections(survey))
+  claim result.courses() == courses.in_order(survey, suggest.connections(survey))
 
   links = suggest.connections(survey)
   order = courses.in_order(survey, links)
@@ -128,10 +129,19 @@ fn Section.is_in_reach(self, from: Side, offset_cm: Int) -> Bool {
 }
 
 // A layer is below the stop when its top is at least as deep as the other hole was drilled, and
-// neither it nor any layer under it is connected.
+// neither it nor any layer under it is connected, unless that hole ended in unconnected rock.
 spec fn is_below_stop(survey: Survey, side: Side, layer: Size) -> Bool {
   survey.hole(side).log.top(layer) >= survey.hole(side.other()).log.depth()
+    and merely_stopped(survey, side.other())
     and every link in suggest.connections(survey) { link.at(side) < layer }
+}
+
+// The hole is empty, or its last layer is soil or is connected.
+spec fn merely_stopped(survey: Survey, side: Side) -> Bool {
+  log = survey.hole(side).log
+  log.size() == 0
+    or not log.material(log.size() - 1).soil.is_rock()
+    or any link in suggest.connections(survey) { link.at(side) == log.size() - 1 }
 }
 
 // Nobody is told that a layer is shallower than it was logged, just because the other hole stopped.

@@ -84,9 +84,14 @@ test "a boundary stays straight under wedges from both holes" {
 // The layers of one hole that are below the other's stop, from the top down.
 fn below_stop(survey: Survey, side: Side) -> List<Size> {
   (log, links) = (survey.hole(side).log, suggest.connections(survey))
+  other = survey.hole(side.other()).log
+  is_last_connected = links.any(it => it.at(side.other()) + 1 == other.size())
+  if other.layers.last() is some(last) and last.material.soil.is_rock() and not is_last_connected {
+    return []
+  }
+
   List.filled_by(log.size(), index => Size(index)).filter(index => {
-    log.top(index) >= survey.hole(side.other()).log.depth()
-      and not links.any(it => it.at(side) >= index)
+    log.top(index) >= other.depth() and not links.any(it => it.at(side) >= index)
   })
 }
 

@@ -1,6 +1,7 @@
 // The layers of the deeper hole that lie under where the other one stopped. That hole says nothing
-// about them, so they mustn't rise toward its bottom.
-import ./between { has_same_courses, is_wedge }
+// about them, so they mustn't rise toward its bottom. A hole that ended in bedrock didn't merely
+// stop, and has no such layers beside it.
+import ./between { has_same_courses, is_wedge, lacks_wedges }
 import ./decisions { Link, Side }
 import ./slices { Below, Slice, depth_of, is_stacked, stack_descends }
 import ./survey { Survey }
@@ -21,15 +22,24 @@ pub fn first_below(survey: Survey, links: [Link], side: Side) -> Size {
   claim every layer in 0..own.size() {
     (layer >= result)
       == (own.top(layer) >= survey.hole(side.other()).log.depth()
-        and links.all(link => link.at(side) < layer))
+        and links.all(link => link.at(side) < layer)
+        and not ends_in_bedrock(survey, links, side.other()))
   }
 
   (log, stop_cm) = (survey.hole(side).log, survey.hole(side.other()).log.depth())
+  if ends_in_bedrock(survey, links, side.other()) { return log.size() }
   for layer in 0..log.size() {
     if log.top(layer) >= stop_cm and links.all(link => link.at(side) < layer) { return layer }
   }
 
   log.size()
+}
+
+// A hole's last layer is taken for bedrock if it's rock, and is connected to nothing.
+fn ends_in_bedrock(survey: Survey, links: [Link], side: Side) -> Bool {
+  log = survey.hole(side).log
+  last = log.layers.last() else return false
+  last.material.soil.is_rock() and not links.any(link => link.at(side) == log.size() - 1)
 }
 
 // No layer below the stop is shallower in the slices than it was `logged` in the deeper hole.
@@ -49,6 +59,9 @@ pub fn Stop.sink(self, slices: [Slice], logged: [Slice], in_reach: Bool) -> List
   claim is_stacked(result) and has_same_courses(result, slices)
   claim depth_of(result) == depth_of(slices)
   claim @is_respected(result, logged)
+  claim if not in_reach and lacks_wedges(slices, @deeper.other()) {
+    if lacks_wedges(logged, @deeper.other()) { lacks_wedges(result, @deeper.other()) }
+  }
 
   first = logged.find_where(slice => {
     slice.top_cm >= @top_cm and (is_wedge(slice, @deeper) or not in_reach)
