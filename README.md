@@ -18,13 +18,17 @@ It's written in Stet, whose pages are experimental. It has been tried only in Ch
 
 ## When one hole is deeper
 
-Nobody knows what lies under the shorter hole, so the page follows one simple rule. It only carries the deeper hole's log sideways, and isn't evidence of the ground there. "Not reached" means that the column ends above any rock, and not that there's none.
+Nobody knows what lies under the shorter hole, so the page follows one simple rule, with one exception. The rule only carries the deeper hole's log sideways, and isn't evidence of the ground there. "Not reached" means that the column ends above any rock, and not that there's none.
 
 A layer is *below the stop* when its top is at least as deep as the other hole was drilled, and neither it nor any layer under it is connected. Depths are from the ground, so on a slope such a layer follows the surface.
 
 - Wherever it's shown, its top is never shallower than logged. What lies above goes down to meet it, with no gap or sudden step.
 - Where the other hole's last layer is connected to the layer just above them, such layers keep exactly their logged tops.
 - They taper out short of the other hole, but from beneath, cut off by the section's dotted base. The rule doesn't move that base.
+
+**The exception.** A hole whose last layer is rock, and is connected to nothing, didn't merely stop, so no layer of the other hole is below its stop. The unconnected layers of both holes are ordered and tapered like any others, and the deeper hole's can then be shown shallower than logged, its rock included. The page takes such rock for bedrock, and can't tell it from a slab or a boulder.
+
+Rock is what "Depth to first rock" counts: limestone, weathered rock and graywacke. Soil is everything else, marl included.
 
 ## The rules, and what's proved
 
@@ -40,12 +44,14 @@ These are proved for any logs, pins, cuts and settings. The proofs are about the
 | At its own hole, every layer has its recorded depths and thickness to the centimeter, even if it splits. | slices.stet, section.stet |
 | Between the holes, a connected bed's top and base stay between their depths in the two holes. | section.stet |
 | Wherever a layer below the stop has any thickness, its top is no shallower than logged. | stop.stet, section.stet |
+| If neither log has soil under rock, and no connection joins rock to soil, then no column at any point has soil under rock. | bedrock.stet, courses.stet, column.stet |
 
 These are only tested:
 
 - The scores, and that the suggestion is the best-scoring one. That's compared with a search of every choice, on logs of up to four layers.
-- The depths between the holes, within the bounds above, and the column's rows and figures.
+- The depths between the holes, within the bounds above, and the rest of the column's rows and figures.
 - The rest of the rule for layers below the stop: their exact tops, that only the base lies under them, and that nothing has a sudden step.
+- Which soils count as rock, and the exact order and depths of the layers under the exception.
 - All that's drawn or listed, which page tests read back and compare with answers worked out by hand.
 - That the drawing and the column agree at every point, to within the 2 cm that rounding the ground and the depths can add up to.
 - Typed and pasted entries, files, Undo, and a second tab.
@@ -55,7 +61,8 @@ These are only tested:
 - **Splits.** A layer may connect to several, which doesn't count as crossing. It's shared among them in proportion to their thickness.
 - **Scores** are a rule of thumb that no geologist has calibrated (likeness.stet). Position is judged both level and parallel to the ground, and the better one counts.
 - **Tapering.** An unmatched layer reaches 70% of the way across, which a slider changes, unless the base cuts it off sooner. The beds next to it take up its room, so one of those can be thicker between the holes than it was logged. A longer reach lessens that.
-- **The bottom.** The section's base is dotted, since it's only where the drilling stopped. If the shorter hole ends in layers that taper, they lie over the layers below the stop whatever they're made of, and can push those deeper than logged. Beside an empty hole, every layer is below the stop.
+- **Overlapping wedges.** Each hole's layers keep their order. Where tapering layers from both holes overlap, soil goes over rock, then soft over firm, then shallow over deep, and in a tie the left hole's goes on top.
+- **The bottom.** The section's base is dotted, since it's only where the drilling stopped. If the shorter hole ends in unconnected soil, its tapering layers lie over the layers below the stop, and can push those deeper than logged. Beside an empty hole, every layer is below the stop.
 - **The column** describes a bed as the nearer hole did, and as the left one did at the midpoint. The page estimates no wave speeds or shaking.
 - **Pins go** only when you release or cut them, remove one of their layers, replace a whole log or open another section.
 - **Removing a layer** keeps the other bases as they were, so the layer below grows upward.
