@@ -78,8 +78,15 @@ pub fn Log.remove(edit self, index: Size) {
 // A base can move only between its neighbors, so that the layers keep their order.
 pub fn Log.move_base(edit self, index: Size, base_cm: Depth) {
   require index < @layers.size
+  spec before = old @layers
+  claim succeeds == every i in 0..before.size {
+    (if i < index { before[i].base_cm < base_cm })
+      and (if i > index { base_cm < before[i].base_cm })
+  }
+
   claim @layers.size == old @layers.size
   claim if fails { identical(self, old self) } else { @layers[index].base_cm == base_cm }
+  claim @layers[index].material == before[index].material
   claim every i in 0..@layers.size { i == index or @layers[i] == (old @layers)[i] }
 
   if base_cm <= @top(index) { fail LogRefusal.not_below(@top(index)) }
@@ -94,6 +101,7 @@ pub fn Log.describe(edit self, index: Size, material: Material) {
   require index < @layers.size
   claim @layers.size == old @layers.size and @layers[index].material == material
   claim every i in 0..@layers.size { @base(i) == old @base(i) }
+  claim every i in 0..@layers.size { i == index or @layers[i] == (old @layers)[i] }
 
   @layers[index].material = material
 }

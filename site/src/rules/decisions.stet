@@ -17,6 +17,8 @@ pub fn Link.at(self, side: Side) -> Size {
 
 // Two links cross if each is above the other in one of the holes. Sharing a layer isn't crossing.
 pub fn Link.crosses(self, other: Link) -> Bool {
+  claim result == ((@left - other.left) * (@right - other.right) < 0)
+
   (@left < other.left and @right > other.right) or (@left > other.left and @right < other.right)
 }
 

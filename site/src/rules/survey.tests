@@ -39,6 +39,15 @@ test "pins and cuts stay with their layers as others come and go" {
   expect survey.decisions.pins.is_empty() and survey.decisions.cuts == [link(1, 2)]
 }
 
+test "a pin above a layer that comes or goes stays where it is" (side: Side) {
+  var survey = three_by_three()
+  survey.pin(link(0, 1))
+  survey.add_layer(side, layer(400, :peat))
+  expect survey.decisions.pins == [link(0, 1)]
+  survey.remove_layer(side, 3)
+  expect survey.decisions.pins == [link(0, 1)]
+}
+
 test "a file whose pins cross, or name a missing layer, isn't read" {
   var survey = three_by_three()
   survey.pin(link(0, 1))
