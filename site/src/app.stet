@@ -3,11 +3,49 @@ import widgets/toasts
 import widgets/tooltips
 import ./commands
 import ./drawing/drawing { Drawing }
+import ./files
 import ./help { Help }
+import ./panels/decide
 import ./panels/inspector { Inspector }
+import ./panels/layer_table
+import ./panels/paste_dialog
+import ./panels/settings
 import ./panels/side_panel { SidePanel }
 import ./toolbar { Toolbar }
 import ./workspace
+
+// A pin goes only by these controls. Every other handler, even one that's added later, has to go
+// through `workspace.change` or `workspace.slide`, which are proved to keep every pin.
+claim never uses workspace.release except [decide.toggle_pin, decide.toggle_cut, inspector.Obstacle]
+claim never uses workspace.cut except [decide.toggle_cut]
+claim never uses decide.toggle_pin except [decide.DecisionButtons, commands.press]
+claim never uses decide.toggle_cut except [decide.DecisionButtons, commands.press]
+claim never uses workspace.release_all except [settings.ReleaseAll]
+claim never uses workspace.remove_layer except [layer_table.RemoveButton]
+claim never uses workspace.replace_log except [paste_dialog.PasteDialog]
+claim never uses workspace.open except [toolbar.NewMenu, files.open_file]
+claim never uses workspace.undo_change except [toolbar.HistoryButtons, commands.press]
+claim never uses workspace.redo_change except [toolbar.HistoryButtons, commands.press]
+
+// Nothing goes round that proof.
+claim never uses workspace.change_losing except [
+  workspace.change,
+  workspace.release,
+  workspace.cut,
+  workspace.release_all,
+  workspace.remove_layer,
+  workspace.replace_log,
+  workspace.open,
+]
+
+claim never uses workspace.save except [
+  workspace.change_losing,
+  workspace.slide,
+  workspace.undo_change,
+  workspace.redo_change,
+]
+
+claim never uses Storage.set except [workspace.save]
 
 view Page() {
   <div class="app" on.keydown={commands.press(event)}>

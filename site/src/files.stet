@@ -14,7 +14,7 @@ pub fn open_survey(opened: Survey, notice: Str) {
   selection.clear()
   probe.reset()
   if opened == workspace.survey { return }
-  workspace.change(survey => survey = opened)
+  workspace.open(opened)
   toasts.show("{notice} Undo brings back the section that you had.")
 }
 

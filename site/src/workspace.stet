@@ -2,6 +2,9 @@
 import storage
 import extra/undo
 import ./examples { Example }
+import ./rules/borehole { Log }
+import ./rules/decisions { Link, Side }
+import ./rules/pin_loss { PinLoss, loses_at_most }
 import ./rules/section { Section }
 import ./rules/survey { Settings, Survey }
 import ./selection
@@ -21,21 +24,46 @@ pub live is_unreadable = @saved.is_unreadable
 pub live can_undo = @history.can_undo()
 pub live can_redo = @history.can_redo()
 
-// Makes a change as one step that can be undone. If it fails, nothing changes.
+// Makes a change as one step that can be undone. If it fails, nothing changes. It has to keep every
+// pin, so each of the changes that can lose one has its own function below.
 pub fn change<E>(make_change: fn(edit Survey) fails E) fails E {
-  var next = copy @survey
+  change_losing(:nothing, make_change)
+}
+
+pub fn release(link: Link) {
+  change_losing(:on_link(link), survey => survey.release(link))
+}
+
+pub fn cut(link: Link) { change_losing(:on_link(link), survey => survey.cut(link)) }
+
+pub fn release_all() { change_losing(:everything, survey => survey.release_all()) }
+
+pub fn remove_layer(side: Side, index: Size) {
+  change_losing(:on_layer(side, index), survey => survey.remove_layer(side, index))
+}
+
+pub fn replace_log(side: Side, log: Log) {
+  change_losing(:everything, survey => survey.replace_log(side, log))
+}
+
+pub fn open(opened: Survey) { change_losing(:everything, survey => survey = opened) }
+
+fn change_losing<E>(loss: PinLoss, make_change: fn(edit Survey) fails E) fails E {
+  was = @survey
+  var next = copy was
   make_change(edit next)
-  if next == @survey { return }
-  @history.record(@survey)
-  save(next)
+  if next == was { return }
+  @history.record(was)
+  save(was, next, loss)
 }
 
 // The section follows a slider as it moves, but the whole movement is one step to undo.
 pub fn slide(settings: Settings) {
-  if not @is_sliding { @history.record(@survey) }
-  var next = copy @survey
+  was = @survey
+  if not @is_sliding { @history.record(was) }
+  var next = copy was
   next.settings = settings
-  save(next)
+  save(was, next, :nothing)
   @is_sliding = true
 }
 
@@ -43,17 +71,20 @@ pub fn stop_sliding() { @is_sliding = false }
 
 pub fn undo_change() {
   var next = copy @survey
-  if @history.undo(edit next) { save(next) }
+  if @history.undo(edit next) { save(@survey, next, :everything) }
 }
 
 pub fn redo_change() {
   var next = copy @survey
-  if @history.redo(edit next) { save(next) }
+  if @history.redo(edit next) { save(@survey, next, :everything) }
 }
 
-fn save(next: Survey) {
+// `was` is the survey that's open. It's passed in since a proof can't tell that two reads agree.
+fn save(was: Survey, next: Survey, loss: PinLoss) {
+  proved require loses_at_most(loss, was, next)
+
   // Layers are chosen by their positions, which shift when one is added or removed.
-  if layer_counts(next) != layer_counts(@survey) { selection.clear() }
+  if layer_counts(next) != layer_counts(was) { selection.clear() }
   stop_sliding()
   @saved.set(next)
 }

@@ -25,16 +25,16 @@ pub view DecisionButtons(link: Link, standing: Standing) {
 }
 
 pub fn toggle_pin(link: Link) {
-  workspace.change(survey => {
-    if survey.decisions.pins.has(link) { return survey.release(link) }
+  if workspace.survey.decisions.pins.has(link) { return workspace.release(link) }
 
-    // The inspector is already saying which pin is in the way.
-    survey.pin(link) catch _ {}
-  })
+  // The inspector is already saying which pin is in the way.
+  workspace.change(survey => survey.pin(link)) catch _ {}
 }
 
 pub fn toggle_cut(link: Link) {
-  workspace.change(survey => {
-    if survey.decisions.cuts.has(link) { survey.release(link) } else { survey.cut(link) }
-  })
+  if workspace.survey.decisions.cuts.has(link) {
+    workspace.release(link)
+  } else {
+    workspace.cut(link)
+  }
 }

@@ -73,15 +73,15 @@ view Comparison(link: Link) {
       <Score label="Position" percent={scores.position}/>
     </dl>
     <DecisionButtons link={link} standing={status}/>
-    if workspace.survey.decisions.pin_crossed_by(link) is some(pin) {
-      <p class="obstacle" role="alert">
-        "This would cross your pin from {words.link(workspace.survey, pin)}. "
-        <button class="link" on.click={workspace.change(survey => survey.release(pin))}>
-          "Release that pin"
-        </button>
-      </p>
-    }
+    if workspace.survey.decisions.pin_crossed_by(link) is some(pin) { <Obstacle pin={pin}/> }
   </div>
+}
+
+view Obstacle(pin: Link) {
+  <p class="obstacle" role="alert">
+    "This would cross your pin from {words.link(workspace.survey, pin)}. "
+    <button class="link" on.click={workspace.release(pin)}>"Release that pin"</button>
+  </p>
 }
 
 view Score(label: Str, percent: Int) {

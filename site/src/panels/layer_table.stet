@@ -86,14 +86,17 @@ view Cell(side: Side, entry: Entry, field: Str, on.base: Text) {
       material={material}
       on.choose={describe(value)}
     />
-
-    // The second half of a double click would land on the next layer's button.
-    else => <button
-      class="ghost icon"
-      aria-label="Remove {layer}"
-      on.click={if event.click_count < 2 { remove_layer(side, entry.index) }}
-    >
-      <Icon name={icons.x}/>
-    </button>
+    else => <RemoveButton side={side} index={entry.index}/>
   }
+}
+
+view RemoveButton(side: Side, index: Size) {
+  // The second half of a double click would land on the next layer's button.
+  <button
+    class="ghost icon"
+    aria-label="Remove layer {index + 1}"
+    on.click={if event.click_count < 2 { remove_layer(side, index) }}
+  >
+    <Icon name={icons.x}/>
+  </button>
 }

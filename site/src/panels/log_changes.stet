@@ -29,6 +29,6 @@ pub fn remove_layer(side: Side, index: Size) {
     notice.add(" The layer below now begins at {meters.show(log.top(index))} m.")
   }
 
-  workspace.change(survey => survey.remove_layer(side, index))
+  workspace.remove_layer(side, index)
   toasts.show(notice)
 }

@@ -4,7 +4,6 @@ import ../rules/decisions { Side }
 import ../rules/log_text
 import ../rules/soil { Color, Firmness, Soil }
 import ../workspace
-import ./log_changes { attempt }
 
 const sample = "3.20, fill, brown, loose\n9.60, clay, blue-gray, soft"
 
@@ -13,9 +12,13 @@ pub view PasteDialog(side: Side, on.close) {
   var problem: Text? = none
 
   fn replace_log() {
-    pasted = @text
-    @problem = attempt(survey => survey.replace_log(side, log_text.read_log(pasted)))
-    if @problem is none { on.close() }
+    log = log_text.read_log(@text) catch mistake {
+      @problem = mistake.message
+      return
+    }
+
+    workspace.replace_log(side, log)
+    on.close()
   }
 
   decisions = workspace.survey.decisions

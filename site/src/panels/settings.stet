@@ -33,15 +33,21 @@ pub view SettingSliders() {
       <span class="muted tally">
         "{decisions.pins.size.with_noun("pin", "pins")} and {decisions.cuts.size.with_noun("cut", "cuts")}, which every suggestion keeps."
       </span>
-      <button
-        class="small end"
-        disabled={decisions.pins.is_empty() and decisions.cuts.is_empty()}
-        on.click={workspace.change(survey => survey.release_all())}
-      >
-        "Release all"
-      </button>
+      <ReleaseAll/>
     </p>
   </section>
+}
+
+view ReleaseAll() {
+  decisions = workspace.survey.decisions
+
+  <button
+    class="small end"
+    disabled={decisions.pins.is_empty() and decisions.cuts.is_empty()}
+    on.click={workspace.release_all()}
+  >
+    "Release all"
+  </button>
 }
 
 view Slider(label: Str, percent: Int, low: Int, high: Int, on.slide: Int) {

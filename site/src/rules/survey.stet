@@ -196,7 +196,7 @@ spec fn differs_only_in_log(now: Survey, earlier: Survey, side: Side) -> Bool {
 }
 
 // Whether the survey has a pin between the very layers that `pin` joined in an earlier version.
-spec fn keeps_pin(now: Survey, earlier: Survey, pin: Link) -> Bool {
+pub spec fn keeps_pin(now: Survey, earlier: Survey, pin: Link) -> Bool {
   any kept in now.decisions.pins { joins_same_layers(now, kept, earlier, pin) }
 }
 
