@@ -33,6 +33,7 @@ pub fn mix(a: Height, b: Height, part: Int, whole: Span) -> Int {
   claim min(a, b) <= result <= max(a, b)
   claim if part == 0 { result == a }
   claim if part == whole { result == b }
+  claim 2 * ((result - a) * whole - (b - a) * part).abs() <= whole
 
   (a * (whole - part) + b * part + whole / 2).floor_div(whole)
 }

@@ -1,9 +1,11 @@
 // The log that a borehole would be expected to have, if it were drilled between the two.
 import fields
 import ./bedrock
+import ./borehole { Log }
 import ./courses { Course }
 import ./decisions { Side }
 import ./section { Section }
+import ./slices { Slice, depth_of }
 import ./soil { Material }
 import ./suggest
 import ./survey { Survey }
@@ -24,10 +26,17 @@ pub fn at(survey: Survey, section: Section, offset_cm: Int) -> Column {
     }
 
   claim if is_in_order { has_rock_last(result.rows) }
+  claim result.offset_cm == offset_cm and result.surface_cm == section.surface_at(offset_cm)
+  claim is_unbroken(result.rows)
+  claim shows_beds(result.rows, section.slices_at(offset_cm), nearer_hole(section, offset_cm))
+  claim every row in result.rows { is_as_logged(row, survey) }
 
   nearer = if 2 * offset_cm <= section.distance_cm { Side.left } else { :right }
   var rows = List<Row>()
-  for bed, slice in section.slices_at(offset_cm) {
+  slices = section.slices_at(offset_cm)
+  for bed, slice in slices {
+    invariant is_unbroken(rows) and shows_beds(rows, slices[..bed], nearer)
+    invariant every row in rows { is_as_logged(row, survey) }
     invariant if is_in_order { has_rock_last(rows) }
     invariant if is_in_order and rows.any(row => row.material.soil.is_rock()) {
       bed > 0 and bedrock.is_rock(survey, section.courses()[bed - 1])
@@ -55,6 +64,9 @@ pub fn at(survey: Survey, section: Section, offset_cm: Int) -> Column {
 
 // A connected bed is described as it was in the nearer hole, and a wedge as it was in its own.
 pub fn source_of(course: Course, nearer: Side) -> Source {
+  claim course.layer_at(result.side) == result.layer
+  claim (result.side == nearer) == (course.layer_at(nearer) is not none)
+
   match course {
     :connects(link) => Source { side: nearer, layer: link.at(nearer) }
     :tapers(side, layer) => Source { side, layer }
@@ -68,6 +80,14 @@ pub fn Row.thickness(self) -> Int { @base_cm - @top_cm }
 pub fn Column.depth(self) -> Int { @rows.last()?.base_cm else 0 }
 
 pub fn Column.depth_to_rock(self) -> Int? {
+  claim (result is none) == not @rows.any(row => row.material.soil.is_rock())
+  claim if result is some(depth) and is_unbroken(@rows) {
+    (any row in @rows { row.material.soil.is_rock() and row.top_cm == depth })
+      and every row in @rows {
+        if row.material.soil.is_rock() { depth <= row.top_cm }
+      }
+  }
+
   @rows.first_where(row => row.material.soil.is_rock())?.top_cm
 }
 
@@ -76,6 +96,49 @@ pub fn Column.soft_thickness(self) -> Int {
   @rows
     .filter(row => row.material.firmness is :very_soft | :soft and not row.material.soil.is_rock())
     .sum(row => row.thickness())
+}
+
+spec fn nearer_hole(section: Section, offset_cm: Int) -> Side {
+  if section.distance_cm - offset_cm < offset_cm { :right } else { :left }
+}
+
+// The rows begin at the ground, and none is empty. Each begins where the one above ends, and comes
+// from another layer.
+spec fn is_unbroken(rows: [Row]) -> Bool {
+  every i in 0..rows.size {
+    rows[i].top_cm < rows[i].base_cm
+      and rows[i].top_cm == (if i == 0 { 0 } else { rows[i - 1].base_cm })
+      and if i > 0 { rows[i].source != rows[i - 1].source }
+  }
+}
+
+// The rows go as deep as the beds, every bed with any thickness is in a row, and every row begins
+// and ends with such a bed. A row is marked as tapering just when its first bed does.
+spec fn shows_beds(rows: [Row], slices: [Slice], nearer: Side) -> Bool {
+  (rows.last()?.base_cm else 0) == depth_of(slices)
+    and (every slice in slices {
+      if slice.thickness() > 0 {
+        any row in rows { holds(row, slice, nearer) }
+      }
+    })
+    and every row in rows {
+      (any slice in slices { holds(row, slice, nearer) and begins(row, slice) })
+        and any slice in slices { holds(row, slice, nearer) and slice.base_cm == row.base_cm }
+    }
+}
+
+spec fn holds(row: Row, slice: Slice, nearer: Side) -> Bool {
+  row.top_cm <= slice.top_cm < slice.base_cm <= row.base_cm
+    and row.source == source_of(slice.course, nearer)
+}
+
+spec fn begins(row: Row, slice: Slice) -> Bool {
+  slice.top_cm == row.top_cm and row.is_tapering == (slice.course is :tapers(_, _))
+}
+
+spec fn is_as_logged(row: Row, survey: Survey) -> Bool {
+  log = if row.source.side == :left { survey.left.log } else { survey.right.log }
+  log.layers.get(row.source.layer)?.material == row.material
 }
 
 // No row of soil comes after a row of rock.
@@ -93,5 +156,61 @@ pub proof fn soil_rests_on_rock(survey: Survey, offset_cm: Int) {
   require bedrock.is_expected_lowest(survey, suggest.connections(survey))
   claim if Section.new(survey) returns section {
     if at(survey, section, offset_cm) returns column { has_rock_last(column.rows) }
+  }
+}
+
+// The ground is within half a centimeter of the straight line between the heights that were
+// entered.
+pub proof fn ground_runs_straight(survey: Survey, offset_cm: Int) {
+  require 0 <= offset_cm <= survey.distance_cm
+
+  spec rise = survey.right.surface_cm - survey.left.surface_cm
+  claim if Section.new(survey) returns section {
+    if at(survey, section, offset_cm) returns column {
+      2
+          * (
+            (column.surface_cm - survey.left.surface_cm) * survey.distance_cm - rise * offset_cm
+          ).abs()
+        <= survey.distance_cm
+    }
+  }
+}
+
+// Row for row, the column at a borehole is what was entered for that hole.
+pub proof fn a_hole_shows_its_log(survey: Survey, side: Side) {
+  spec hole = if side == :left { survey.left } else { survey.right }
+  claim if Section.new(survey) returns section {
+    if at(survey, section, if side == :left { 0 } else { survey.distance_cm }) returns column {
+      column.surface_cm == hole.surface_cm and is_log(column.rows, hole.log)
+    }
+  }
+
+  if Section.new(survey) returns section {
+    if at(survey, section, if side == :left { 0 } else { survey.distance_cm }) returns column {
+      prove every row in column.rows { lies_in_layer(row, hole.log, side) }
+      rows_count_the_layers(column.rows, hole.log, side)
+    }
+  }
+}
+
+spec fn lies_in_layer(row: Row, log: Log, side: Side) -> Bool {
+  layer = row.source.layer
+  row.source.side == side
+    and layer < log.size()
+    and log.top(layer) <= row.top_cm
+    and row.base_cm <= log.base(layer)
+}
+
+// Rows that leave no gap can't skip a layer, or repeat one.
+proof fn rows_count_the_layers(rows: [Row], log: Log, side: Side) {
+  require is_unbroken(rows) and every row in rows { lies_in_layer(row, log, side) }
+  claim every i in 0..rows.size { rows[i].source.layer == i }
+
+  if rows.size > 0 { rows_count_the_layers(rows[..rows.size - 1], log, side) }
+}
+
+spec fn is_log(rows: [Row], log: Log) -> Bool {
+  rows.size == log.layers.size and every i in 0..rows.size {
+    rows[i].base_cm == log.layers[i].base_cm and rows[i].material == log.layers[i].material
   }
 }

@@ -3,7 +3,7 @@ import ./between { blend, has_same_courses, lacks_wedges, mix, pinch_out, stays_
 import ./borehole { Height }
 import ./courses { Course }
 import ./decisions { Link, Side }
-import ./slices { Slice, is_stacked, shows_log }
+import ./slices { Slice, depth_of, is_stacked, shows_log }
 import ./stop { Stop }
 import ./suggest
 import ./survey { Distance, Survey }
@@ -33,6 +33,10 @@ pub type Section {
 
 pub fn Section.new(survey: Survey) -> Section {
   claim result.distance_cm == survey.distance_cm
+  claim result.left_surface_cm == survey.left.surface_cm
+  claim result.right_surface_cm == survey.right.surface_cm
+  claim depth_of(result.at_left) == survey.left.log.depth()
+  claim depth_of(result.at_right) == survey.right.log.depth()
   claim shows_log(result.at_left, survey.left.log, :left)
   claim shows_log(result.at_right, survey.right.log, :right)
   claim every slice in result.at_left {

@@ -56,7 +56,7 @@ pub spec fn shows_log(slices: [Slice], log: Log, side: Side) -> Bool {
 pub fn in_hole(courses: [Course], side: Side, log: Log, other_log: Log) -> List<Slice> {
   proved require runs_through(courses, side, 0, log.size())
   claim follows(result, courses) and is_stacked(result)
-  claim shows_log(result, log, side)
+  claim shows_log(result, log, side) and depth_of(result) == log.depth()
 
   var slices = List<Slice>(), depth: Below = 0
   for at, course in courses {
