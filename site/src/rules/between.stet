@@ -20,6 +20,15 @@ pub spec fn stays_between(slices: [Slice], a: [Slice], b: [Slice]) -> Bool {
   }
 }
 
+// A connected bed is at least as thick as it is in the thinner of `a` and `b`.
+pub spec fn keeps_thickness(slices: [Slice], a: [Slice], b: [Slice]) -> Bool {
+  every i in 0..slices.size {
+    if slices[i].course is :connects(_) {
+      slices[i].thickness() >= min(a[i].thickness(), b[i].thickness())
+    }
+  }
+}
+
 // The wedges from one hole have no thickness in these slices.
 pub spec fn lacks_wedges(slices: [Slice], from: Side) -> Bool {
   every i in 0..slices.size {
@@ -38,14 +47,37 @@ pub fn mix(a: Height, b: Height, part: Int, whole: Span) -> Int {
   (a * (whole - part) + b * part + whole / 2).floor_div(whole)
 }
 
-// A boundary that's above another at both ends is above it all the way.
+// A boundary that's some way above another at both ends is that far above it all the way.
 proof fn mix_keeps_order(a: Slice, b: Slice, part: Int, whole: Span) {
   require 0 <= part <= whole
-  require a.top_cm <= a.base_cm and b.top_cm <= b.base_cm
-  claim mix(a.top_cm, b.top_cm, part, whole) <= mix(a.base_cm, b.base_cm, part, whole)
 
-  prove a.top_cm * (whole - part) <= a.base_cm * (whole - part)
-  prove b.top_cm * part <= b.base_cm * part
+  spec least = min(a.thickness(), b.thickness())
+  claim mix(a.top_cm, b.top_cm, part, whole) + least <= mix(a.base_cm, b.base_cm, part, whole)
+
+  prove (a.top_cm + least) * (whole - part) <= a.base_cm * (whole - part)
+  prove (b.top_cm + least) * part <= b.base_cm * part
+}
+
+// How thick a bed is `part / whole` of the way from `a` to `b`.
+pub spec fn mixed_thickness(a: Slice, b: Slice, part: Int, whole: Span) -> Int {
+  mix(a.base_cm, b.base_cm, part, whole) - mix(a.top_cm, b.top_cm, part, whole)
+}
+
+// Rounding can hide a bed a centimeter from where it has any thickness, or two, but not at both.
+pub proof fn shows_nearby(a: Slice, b: Slice, whole: Span) {
+  require whole >= 3 and a.thickness() > 0 and b.thickness() >= 0
+  claim mixed_thickness(a, b, 1, whole) > 0 or mixed_thickness(a, b, 2, whole) > 0
+  claim mixed_thickness(b, a, whole - 1, whole) > 0 or mixed_thickness(b, a, whole - 2, whole) > 0
+
+  prove (a.top_cm + 1) * (whole - 1) <= a.base_cm * (whole - 1)
+  prove (a.top_cm + 1) * (whole - 2) <= a.base_cm * (whole - 2)
+
+  if mixed_thickness(a, b, 1, whole) <= 0 {
+    top = mix(a.top_cm, b.top_cm, 1, whole)
+    prove a.top_cm * (whole - 1) + b.top_cm + whole / 2 == top * whole
+    prove mix(a.top_cm, b.top_cm, 2, whole) < 2 * top - a.top_cm
+    prove mix(a.base_cm, b.base_cm, 2, whole) >= 2 * top - a.top_cm
+  }
 }
 
 // The slices that lie `part / whole` of the way from `a` to `b`, if every boundary is straight.
@@ -53,7 +85,11 @@ pub fn blend(a: [Slice], b: [Slice], part: Int, whole: Span) -> List<Slice> {
   proved require is_stacked(a) and is_stacked(b) and has_same_courses(a, b)
   require 0 <= part <= whole
   claim is_stacked(result) and has_same_courses(result, a)
-  claim stays_between(result, a, b)
+  claim stays_between(result, a, b) and keeps_thickness(result, a, b)
+  claim every i in 0..a.size {
+    result[i].thickness() == mixed_thickness(a[i], b[i], part, whole)
+  }
+
   claim if part == 0 { result == a }
   claim if part == whole { result == b }
   claim every i in 0..a.size {
@@ -61,7 +97,8 @@ pub fn blend(a: [Slice], b: [Slice], part: Int, whole: Span) -> List<Slice> {
   }
 
   prove every i in 0..a.size {
-    mix(a[i].top_cm, b[i].top_cm, part, whole) <= mix(a[i].base_cm, b[i].base_cm, part, whole)
+    mix(a[i].top_cm, b[i].top_cm, part, whole) + min(a[i].thickness(), b[i].thickness())
+      <= mix(a[i].base_cm, b[i].base_cm, part, whole)
   } by {
     mix_keeps_order(a[i], b[i], part, whole)
   }
@@ -80,6 +117,9 @@ pub fn pinch_out(slices: [Slice], far: [Slice], from: Side) -> List<Slice> {
   proved require lacks_wedges(far, from)
   claim is_stacked(result) and has_same_courses(result, slices)
   claim lacks_wedges(result, from) and stays_between(result, slices, far)
+  claim every i in 0..slices.size {
+    if not is_wedge(slices[i], from) { result[i].thickness() >= slices[i].thickness() }
+  }
 
   List.filled_by(slices.size, i => Slice {
     course: slices[i].course,

@@ -1,5 +1,5 @@
 import ../examples { Example }
-import ./helpers { Site, Sketch, layer, mirrored, survey_of, uneven_survey, valley_survey }
+import ./helpers { Site, Sketch, layer, link, mirrored, survey_of, uneven_survey, valley_survey }
 
 fn summary(survey: Survey, offset_cm: Int) -> List<Text> {
   at(survey, Section(survey), offset_cm).rows
@@ -162,4 +162,14 @@ test "rock that both holes ended in lies under all the soil, though none of it i
   rows = at(survey, Section(survey), 50_00).rows
   expect rows[4..].map(row => row.source.side) == [:left, :right, :left, :right]
   expect rows[1..].all(row => row.is_tapering)
+}
+
+test "a pinned bed is in every column, though it's a very small share of the layer that splits" {
+  var survey = survey_of([layer(50, :clay)], [layer(1, :peat), layer(1000, :clay)])
+  survey.pin(link(0, 0))
+  survey.pin(link(0, 1))
+  for offset_cm in [30_01, 45_00, 59_99] { expect summary(survey, offset_cm)[0] == "0-1 peat" }
+  for offset_cm in 0..=60_00 {
+    expect Section(survey).slices_at(offset_cm)[0].thickness() == 1
+  }
 }

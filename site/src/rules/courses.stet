@@ -40,12 +40,38 @@ pub spec fn agrees_with(course: Course, links: [Link]) -> Bool {
   }
 }
 
+// How many of the beds connect one logged layer to the other hole.
+pub spec fn connection_count(courses: [Course], side: Side, layer: Int) -> Int {
+  courses.count(course => course is :connects(link) and link.at(side) == layer)
+}
+
+// No link is made into two beds.
+pub spec fn has_each_once(courses: [Course], links: [Link]) -> Bool {
+  every side: Side {
+    every layer: Size {
+      connection_count(courses, side, layer) == links.count(link => link.at(side) == layer)
+    }
+  }
+}
+
+// The connected beds are in order from the ground down, and none is repeated.
+pub spec fn connects_top_down(courses: [Course]) -> Bool {
+  every lower in 0..courses.size {
+    every upper in 0..lower {
+      if courses[upper] is :connects(a) and courses[lower] is :connects(b) {
+        a.left <= b.left and a.right <= b.right and a != b
+      }
+    }
+  }
+}
+
 pub fn in_order(survey: Survey, links: [Link]) -> List<Course> {
   proved require is_top_down(links) and links.all(link => survey.has_layers_of(link))
   claim runs_through(result, :left, 0, survey.left.log.size())
   claim runs_through(result, :right, 0, survey.right.log.size())
   claim every link in links { result.has(:connects(link)) }
   claim every course in result { agrees_with(course, links) }
+  claim has_each_once(result, links) and connects_top_down(result)
   claim if bedrock.is_expected_lowest(survey, links) { bedrock.lies_lowest(survey, result) }
 
   var courses = List<Course>(), next = Link { left: 0, right: 0 }
@@ -56,6 +82,7 @@ pub fn in_order(survey: Survey, links: [Link]) -> List<Course> {
     invariant runs_through(courses, :right, 0, next.right)
     invariant every course in courses { agrees_with(course, links) }
     invariant if bedrock.is_expected_lowest(survey, links) { bedrock.lies_lowest(survey, courses) }
+    invariant has_each_once(courses, links[..at]) and connects_top_down(courses)
     invariant if at > 0 { courses.last() == :connects(links[at - 1]) }
 
     courses.extend(wedges_between(survey, next, link))

@@ -1,12 +1,17 @@
 // The cross section. The drawing and the interpolated column both come from `slices_at`.
-import ./between { blend, has_same_courses, lacks_wedges, mix, pinch_out, stays_between }
+import ./between {
+  blend, has_same_courses, keeps_thickness, lacks_wedges, mix, mixed_thickness, pinch_out,
+  stays_between,
+}
 import ./borehole { Height }
 import ./courses { Course }
 import ./decisions { Link, Side }
-import ./slices { Slice, depth_of, is_stacked, shows_log }
+import ./slices { Slice, depth_of, is_stacked, shows_branches, shows_log }
 import ./stop { Stop }
 import ./suggest
 import ./survey { Distance, Survey }
+
+part lemmas/section
 
 // The slices are kept at the two holes, and at the places short of them where the other hole's
 // wedges end. A boundary bends only there, and where the base cuts off a layer below the stop.
@@ -21,7 +26,7 @@ pub type Section {
   at_right: List<Slice>,
   pub readonly stop: Stop?,
 }
-  claim 0 < @margin_cm and 2 * @margin_cm < @distance_cm
+  claim 5 <= @margin_cm and 2 * @margin_cm < @distance_cm
   claim is_stacked(@at_left) and is_stacked(@near_left)
   claim is_stacked(@at_right) and is_stacked(@near_right)
   claim has_same_courses(@at_left, @near_left) and has_same_courses(@at_left, @near_right)
@@ -30,6 +35,11 @@ pub type Section {
   claim lacks_wedges(@near_left, :right) and lacks_wedges(@at_left, :right)
   claim stays_between(@near_left, @at_left, @at_right)
   claim stays_between(@near_right, @at_left, @at_right)
+  claim keeps_thickness(@near_left, @at_left, @at_right)
+  claim keeps_thickness(@near_right, @at_left, @at_right)
+  claim if @stop is some(it) {
+    it.is_under_connections(if it.deeper == :left { @at_left } else { @at_right })
+  }
 
 pub fn Section.new(survey: Survey) -> Section {
   claim result.distance_cm == survey.distance_cm
@@ -39,6 +49,8 @@ pub fn Section.new(survey: Survey) -> Section {
   claim depth_of(result.at_right) == survey.right.log.depth()
   claim shows_log(result.at_left, survey.left.log, :left)
   claim shows_log(result.at_right, survey.right.log, :right)
+  claim shows_branches(result.at_left, result.courses(), survey.left.log, :left)
+  claim shows_branches(result.at_right, result.courses(), survey.right.log, :right)
   claim every slice in result.at_left {
     courses.agrees_with(slice.course, suggest.connections(survey))
   }
@@ -60,6 +72,7 @@ pub fn Section.new(survey: Survey) -> Section {
   // The shorter hole's wedges have to open from the depth to which the beds have sunk.
   found = stop.find(survey, links)
   if found is some(it) {
+    prove it.is_under_connections(if it.deeper == :left { at_left } else { at_right })
     match it.deeper {
       :left => near_left = it.sink(near_left, at_left, in_reach: false)
       :right => near_right = it.sink(near_right, at_right, in_reach: false)
@@ -111,6 +124,19 @@ pub fn Section.slices_at(self, offset_cm: Int) -> List<Slice> {
 
   // Nobody is told that the rock is shallower, or the clay deeper, than either hole found it.
   claim stays_between(result, @at_left, @at_right)
+  claim keeps_thickness(result, @at_left, @at_right)
+  claim every i in 0..result.size {
+    if result[i].course is :connects(_) {
+      (if offset_cm <= 2 {
+        result[i].thickness() >= mixed_thickness(@at_left[i], @near_left[i], offset_cm, @margin_cm)
+      })
+        and if offset_cm >= @distance_cm - 2 {
+          result[i].thickness()
+            >= mixed_thickness(@near_right[i], @at_right[i], offset_cm - @tip(:left), @margin_cm)
+        }
+    }
+  }
+
   claim if @stop is some(it) { it.is_respected(result, @in_hole(it.deeper)) }
 
   (first_bend, second_bend) = (@tip(:right), @tip(:left))
@@ -156,6 +182,56 @@ pub proof fn nothing_rises_to_a_stop(survey: Survey, offset_cm: Int) {
       if slice.course is :tapers(side, layer) and is_below_stop(survey, side, layer) {
         slice.thickness() == 0 or slice.top_cm >= survey.hole(side).log.top(layer)
       }
+    }
+  }
+}
+
+// Both of the link's layers have a centimeter for each of their connections.
+spec fn has_room(survey: Survey, link: Link) -> Bool {
+  links = suggest.connections(survey)
+  links.count(it => it.left == link.left) <= survey.left.log.thickness(link.left)
+    and links.count(it => it.right == link.right) <= survey.right.log.thickness(link.right)
+}
+
+// A connected bed is a centimeter thick or more at every point, unless one of its layers is split
+// into more branches than it has centimeters.
+pub proof fn no_connection_is_hidden(survey: Survey, offset_cm: Int) {
+  require 0 <= offset_cm <= survey.distance_cm
+  claim if Section.new(survey) returns section {
+    every slice in section.slices_at(offset_cm) {
+      if slice.course is :connects(link) and has_room(survey, link) { slice.thickness() > 0 }
+    }
+  }
+
+  if Section.new(survey) returns section {
+    links = suggest.connections(survey)
+    prove every bed, slice in section.at_left {
+      if slice.course is :connects(link) and has_room(survey, link) {
+        slice.thickness() > 0 and section.at_right[bed].thickness() > 0
+      }
+    } by {
+      branches_are_links(section.courses(), links, bed, :left)
+      branches_are_links(section.courses(), links, bed, :right)
+    }
+  }
+}
+
+// Even such a bed has some thickness at one of the holes, and somewhere between them.
+pub proof fn every_connection_is_seen(survey: Survey, bed: Size) {
+  claim if Section.new(survey) returns section {
+    if section.courses().get(bed) is some(:connects(_)) {
+      (section.at_left[bed].thickness() > 0 or section.at_right[bed].thickness() > 0)
+        and any offset_cm in 1..survey.distance_cm {
+          section.slices_at(offset_cm)[bed].thickness() > 0
+        }
+    }
+  }
+
+  if Section.new(survey) returns section {
+    if section.courses().get(bed) is some(:connects(_)) {
+      is_a_last_branch(section.courses(), suggest.connections(survey), bed)
+      prove section.at_left[bed].thickness() > 0 or section.at_right[bed].thickness() > 0
+      shows_beside_its_hole(section, bed)
     }
   }
 }

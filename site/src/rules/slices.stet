@@ -51,12 +51,32 @@ pub spec fn shows_log(slices: [Slice], log: Log, side: Side) -> Bool {
     and every layer in 0..log.size() { thickness_of(slices, side, layer) == log.thickness(layer) }
 }
 
+// How many beds one logged layer is part of.
+pub spec fn branch_count(courses: [Course], side: Side, layer: Int) -> Int {
+  courses.count(course => course.layer_at(side) == layer)
+}
+
+// Every branch of a layer has a centimeter or more, unless the layer has too few to go round. Even
+// then its last branch has, and all of them begin above its base.
+pub spec fn shows_branches(slices: [Slice], courses: [Course], log: Log, side: Side) -> Bool {
+  every i in 0..slices.size {
+    if courses[i].layer_at(side) is some(layer) {
+      is_last = not meets(courses[i + 1..], side, layer)
+      slices[i].top_cm < log.base(layer)
+        and if is_last or branch_count(courses, side, layer) <= log.thickness(layer) {
+          slices[i].thickness() > 0
+        }
+    }
+  }
+}
+
 // The slices in a borehole. A layer that splits is shared among its branches in proportion to how
 // thick they are in the other hole.
 pub fn in_hole(courses: [Course], side: Side, log: Log, other_log: Log) -> List<Slice> {
   proved require runs_through(courses, side, 0, log.size())
   claim follows(result, courses) and is_stacked(result)
   claim shows_log(result, log, side) and depth_of(result) == log.depth()
+  claim shows_branches(result, courses, log, side)
 
   var slices = List<Slice>(), depth: Below = 0
   for at, course in courses {
@@ -69,9 +89,18 @@ pub fn in_hole(courses: [Course], side: Side, log: Log, other_log: Log) -> List<
     // A layer is used up once its last branch has been placed.
     invariant every layer in 0..log.size() {
       if meets(courses[at..], side, layer) {
-        depth <= log.base(layer)
+        depth < log.base(layer)
       } else {
         depth >= log.base(layer)
+      }
+    }
+
+    // A layer that had a centimeter for each branch still has one for each that's to come.
+    invariant shows_branches(slices, courses, log, side)
+    invariant every layer in 0..log.size() {
+      if branch_count(courses, side, layer) <= log.thickness(layer)
+          and meets(courses[at..], side, layer) {
+        branch_count(courses[at..], side, layer) <= log.base(layer) - max(depth, log.top(layer))
       }
     }
 
@@ -87,21 +116,25 @@ pub fn in_hole(courses: [Course], side: Side, log: Log, other_log: Log) -> List<
   slices
 }
 
-spec fn meets(courses: [Course], side: Side, layer: Int) -> Bool {
+pub spec fn meets(courses: [Course], side: Side, layer: Int) -> Bool {
   courses.any(course => course.layer_at(side) == layer)
 }
 
 // How much of the `room` that's left in a layer goes to the first of these courses. The last branch
-// takes all of it, so no centimeter is lost to rounding.
+// takes all of it, so no centimeter is lost to rounding. No branch is rounded to nothing while
+// there's a centimeter for each.
 fn share_of_first(courses: [Course], side: Side, room: Below, other_log: Log) -> Below {
   require not courses.is_empty()
-  claim result <= room
-  claim result == room or courses[1..].any(it => it.layer_at(side) == courses[0].layer_at(side))
+  spec later = courses[1..].count(it => it.layer_at(side) == courses[0].layer_at(side))
+  claim if later == 0 { result == room } else { result <= max(room - later, 0) }
+  claim if room > later { result > 0 }
 
   later_branches = courses[1..].filter(it => it.layer_at(side) == courses[0].layer_at(side))
   if later_branches.is_empty() { return room }
+  if room <= later_branches.size { return 0 }
   weight = far_thickness(courses[0], side, other_log)
-  room * weight / (weight + later_branches.sum(it => far_thickness(it, side, other_log)))
+  share = room * weight / (weight + later_branches.sum(it => far_thickness(it, side, other_log)))
+  share.clamp(1, room - later_branches.size)
 }
 
 fn far_thickness(course: Course, side: Side, other_log: Log) -> Size {

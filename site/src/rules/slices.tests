@@ -16,3 +16,10 @@ test "a layer of one centimeter can split" {
   courses = [Course.connects(link(0, 0)), :connects(link(0, 1))]
   expect bases(in_hole(courses, :left, left, right)) == [0, 1]
 }
+
+test "a branch whose share would round to nothing still gets a centimeter" {
+  left = hole([layer(50, :clay)]).log
+  right = hole([layer(10, :clay), layer(1010, :clay), layer(1011, :clay), layer(1012, :clay)]).log
+  courses = List.filled_by(4, index => Course.connects(link(0, index)))
+  expect bases(in_hole(courses, :left, left, right)) == [1, 48, 49, 50]
+}

@@ -1,7 +1,7 @@
 // The layers of the deeper hole that lie under where the other one stopped. That hole says nothing
 // about them, so they mustn't rise toward its bottom. A hole that ended in bedrock didn't merely
 // stop, and has no such layers beside it.
-import ./between { has_same_courses, is_wedge, lacks_wedges }
+import ./between { has_same_courses, is_wedge, lacks_wedges, stays_between }
 import ./decisions { Link, Side }
 import ./slices { Below, Slice, depth_of, is_stacked, stack_descends }
 import ./survey { Survey }
@@ -10,6 +10,12 @@ import ./survey { Survey }
 pub data Stop { deeper: Side, top_cm: Int }
 
 pub fn find(survey: Survey, links: [Link]) -> Stop? {
+  claim if result is some(stop) {
+    every link in links {
+      survey.hole(stop.deeper).log.base(link.at(stop.deeper)) <= stop.top_cm
+    }
+  }
+
   deeper = if survey.left.log.depth() > survey.right.log.depth() { Side.left } else { :right }
   (log, first) = (survey.hole(deeper).log, first_below(survey, links, deeper))
   if first < log.size() { Stop { deeper, top_cm: log.top(first) } } else { none }
@@ -51,6 +57,13 @@ pub spec fn Stop.is_respected(self, slices: [Slice], logged: [Slice]) -> Bool {
   }
 }
 
+// Every connected bed begins above the stop, as it was `logged` in the deeper hole.
+pub spec fn Stop.is_under_connections(self, logged: [Slice]) -> Bool {
+  every slice in logged {
+    if slice.course is :connects(_) { slice.top_cm < @top_cm }
+  }
+}
+
 // Lowers the layers below the stop to their `logged` tops in the deeper hole, or to the base if
 // that comes first. The bed just above takes up the room. That may be a wedge from the other hole,
 // but only where those wedges are `in_reach`. Elsewhere they go down too, and so stay closed.
@@ -58,7 +71,11 @@ pub fn Stop.sink(self, slices: [Slice], logged: [Slice], in_reach: Bool) -> List
   proved require is_stacked(slices) and is_stacked(logged) and has_same_courses(slices, logged)
   claim is_stacked(result) and has_same_courses(result, slices)
   claim depth_of(result) == depth_of(slices)
-  claim @is_respected(result, logged)
+  claim @is_respected(result, logged) and stays_between(result, slices, logged)
+  claim every i in 0..slices.size {
+    if logged[i].top_cm < @top_cm { result[i].thickness() >= slices[i].thickness() }
+  }
+
   claim if not in_reach and lacks_wedges(slices, @deeper.other()) {
     if lacks_wedges(logged, @deeper.other()) { lacks_wedges(result, @deeper.other()) }
   }
@@ -68,6 +85,7 @@ pub fn Stop.sink(self, slices: [Slice], logged: [Slice], in_reach: Bool) -> List
   }) else return slices.list()
 
   proof stack_descends(slices)
+  proof stack_descends(logged)
   depth_cm = depth_of(slices)
   List.filled_by(slices.size, i => Slice {
     course: slices[i].course,
