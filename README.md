@@ -60,6 +60,7 @@ These are only tested:
 
 - **Splits.** A layer may connect to several, which doesn't count as crossing. It's shared among them in proportion to their thickness, but each gets at least a centimeter. If the layer has too few centimeters for that, its upper branches begin from nothing at that hole.
 - **Scores** are a rule of thumb that no geologist has calibrated (likeness.stet). Position is judged both level and parallel to the ground, and the better one counts.
+- **The best suggestion** keeps the pins and cuts, and has the most points. A connection earns its score less the least match, plus one. One that shares a layer with the connection above also costs half of what a perfect one earns, rounded down, plus one.
 - **Tapering.** An unmatched layer reaches 70% of the way across, which a slider changes, unless the base cuts it off sooner. The beds next to it take up its room, so one of those can be thicker between the holes than it was logged. A longer reach lessens that.
 - **Overlapping wedges.** Each hole's layers keep their order. Where tapering layers from both holes overlap, soil goes over rock, then soft over firm, then shallow over deep, and in a tie the left hole's goes on top.
 - **The bottom.** The section's base is dotted, since it's only where the drilling stopped. If the shorter hole ends in unconnected soil, its tapering layers lie over the layers below the stop, and can push those deeper than logged. Beside an empty hole, every layer is below the stop.

@@ -17,6 +17,17 @@ test "clay and gravel don't match, however alike they are otherwise" {
   expect of(survey_of([layer(400, :clay)], [layer(400, :gravel)]), link(0, 0)).total == 0
 }
 
+test "soils of different families match only where loggers confuse them" (a: Soil, b: Soil) {
+  if a.family == b.family { return }
+  confused: List<(Soil, Soil, Int)> = [
+    (:marl, :clay, 70), (:marl, :silty_clay, 70), (:peat, :clay, 40), (:peat, :silty_clay, 40),
+    (:peat, :silt, 40), (:weathered_rock, :gravel, 45), (:fill, :gravel, 35),
+    (:fill, :gravelly_sand, 35),
+  ]
+  expected = confused.first_where(it => (it.0, it.1) == (a, b) or (it.0, it.1) == (b, a))?.2 else 0
+  expect of(survey_of([layer(400, a)], [layer(400, b)]), link(0, 0)).total == expected
+}
+
 test "a bed may lie level, or follow the ground" {
   valley = hole([layer(200, :clay), layer(400, :sand)])
   hill = hole([layer(200, :clay), layer(400, :sand), layer(1200, :silt), layer(1400, :sand)], 10_00)
