@@ -5,10 +5,12 @@ import ./borehole { Log }
 import ./courses { Course }
 import ./decisions { Side }
 import ./section { Section }
-import ./slices { Slice, depth_of }
+import ./slices { Slice, depth_of, shows_log }
 import ./soil { Material }
 import ./suggest
 import ./survey { Survey }
+
+part lemmas/column
 
 // The logged layer that a part of the column takes its description from.
 pub data Source { side: Side, layer: Size }
@@ -20,11 +22,13 @@ pub Row is fields.Fields
 pub data Column { offset_cm: Int, surface_cm: Int, rows: List<Row> }
 
 pub fn at(survey: Survey, section: Section, offset_cm: Int) -> Column {
+  require section.fits(survey) and 0 <= offset_cm <= section.distance_cm
   spec is_in_order = bedrock.lies_lowest(survey, section.courses())
     and every course in section.courses() {
       if course is :connects(link) { bedrock.joins_like_ground(survey, link) }
     }
 
+  claim never panics
   claim if is_in_order { has_rock_last(result.rows) }
   claim result.offset_cm == offset_cm and result.surface_cm == section.surface_at(offset_cm)
   claim is_unbroken(result.rows)
@@ -157,6 +161,14 @@ pub proof fn soil_rests_on_rock(survey: Survey, offset_cm: Int) {
   claim if Section.new(survey) returns section {
     if at(survey, section, offset_cm) returns column { has_rock_last(column.rows) }
   }
+
+  // These are the two conditions under which `at` puts the rock last.
+  if Section.new(survey) returns section {
+    prove bedrock.lies_lowest(survey, section.courses())
+    prove every course in section.courses() {
+      if course is :connects(link) { bedrock.joins_like_ground(survey, link) }
+    }
+  }
 }
 
 // The ground is within half a centimeter of the straight line between the heights that were
@@ -185,28 +197,12 @@ pub proof fn a_hole_shows_its_log(survey: Survey, side: Side) {
     }
   }
 
+  offset_cm = if side == :left { 0 } else { survey.distance_cm }
   if Section.new(survey) returns section {
-    if at(survey, section, if side == :left { 0 } else { survey.distance_cm }) returns column {
-      prove every row in column.rows { lies_in_layer(row, hole.log, side) }
-      rows_count_the_layers(column.rows, hole.log, side)
+    if at(survey, section, offset_cm) returns column {
+      rows_are_the_log(column.rows, section.slices_at(offset_cm), survey, side)
     }
   }
-}
-
-spec fn lies_in_layer(row: Row, log: Log, side: Side) -> Bool {
-  layer = row.source.layer
-  row.source.side == side
-    and layer < log.size()
-    and log.top(layer) <= row.top_cm
-    and row.base_cm <= log.base(layer)
-}
-
-// Rows that leave no gap can't skip a layer, or repeat one.
-proof fn rows_count_the_layers(rows: [Row], log: Log, side: Side) {
-  require is_unbroken(rows) and every row in rows { lies_in_layer(row, log, side) }
-  claim every i in 0..rows.size { rows[i].source.layer == i }
-
-  if rows.size > 0 { rows_count_the_layers(rows[..rows.size - 1], log, side) }
 }
 
 spec fn is_log(rows: [Row], log: Log) -> Bool {

@@ -65,6 +65,15 @@ pub spec fn connects_top_down(courses: [Course]) -> Bool {
   }
 }
 
+// Only a connected layer can be in more than one bed.
+pub spec fn tapers_once(courses: [Course]) -> Bool {
+  every lower in 0..courses.size {
+    every upper in 0..lower {
+      courses[upper] is :connects(_) or courses[upper] != courses[lower]
+    }
+  }
+}
+
 pub fn in_order(survey: Survey, links: [Link]) -> List<Course> {
   proved require is_top_down(links) and links.all(link => survey.has_layers_of(link))
   claim runs_through(result, :left, 0, survey.left.log.size())
@@ -72,6 +81,8 @@ pub fn in_order(survey: Survey, links: [Link]) -> List<Course> {
   claim every link in links { result.has(:connects(link)) }
   claim every course in result { agrees_with(course, links) }
   claim has_each_once(result, links) and connects_top_down(result)
+  claim tapers_once(result)
+  claim never panics
   claim if bedrock.is_expected_lowest(survey, links) { bedrock.lies_lowest(survey, result) }
 
   var courses = List<Course>(), next = Link { left: 0, right: 0 }
@@ -83,6 +94,7 @@ pub fn in_order(survey: Survey, links: [Link]) -> List<Course> {
     invariant every course in courses { agrees_with(course, links) }
     invariant if bedrock.is_expected_lowest(survey, links) { bedrock.lies_lowest(survey, courses) }
     invariant has_each_once(courses, links[..at]) and connects_top_down(courses)
+    invariant tapers_once(courses)
     invariant if at > 0 { courses.last() == :connects(links[at - 1]) }
 
     courses.extend(wedges_between(survey, next, link))
@@ -108,6 +120,7 @@ fn wedges_between(survey: Survey, first: Link, end: Link) -> List<Course> {
   claim runs_through(result, :left, first.left, end.left)
   claim runs_through(result, :right, first.right, end.right)
   claim every course in result { course is :tapers(_, _) }
+  claim tapers_once(result)
   claim if has_rock_lowest(survey.left.log) and has_rock_lowest(survey.right.log) {
     bedrock.lies_lowest(survey, result)
   }
@@ -118,6 +131,7 @@ fn wedges_between(survey: Survey, first: Link, end: Link) -> List<Course> {
     invariant first.right <= right <= max(first.right, end.right)
     invariant runs_through(wedges, :left, first.left, left)
     invariant runs_through(wedges, :right, first.right, right)
+    invariant tapers_once(wedges)
 
     // Once a wedge of rock has been placed, neither hole has any soil left.
     invariant if has_rock_lowest(survey.left.log) and has_rock_lowest(survey.right.log) {

@@ -7,6 +7,10 @@ import ./survey { Survey }
 pub data Likeness { soil: Int, color: Int, firmness: Int, position: Int, total: Int }
 
 pub fn of(survey: Survey, link: Link) -> Likeness {
+  require survey.has_layers_of(link)
+  claim 0 <= result.total <= 100
+  claim never panics
+
   (left, right) = (survey.left.log.material(link.left), survey.right.log.material(link.right))
   soil = of_soils(left.soil, right.soil)
   color = of_colors(left.color, right.color)

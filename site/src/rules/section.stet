@@ -42,7 +42,9 @@ pub type Section {
   }
 
 pub fn Section.new(survey: Survey) -> Section {
-  claim result.distance_cm == survey.distance_cm
+  // Whatever has been saved or opened, there's a section to draw.
+  claim never panics
+  claim result.distance_cm == survey.distance_cm and result.fits(survey)
   claim result.left_surface_cm == survey.left.surface_cm
   claim result.right_surface_cm == survey.right.surface_cm
   claim depth_of(result.at_left) == survey.left.log.depth()
@@ -96,6 +98,14 @@ pub fn Section.courses(self) -> List<Course> { @at_left.map(slice => slice.cours
 
 pub fn Section.has(self, course: Course) -> Bool { @at_left.any(slice => slice.course == course) }
 
+// Whether the survey has every layer that the section's beds are made of.
+pub fn Section.fits(self, survey: Survey) -> Bool {
+  @at_left.all(slice => match slice.course {
+    :connects(link) => survey.has_layers_of(link)
+    :tapers(side, layer) => layer < survey.hole(side).log.size()
+  })
+}
+
 fn Section.in_hole(self, side: Side) -> [Slice] {
   if side == :left { @at_left } else { @at_right }
 }
@@ -116,6 +126,7 @@ pub fn Section.surface_at(self, offset_cm: Int) -> Int {
 
 pub fn Section.slices_at(self, offset_cm: Int) -> List<Slice> {
   require 0 <= offset_cm <= @distance_cm
+  claim never panics
   claim is_stacked(result) and has_same_courses(result, @at_left)
   claim if offset_cm == 0 { result == @at_left }
   claim if offset_cm == @distance_cm { result == @at_right }

@@ -1,5 +1,5 @@
 // How deep each bed lies in one vertical line through the ground.
-import ./borehole { Log, max_depth }
+import ./borehole { Depth, Log, max_depth }
 import ./courses { Course, runs_through }
 import ./decisions { Side }
 
@@ -70,10 +70,28 @@ pub spec fn shows_branches(slices: [Slice], courses: [Course], log: Log, side: S
   }
 }
 
+// Each branch of a layer that splits has a layer in the other hole, which sets its share.
+pub spec fn can_split(courses: [Course], side: Side, other_log: Log) -> Bool {
+  every lower in 0..courses.size {
+    every upper in 0..lower {
+      if courses[upper].layer_at(side) is some(layer) and courses[lower].layer_at(side) == layer {
+        reaches(courses[upper], side.other(), other_log)
+          and reaches(courses[lower], side.other(), other_log)
+      }
+    }
+  }
+}
+
+spec fn reaches(course: Course, side: Side, log: Log) -> Bool {
+  course.layer_at(side) is some(layer) and layer < log.size()
+}
+
 // The slices in a borehole. A layer that splits is shared among its branches in proportion to how
 // thick they are in the other hole.
 pub fn in_hole(courses: [Course], side: Side, log: Log, other_log: Log) -> List<Slice> {
   proved require runs_through(courses, side, 0, log.size())
+  proved require can_split(courses, side, other_log)
+  claim never panics
   claim follows(result, courses) and is_stacked(result)
   claim shows_log(result, log, side) and depth_of(result) == log.depth()
   claim shows_branches(result, courses, log, side)
@@ -125,6 +143,8 @@ pub spec fn meets(courses: [Course], side: Side, layer: Int) -> Bool {
 // there's a centimeter for each.
 fn share_of_first(courses: [Course], side: Side, room: Below, other_log: Log) -> Below {
   require not courses.is_empty()
+  proved require can_split(courses, side, other_log) and courses[0].layer_at(side) is not none
+  claim never panics
   spec later = courses[1..].count(it => it.layer_at(side) == courses[0].layer_at(side))
   claim if later == 0 { result == room } else { result <= max(room - later, 0) }
   claim if room > later { result > 0 }
@@ -137,6 +157,6 @@ fn share_of_first(courses: [Course], side: Side, room: Below, other_log: Log) ->
   share.clamp(1, room - later_branches.size)
 }
 
-fn far_thickness(course: Course, side: Side, other_log: Log) -> Size {
+fn far_thickness(course: Course, side: Side, other_log: Log) -> Depth {
   other_log.thickness(course.layer_at(side.other()) else panic("only a connected bed splits"))
 }

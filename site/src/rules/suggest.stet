@@ -1,4 +1,5 @@
 // Suggests which layers continue from one hole to the other.
+import ./borehole { max_layers }
 import ./chain { Candidate }
 import ./decisions { Link }
 import ./likeness
@@ -15,6 +16,10 @@ pub spec fn is_top_down(links: [Link]) -> Bool {
   }
 }
 
+spec fn is_good_enough(survey: Survey, link: Link) -> Bool {
+  likeness.of(survey, link).total >= survey.settings.least_match
+}
+
 pub fn connections(survey: Survey) -> List<Link> {
   claim every a in result {
     every b in result { not a.crosses(b) }
@@ -24,6 +29,12 @@ pub fn connections(survey: Survey) -> List<Link> {
   claim every cut in survey.decisions.cuts { not result.has(cut) }
   claim every link in result { survey.has_layers_of(link) }
   claim is_top_down(result)
+  claim never panics
+
+  // Only the geologist can connect a poor match.
+  claim every link in result {
+    survey.decisions.pins.has(link) or is_good_enough(survey, link)
+  }
 
   var links = List<Link>()
   for pin in survey.decisions.pins { add(edit links, pin) }
@@ -57,9 +68,20 @@ fn proposal(survey: Survey) -> List<Link> { chain.best(candidates(survey), split
 fn split_cost(survey: Survey) -> Int { (101 - survey.settings.least_match) / 2 + 1 }
 
 fn candidates(survey: Survey) -> List<Candidate> {
+  claim result.size <= max_layers * max_layers
+  claim never panics
+  claim every it in result {
+    survey.has_layers_of(it.link)
+      and (survey.decisions.pins.has(it.link) or is_good_enough(survey, it.link))
+  }
+
   var found = List<Candidate>()
   for left in 0..survey.left.log.size() {
+    invariant found.size <= left * max_layers
+
     for right in 0..survey.right.log.size() {
+      invariant found.size <= left * max_layers + right
+
       link = Link { left, right }
       gain = gain_of(survey, link)
       if gain > 0 { found.push(Candidate { link, gain }) }
