@@ -200,3 +200,14 @@ test "no other set of links is better for two full logs" {
   survey = random_survey(max_layers, max_layers, edit rng)
   expect worth(survey, connections(survey)) == best_worth(survey)
 }
+
+// The 1,600 pairs of clay all lie between the peat and the sand, in the order of the left hole.
+test "the search finds a link however many rejected ones come between it and the next" {
+  (clay, sand) = (List.filled(40, Soil.clay), List.filled(45, Soil.sand))
+  logs = [[Soil.peat].list() + clay + sand, [Soil.peat].list() + sand + clay].map(
+    soils => List.filled_by(soils.size, index => layer(index + 1, soils[index]))
+  )
+  var survey = survey_of(logs[0], logs[1])
+  survey.settings.position_weight = 0
+  expect connections(survey) == [link(0, 0)].list() + List.filled_by(45, i => link(41 + i, 1 + i))
+}
