@@ -3,7 +3,7 @@ import ./between {
   blend, has_same_courses, keeps_thickness, lacks_wedges, mix, mixed_thickness, pinch_out,
   stays_between,
 }
-import ./borehole { Height }
+import ./borehole { Height, Log }
 import ./courses { Course }
 import ./decisions { Link, Side }
 import ./slices { Slice, depth_of, is_stacked, shows_branches, shows_log }
@@ -167,6 +167,43 @@ pub fn Section.slices_at(self, offset_cm: Int) -> List<Slice> {
 // Whether the wedges from one hole can get as far as an offset.
 fn Section.is_in_reach(self, from: Side, offset_cm: Int) -> Bool {
   if from == :left { offset_cm < @tip(:left) } else { offset_cm > @tip(:right) }
+}
+
+// The bed connects the layer, or else is its wedge. That has the layer's recorded top and base at
+// its own hole, and nothing left a centimeter short of the other.
+spec fn shows_layer(section: Section, bed: Size, log: Log, side: Side, layer: Size) -> Bool {
+  own = section.in_hole(side)[bed]
+  far = section.slices_at(if side == :left { section.distance_cm - 1 } else { 1 })[bed]
+  match own.course {
+    :connects(link) => (if side == :left { link.left } else { link.right }) == layer
+    :tapers(from, index) => (from, index) == (side, layer)
+      and own.top_cm == (if layer == 0 { 0 } else { log.layers[layer - 1].base_cm })
+      and own.base_cm == log.layers[layer].base_cm
+      and far.top_cm == far.base_cm
+  }
+}
+
+// This is said without the helpers that the code shares with its other claims.
+pub proof fn every_layer_is_shown(survey: Survey, side: Side, layer: Size) {
+  spec log = if side == :left { survey.left.log } else { survey.right.log }
+
+  require layer < log.layers.size
+
+  claim if Section.new(survey) returns section {
+    any bed in 0..section.at_left.size { shows_layer(section, bed, log, side, layer) }
+  }
+
+  if Section.new(survey) returns section {
+    prove courses.runs_through(section.courses(), side, 0, log.size())
+    prove section.courses().any(course => course.layer_at(side) == layer)
+    if section.courses().find_where(course => course.layer_at(side) == layer) is some(bed) {
+      if section.courses()[bed] is :tapers(_, _) {
+        a_wedge_fills_its_layer(section.in_hole(side), log, side, bed, layer)
+      }
+
+      prove shows_layer(section, bed, log, side, layer)
+    }
+  }
 }
 
 // A layer is below the stop when its top is at least as deep as the other hole was drilled, and

@@ -1,4 +1,4 @@
-// Steps toward the proofs that a connected bed can be seen.
+// Steps toward the proofs that every bed can be seen.
 part of section
 
 // A connected layer has no wedge, so its branches are its links.
@@ -47,4 +47,16 @@ proof fn shows_beside_its_hole(section: Section, bed: Size) {
   if section.at_right[bed].thickness() > 0 {
     between.shows_nearby(section.at_right[bed], section.near_right[bed], section.margin_cm)
   }
+}
+
+// A layer that's in just one bed gives it all of its thickness.
+proof fn a_wedge_fills_its_layer(in_hole: [Slice], log: Log, side: Side, bed: Size, layer: Size) {
+  require shows_log(in_hole, log, side) and bed < in_hole.size
+  require every i, slice in in_hole { (slice.course.layer_at(side) == layer) == (i == bed) }
+  claim in_hole[bed].top_cm == log.top(layer) and in_hole[bed].base_cm == log.base(layer)
+
+  prove in_hole == in_hole[..bed] + [in_hole[bed]] + in_hole[bed + 1..]
+  prove slices.thickness_of(in_hole[..bed], side, layer) == 0
+  prove slices.thickness_of(in_hole[bed + 1..], side, layer) == 0
+  prove slices.thickness_of(in_hole, side, layer) == in_hole[bed].thickness()
 }
