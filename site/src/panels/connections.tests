@@ -1,6 +1,6 @@
 import test_tabs { BrowserTab, css }
-import ../pages { lens_survey, open_with, verdict }
-import ../rules/helpers { layer, survey_of, valley_survey }
+import ../pages { lens_survey, open_with, rows, verdict }
+import ../rules/helpers { layer, link, survey_of, valley_survey }
 
 with test_tabs
 
@@ -19,6 +19,22 @@ test "every layer is listed, as connected or as tapering out" {
   expect tab.texts(css(".match")) == ["88%", "88%", "100%"]
   tab.click("Clay 4.00–6.00 m")
   expect verdict(tab) == "88% match, Suggested"
+}
+
+test "a pinned branch of a layer of one centimeter is listed, drawn and in the column" {
+  var survey = survey_of([layer(1, :clay)], [layer(100, :peat), layer(200, :clay)])
+  survey.pin(link(0, 0))
+  survey.pin(link(0, 1))
+  tab = open_with(survey)
+  expect tab.count(css(`.connections .pin[aria-pressed="true"]`)) == 2
+
+  // A centimeter is 2.5 units here, and the ground is at 74.
+  expect (tab.attribute(css("#paint-0 + .outline"), "points") else "").ends_with(
+    "756.0,324.0 597.0,249.0 491.0,199.0 385.0,149.0 226.0,74.0"
+  )
+  tab.click("Column")
+  tab.type("Point, in centimeters", "4500")
+  expect rows(tab, "column", 4)[0] == "Firm gray peat as in Hole | 0.00 | 0.75 | 0.75"
 }
 
 test "the deeper hole's soil is listed above the rock that the other ended in" {

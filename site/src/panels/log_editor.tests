@@ -138,3 +138,15 @@ test "a correction goes to the hole whose tab is open" {
   expect tab.texts(css(".hole .soil")) == ["Clay", "Sand", "Clay", "Graywacke", "Sand", "Graywacke"]
   expect tab.texts(css(".hole-right .depth")) == ["6.50", "9.00"]
 }
+
+test "a pasted log and a new name go to the hole whose tab is open" {
+  tab = open_with(lens_survey())
+  tab.click("Log B")
+  tab.click("Paste from a spreadsheet")
+  tab.type(css("#pasted-log"), "2.5,fill,brown,loose\n8,clay,gray,soft")
+  tab.click("Replace the log")
+  enter(tab, "Name", "Quay")
+  expect tab.texts(css(".hole-right .depth")) == ["2.50", "8.00"]
+  expect depths(tab) == ["2.00", "4.00", "6.00", "9.00"]
+  expect tab.texts(css(".hole > g:first-child text")) == ["A", "5.00 m", "Quay", "4.00 m"]
+}

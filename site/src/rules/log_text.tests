@@ -28,6 +28,14 @@ test "a mistake is reported with its line" {
   expect complaint(" \n") == "There are no layers to read."
 }
 
+test "a pasted log with too many layers, or an unclear cell, is refused and not cut short" {
+  lines = List.filled_by(101, index => "{index + 1},clay,gray,soft")
+  expect read_log(lines[..100].join("\n")).depth() == 100_00
+  expect complaint(lines.join("\n")) == "Line 101: A log can have at most 100 layers."
+  expect complaint("2,clay,gray,wet") == "Line 1: “wet” isn't a firmness that this page knows."
+  expect complaint(`2,"clay,gray,soft`) == "Line 1: A quotation mark is out of place."
+}
+
 test "a column that's written out reads back as a log" (log: Log) {
   if log.size() == 0 { return }
   var logged = hole([])
