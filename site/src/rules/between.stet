@@ -47,17 +47,6 @@ pub fn mix(a: Height, b: Height, part: Int, whole: Span) -> Int {
   (a * (whole - part) + b * part + whole / 2).floor_div(whole)
 }
 
-// A boundary that's some way above another at both ends is that far above it all the way.
-proof fn mix_keeps_order(a: Slice, b: Slice, part: Int, whole: Span) {
-  require 0 <= part <= whole
-
-  spec least = min(a.thickness(), b.thickness())
-  claim mix(a.top_cm, b.top_cm, part, whole) + least <= mix(a.base_cm, b.base_cm, part, whole)
-
-  prove (a.top_cm + least) * (whole - part) <= a.base_cm * (whole - part)
-  prove (b.top_cm + least) * part <= b.base_cm * part
-}
-
 // How thick a bed is `part / whole` of the way from `a` to `b`.
 pub spec fn mixed_thickness(a: Slice, b: Slice, part: Int, whole: Span) -> Int {
   mix(a.base_cm, b.base_cm, part, whole) - mix(a.top_cm, b.top_cm, part, whole)
@@ -70,10 +59,12 @@ pub proof fn shows_nearby(a: Slice, b: Slice, whole: Span) {
   claim mixed_thickness(b, a, whole - 1, whole) > 0 or mixed_thickness(b, a, whole - 2, whole) > 0
 
   prove (a.top_cm + 1) * (whole - 1) <= a.base_cm * (whole - 1)
-  prove (a.top_cm + 1) * (whole - 2) <= a.base_cm * (whole - 2)
 
   if mixed_thickness(a, b, 1, whole) <= 0 {
     top = mix(a.top_cm, b.top_cm, 1, whole)
+
+    // It's hidden only if its top was just barely rounded to the deeper centimeter. Twice that
+    // slope then ends a centimeter short, which the base doesn't.
     prove a.top_cm * (whole - 1) + b.top_cm + whole / 2 == top * whole
     prove mix(a.top_cm, b.top_cm, 2, whole) < 2 * top - a.top_cm
     prove mix(a.base_cm, b.base_cm, 2, whole) >= 2 * top - a.top_cm
@@ -96,11 +87,10 @@ pub fn blend(a: [Slice], b: [Slice], part: Int, whole: Span) -> List<Slice> {
     if a[i].thickness() == 0 and b[i].thickness() == 0 { result[i].thickness() == 0 }
   }
 
+  // A boundary that's some way above another at both ends is that far above it all the way.
   prove every i in 0..a.size {
     mix(a[i].top_cm, b[i].top_cm, part, whole) + min(a[i].thickness(), b[i].thickness())
       <= mix(a[i].base_cm, b[i].base_cm, part, whole)
-  } by {
-    mix_keeps_order(a[i], b[i], part, whole)
   }
 
   List.filled_by(a.size, i => Slice {

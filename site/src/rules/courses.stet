@@ -131,7 +131,6 @@ fn wedges_between(survey: Survey, first: Link, end: Link) -> List<Course> {
     invariant first.right <= right <= max(first.right, end.right)
     invariant runs_through(wedges, :left, first.left, left)
     invariant runs_through(wedges, :right, first.right, right)
-    invariant tapers_once(wedges)
 
     // Once a wedge of rock has been placed, neither hole has any soil left.
     invariant if has_rock_lowest(survey.left.log) and has_rock_lowest(survey.right.log) {

@@ -136,6 +136,8 @@ pub fn Section.slices_at(self, offset_cm: Int) -> List<Slice> {
   // Nobody is told that the rock is shallower, or the clay deeper, than either hole found it.
   claim stays_between(result, @at_left, @at_right)
   claim keeps_thickness(result, @at_left, @at_right)
+
+  // Beside a hole, a connected bed is no thinner than its straight boundaries make it.
   claim every i in 0..result.size {
     if result[i].course is :connects(_) {
       (if offset_cm <= 2 {

@@ -80,8 +80,6 @@ fn candidates(survey: Survey) -> List<Candidate> {
     invariant found.size <= left * max_layers
 
     for right in 0..survey.right.log.size() {
-      invariant found.size <= left * max_layers + right
-
       link = Link { left, right }
       gain = gain_of(survey, link)
       if gain > 0 { found.push(Candidate { link, gain }) }

@@ -54,9 +54,4 @@ proof fn a_wedge_fills_its_layer(in_hole: [Slice], log: Log, side: Side, bed: Si
   require shows_log(in_hole, log, side) and bed < in_hole.size
   require every i, slice in in_hole { (slice.course.layer_at(side) == layer) == (i == bed) }
   claim in_hole[bed].top_cm == log.top(layer) and in_hole[bed].base_cm == log.base(layer)
-
-  prove in_hole == in_hole[..bed] + [in_hole[bed]] + in_hole[bed + 1..]
-  prove slices.thickness_of(in_hole[..bed], side, layer) == 0
-  prove slices.thickness_of(in_hole[bed + 1..], side, layer) == 0
-  prove slices.thickness_of(in_hole, side, layer) == in_hole[bed].thickness()
 }
