@@ -32,27 +32,38 @@ Rock is what "Depth to first rock" counts: limestone, weathered rock and graywac
 
 ## The rules, and what's proved
 
-These are proved for any logs, pins, cuts and settings. The proofs are about the section's numbers, and about calls that finish without a panic.
+These are proved for any logs, pins, cuts and settings. The proofs are about the section's numbers, and not about what's drawn. Working out a section or a column is proved never to panic, but it's only tested that it ends. The other proofs are about calls that finish without a panic.
 
 | Rule | Where, in site/src/rules |
 |-|-|
 | Connections never cross, and the beds never overlap or leave a gap at any point between the holes. | suggest.stet, section.stet |
-| Every pinned connection is in every suggestion, and no cut one is. | suggest.stet, section.stet |
-| A pin is refused just when it would cross another. Pinning, cutting or releasing one connection keeps the other pins. | survey.stet, decisions.stet |
-| A pin stays with its two layers when other layers are added or removed, or any layer is corrected. | survey.stet |
+| Every pinned connection is in every suggestion, and no cut one is. Any other connection scores at least the least match. | suggest.stet, section.stet |
+| A pin is refused just when it would cross another. Pinning, cutting or releasing one connection changes nothing else that was entered. | survey.stet, decisions.stet |
+| Renaming a hole, setting its height, or adding, removing or correcting a layer changes just that, in just that hole. A refused change leaves everything as it was. | survey.stet, borehole.stet |
+| A pin or a cut stays with its two layers when other layers are added or removed, or any layer is corrected, and no new one appears. | survey.stet |
 | Every logged layer is either connected, or tapers to nothing short of the other hole. | courses.stet, section.stet |
 | At its own hole, every layer has its recorded depths and thickness to the centimeter, even if it splits. | slices.stet, section.stet |
-| Between the holes, a connected bed's top and base stay between their depths in the two holes. | section.stet |
+| A connected bed is at least a centimeter thick at every point, unless one of its layers has more branches than centimeters. Even then it has some thickness at one hole, and somewhere between the two. | slices.stet, section.stet |
+| Between the holes, a connected bed's top and base stay between their depths in the two holes, and it's never thinner than at its thinner end. | section.stet |
 | Wherever a layer below the stop has any thickness, its top is no shallower than logged. | stop.stet, section.stet |
+| A column's rows run from the ground to the section's base, with no gap and no empty row. Every bed that has any thickness there is in a row, described as it was logged in the nearer hole that has it. | column.stet |
+| At a hole, the column is that hole's log, row for row, with its surface height. Between the holes, its ground is within half a centimeter of the straight line between the two heights. | column.stet |
+| "Depth to first rock" is the top of the column's shallowest rock, and is "Not reached" just when it has none. | column.stet |
 | If neither log has soil under rock, and no connection joins rock to soil, then no column at any point has soil under rock. | bedrock.stet, courses.stet, column.stet |
+
+The page's handlers are held to the list under "Pins go", below. Every change is proved to keep the pins that it isn't meant to give up (workspace.stet and rules/pin_loss.stet), and the compiler checks that only the controls named in app.stet can give any up. That relies on Stet's experimental model of a page. It's only tested that each control passes on the pair or the layer that you chose, that a change starts from the section that's open, and which pins Undo, Redo, a file or another tab bring.
+
+The rules that a log is in order, and that pins don't cross or name a missing layer, are checked at run time when a file or the browser's save is read.
 
 These are only tested:
 
-- The scores, and that the suggestion is the best-scoring one. That's compared with a search of every choice, on logs of up to four layers.
-- The depths between the holes, within the bounds above, and the rest of the column's rows and figures.
+- The scores, against cases worked out by hand.
+- That the suggestion is the best one. That's compared with a model that shares only the scores with the code, on logs of up to 100 layers, and with a search of every choice on logs of up to four.
+- The depths between the holes, within the bounds above, and how a layer that splits is shared out. No proof says how far a tapering layer can be seen from its hole.
+- The column's figure for soft or loose soil.
 - The rest of the rule for layers below the stop: their exact tops, that only the base lies under them, and that nothing has a sudden step.
 - Which soils count as rock, and the exact order and depths of the layers under the exception.
-- All that's drawn or listed, which page tests read back and compare with answers worked out by hand.
+- All that's drawn, listed or saved as SVG or CSV, which page tests read back and compare with answers worked out by hand.
 - That the drawing and the column agree at every point, to within the 2 cm that rounding the ground and the depths can add up to.
 - Typed and pasted entries, files, Undo, and a second tab.
 
@@ -65,13 +76,13 @@ These are only tested:
 - **Overlapping wedges.** Each hole's layers keep their order. Where tapering layers from both holes overlap, soil goes over rock, then soft over firm, then shallow over deep, and in a tie the left hole's goes on top.
 - **The bottom.** The section's base is dotted, since it's only where the drilling stopped. If the shorter hole ends in unconnected soil, its tapering layers lie over the layers below the stop, and can push those deeper than logged. Beside an empty hole, every layer is below the stop.
 - **The column** describes a bed as the nearer hole did, and as the left one did at the midpoint. The page estimates no wave speeds or shaking.
-- **Pins go** only when you release or cut them, remove one of their layers, replace a whole log or open another section.
+- **Pins go** only when you release or cut them, remove one of their layers, replace a whole log or open another section, or when Undo or Redo returns to a section that didn't have them. Tabs share one section, so a pin that goes in one goes in all. A save that can't be read is reported, and gives way to an example.
 - **Removing a layer** keeps the other bases as they were, so the layer below grows upward.
 - **Limits.** Soils, colors and firmness come from fixed lists. A hole has up to 100 layers and is up to 2,000 m deep, and the holes are 1 m to 20 km apart. A length with a third decimal is refused, and never rounded.
 
 ## The code
 
-In site/src, rules/ has the plain functions and their claims, drawing/ the SVG, and panels/ the controls. The state is in workspace.stet, selection.stet and probe.stet.
+In site/src, rules/ has the plain functions and their claims, rules/lemmas/ the steps of the longer proofs, drawing/ the SVG, and panels/ the controls. The state is in workspace.stet, selection.stet and probe.stet.
 
 The tables, tabs, menus, dialogs, toasts, tooltips, shortcuts, file button and undo history are Stet's own parts. These were left out:
 

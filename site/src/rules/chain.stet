@@ -1,5 +1,5 @@
-// The search for the best set of links. Nothing relies on it to keep the rules, since suggest.stet
-// checks each link that it proposes.
+// The search for the best set of links. Nothing relies on it to keep the pins and cuts, or not to
+// cross, since suggest.stet checks each link that it proposes.
 import ./borehole { max_layers }
 import ./decisions { Link }
 
