@@ -150,3 +150,11 @@ test "a pasted log and a new name go to the hole whose tab is open" {
   expect depths(tab) == ["2.00", "4.00", "6.00", "9.00"]
   expect tab.texts(css(".hole > g:first-child text")) == ["A", "5.00 m", "Quay", "4.00 m"]
 }
+
+test "a height that's refused as the other hole's tab is opened is still explained" {
+  tab = open_with(lens_survey())
+  tab.click("Log A")
+  tab.type("Surface height (m)", "12.345")
+  tab.click("Log B")
+  expect tab.texts(role(:alert)) == ["“12.345” isn't a number of meters with at most two decimals."]
+}
