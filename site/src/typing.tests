@@ -1,0 +1,43 @@
+// A log's fields are read as they're left, by a click or a key that may do something else as well.
+import test_tabs { BrowserTab, role }
+import ./pages { lens_survey, open_with }
+
+with test_tabs
+
+table Field | label: Str           | wrong: Str | reason: Str {
+  name      | "Name"               | " "        | "A borehole needs a name."
+  surface   | "Surface height (m)" | "9001"     | "A height has to be from -9000 to 9000 m."
+  distance  | "Holes apart (m)"    | "0.5"      | "The distance has to be from 1 to 20000 m."
+  base      | "Base of layer 2"    | "0"        | "A depth has to be from 0.01 to 2000 m."
+}
+
+type Exit = enter | next_field | other_log | column | add_layer | remove_layer | undo
+
+// Hole A's log, with a step to undo and a layer that's ready to add.
+fn open_log() -> BrowserTab {
+  tab = open_with(lens_survey())
+  tab.click("Log A")
+  tab.type("Color of layer 1", "Brown")
+  tab.type("Base (m)", "12")
+  tab
+}
+
+fn leave(tab: BrowserTab, exit: Exit) {
+  match exit {
+    :enter => tab.press("enter")
+    :next_field => tab.press("tab")
+    :other_log => tab.click("Log B")
+    :column => tab.click("Column")
+    :add_layer => tab.click("Add layer")
+    :remove_layer => tab.click("Remove layer 4")
+    :undo => tab.click("Undo")
+  }
+}
+
+test "a refusal is explained, however the field is left" {
+  (field, exit) = (Field.all[each(0..Field.all.size)], Exit.all[each(0..Exit.all.size)])
+  tab = open_log()
+  tab.type(field.label, field.wrong)
+  leave(tab, exit)
+  expect tab.texts(role(:alert)).has(field.reason)
+}
