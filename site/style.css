@@ -110,7 +110,16 @@ main { display: grid; gap: 16px; grid-template-columns: minmax(0, 1fr) }
 .side-panel [role="tab"] span { max-width: 8em; overflow: hidden; text-overflow: ellipsis }
 
 /* A long log scrolls, and the reason for a refusal has to stay in view. */
-.problem { position: sticky; bottom: 0; z-index: 2 }
+.refusal {
+  position: sticky;
+  bottom: 8px;
+  z-index: 2;
+  margin: 0 8px 8px;
+  display: flex;
+  align-items: center;
+  justify-content: space-between;
+  gap: 8px;
+}
 
 .hole-fields { display: grid; grid-template-columns: 1fr 1.2fr 1.1fr; align-items: end; gap: 10px }
 .hole-fields input { min-width: 0 }

@@ -41,3 +41,12 @@ test "a refusal is explained, however the field is left" {
   leave(tab, exit)
   expect tab.texts(role(:alert)).has(field.reason)
 }
+
+test "the reason for a refusal can be dismissed" {
+  tab = open_log()
+  tab.type("Name", " ")
+  tab.click("Column")
+  expect tab.count(role(:alert)) == 1
+  tab.click("Dismiss the reason")
+  expect tab.count(role(:alert)) == 0
+}

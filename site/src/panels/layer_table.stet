@@ -7,9 +7,10 @@ import ../rules/entries
 import ../rules/meters
 import ../rules/soil { Material }
 import ../workspace
-import ./log_changes { attempt, remove_layer }
+import ./log_changes { remove_layer }
 import ./material_fields { ColorSelect, FirmnessSelect, SoilSelect }
-import ./parts { Problem, Swatch, one_page }
+import ./parts { Swatch, one_page }
+import ./typed_entry
 
 data Entry { index: Size, base_cm: Int, material: Material }
 
@@ -24,8 +25,6 @@ const columns = [
 ]
 
 pub view LayerTable(side: Side) {
-  var problem: Text? = none
-
   live log = workspace.survey.hole(side).log
   live rows = List.filled_by(@log.size(), index => Entry {
     index,
@@ -36,7 +35,7 @@ pub view LayerTable(side: Side) {
   live table = data_table.table(@rows, entry => "{entry.index}", columns, one_page)
 
   fn move_base(index: Size, text: Str) {
-    @problem = attempt(survey => survey.move_base(side, index, entries.depth(text)))
+    typed_entry.enter(survey => survey.move_base(side, index, entries.depth(text)))
   }
 
   <data_table.Table
@@ -50,7 +49,6 @@ pub view LayerTable(side: Side) {
       <Cell side={side} entry={entry} field={field} on.base={move_base(entry.index, value)}/>
     }
   </data_table.Table>
-  <Problem message={edit @problem}/>
 }
 
 view Cell(side: Side, entry: Entry, field: Str, on.base: Text) {

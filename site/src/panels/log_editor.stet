@@ -9,8 +9,8 @@ import ../workspace
 import ./layer_table { LayerTable }
 import ./log_changes { attempt }
 import ./material_fields { ColorSelect, FirmnessSelect, SoilSelect }
-import ./parts { Problem }
 import ./paste_dialog { PasteDialog }
+import ./typed_entry
 
 pub view LogEditor(side: Side) {
   var is_pasting = false
@@ -27,10 +27,8 @@ pub view LogEditor(side: Side) {
 }
 
 view HoleFields(side: Side) {
-  var problem: Text? = none
-
   fn rename(text: Str) {
-    @problem = attempt(survey => {
+    typed_entry.enter(survey => {
       if text.is_blank() { fail Mistake { message: "A borehole needs a name." } }
       survey.rename(side, text.trim())
     })
@@ -44,7 +42,7 @@ view HoleFields(side: Side) {
       "Surface height (m)"
       <input
         value={meters.show(hole.surface_cm)}
-        on.change={@problem = attempt(survey => survey.set_surface(side, entries.height(value)))}
+        on.change={typed_entry.enter(survey => survey.set_surface(side, entries.height(value)))}
       />
     </label>
     <label>
@@ -52,17 +50,21 @@ view HoleFields(side: Side) {
       <input
         inputmode="decimal"
         value={meters.show(workspace.survey.distance_cm)}
-        on.change={@problem = attempt(survey => survey.distance_cm = entries.distance(value))}
+        on.change={typed_entry.enter(survey => survey.distance_cm = entries.distance(value))}
       />
     </label>
   </div>
-  <Problem message={edit @problem}/>
 }
 
 view NewLayerForm(side: Side) {
   var base = ""
   var material = Material { soil: :clay, color: :brown, firmness: :firm }
   var problem: Text? = none
+
+  task forget_problem {
+    restart on workspace.survey
+    @problem = none
+  }
 
   fn add() {
     (text, chosen) = (@base, @material)
@@ -83,7 +85,7 @@ view NewLayerForm(side: Side) {
     <label>"Soil" <SoilSelect material={@material} on.choose={@material = value}/></label>
     <label>"Color" <ColorSelect material={@material} on.choose={@material = value}/></label>
     <label>"Firmness" <FirmnessSelect material={@material} on.choose={@material = value}/></label>
-    <Problem message={edit @problem}/>
+    if @problem is some(message) { <p class="alert danger" role="alert">{message}</p> }
     <div class="submit">
       <small class="muted">
         "The base is the depth where it ends. A depth inside another layer divides that one."

@@ -2,7 +2,6 @@
 import extra/data_table
 import ../drawing/hatches { Block }
 import ../rules/soil { Material }
-import ../workspace
 
 // A sample of how a material is drawn.
 pub view Swatch(material: Material) {
@@ -13,13 +12,3 @@ pub view Swatch(material: Material) {
 
 // The tables here are short, and are read from the ground down, so each shows all of its rows.
 pub const one_page = data_table.Query { page_size: 100_000 }
-
-// Says why an entry was refused, until the survey next changes.
-pub view Problem(edit message: Text?) {
-  task forget {
-    restart on workspace.survey
-    @message = none
-  }
-
-  if @message is some(text) { <p class="alert danger problem" role="alert">{text}</p> }
-}

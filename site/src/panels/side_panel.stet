@@ -6,6 +6,7 @@ import ./column_panel { ColumnPanel }
 import ./connections { Connections }
 import ./log_editor { LogEditor }
 import ./settings { SettingSliders }
+import ./typed_entry { Refusal }
 
 pub type Tab = connections | column | log(Side)
 
@@ -36,6 +37,7 @@ pub view SidePanel() {
         :log(side) => <LogEditor side={side} key={side}/>
       }
     </tabs.Panel>
+    <Refusal/>
   </div>
 }
 
