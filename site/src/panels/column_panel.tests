@@ -128,3 +128,14 @@ test "a finger drags the column, and a touch that's interrupted lets go of it" {
   for x in [100.0, 400.0, 700.0] { tab.point_at(drawing, x, 40.0) }
   expect tab.value("Meters from A") == "0.00"
 }
+
+test "a depth that's being typed is kept when a finger drags the column" {
+  tab = open_with(lens_survey())
+  tab.click("Log A")
+  tab.type("Base of layer 2", "4.75")
+  tab.finger_down(css("#section"), 557.0, 17.0)
+  tab.finger_move(css("#section"), 100.0, 17.0)
+  tab.finger_up()
+  expect tab.texts(css(".hole-left .depth")) == ["2.00", "4.75", "6.00", "9.00"]
+  expect tab.value("Meters from A") == "0.00"
+}
