@@ -106,8 +106,9 @@ main { display: grid; gap: 16px; grid-template-columns: minmax(0, 1fr) }
 
 .column .layer-name { white-space: normal }
 
-.side-panel [role="tab"] { min-width: 0 }
-.side-panel [role="tab"] span { max-width: 8em; overflow: hidden; text-overflow: ellipsis }
+/* A log's tab has a set width, or a new name would move the next one from under the pointer. */
+.side-panel [role="tab"]:nth-child(n + 3) { flex: 1 1 0; min-width: 0 }
+.side-panel [role="tab"] span { overflow: hidden; text-overflow: ellipsis }
 
 /* A long log scrolls, and the reason for a refusal has to stay in view. */
 .refusal {

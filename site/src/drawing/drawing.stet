@@ -1,4 +1,5 @@
 // The cross section, as an SVG.
+import browser
 import ../panels/side_panel
 import ../probe
 import ../selection
@@ -23,6 +24,16 @@ task follow_window {
   }
 }
 
+// A finger on the drawing doesn't take the focus from a field, and one that's removed while it has
+// the focus is never read.
+action show_column() {
+  restart if running
+
+  if document.query_selector("input:focus") is some(field) { field.blur() }
+  await next_draw()
+  side_panel.show(:column)
+}
+
 // Clicks in the drawing are a shortcut. The inspector and the tabs do the same for a keyboard.
 pub view Drawing() {
   live frame = Frame(workspace.survey, room.in_window(@window_size.0, @window_size.1))
@@ -33,7 +44,7 @@ pub view Drawing() {
 
   fn grab_probe() {
     @dragged_x = @frame.x(probe.offset_cm)
-    side_panel.show(:column)
+    show_column()
   }
 
   fn drag_probe(motion: PointerEvent) {
