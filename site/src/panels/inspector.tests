@@ -1,6 +1,6 @@
 import test_tabs { css, open_tab }
 import ../pages { click_layer, inspector_button, lens_survey, open_with, verdict }
-import ../rules/helpers { layer, survey_of }
+import ../rules/helpers { layer, link, survey_of }
 
 with test_tabs
 
@@ -49,6 +49,18 @@ test "a pin that would cross another has to wait until that one is released" {
   tab.click("Release that pin")
   tab.click(inspector_button("pin"))
   expect verdict(tab) == "0% match, Pinned" and tab.count(css(".pin-mark")) == 1
+}
+
+test "a double click releases only the pin that was named as in the way" {
+  var survey = lens_survey()
+  survey.pin(link(1, 0))
+  survey.pin(link(2, 0))
+  tab = open_with(survey)
+  click_layer(tab, "left", 1)
+  click_layer(tab, "right", 2)
+  tab.double_click("Release that pin")
+  expect tab.texts(css(".tally")) == ["1 pin and 0 cuts, which every suggestion keeps."]
+  expect tab.has_text(css(".obstacle"), "clay (4.00–6.00 m) to silty clay (0.00–7.00 m)")
 }
 
 test "decisions can be undone and redone, but not over another tab's work" {
