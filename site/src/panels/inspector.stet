@@ -78,9 +78,12 @@ view Comparison(link: Link) {
 }
 
 view Obstacle(pin: Link) {
+  // The second half of a double click would release the next pin that's in the way.
   <p class="obstacle" role="alert">
     "This would cross your pin from {words.link(workspace.survey, pin)}. "
-    <button class="link" on.click={workspace.release(pin)}>"Release that pin"</button>
+    <button class="link" on.click={if event.click_count < 2 { workspace.release(pin) }}>
+      "Release that pin"
+    </button>
   </p>
 }
 
