@@ -43,3 +43,8 @@ test "a column that's written out reads back as a log" (log: Log) {
   survey = Survey(logged, hole([]), 10_00)
   expect read_log(write_column(column.at(survey, Section(survey), 0))) == log
 }
+
+test "a first layer with no depth and a soil that isn't known is not taken for a heading" {
+  expect complaint("\tMade ground\tbrown\tloose\n5\tclay\tgray\tsoft")
+    == "Line 1: “Made ground” isn't a soil that this page knows."
+}
