@@ -48,3 +48,34 @@ test "a first layer with no depth and a soil that isn't known is not taken for a
   expect complaint("\tMade ground\tbrown\tloose\n5\tclay\tgray\tsoft")
     == "Line 1: “Made ground” isn't a soil that this page knows."
 }
+
+// A layer's row, in which all but one of the cells may be missing or misspelled.
+data DamagedRow { sound_cell: u8, cells: (Damage, Damage, Damage, Damage) }
+
+type Damage = nothing | missing | misspelled
+
+fn DamagedRow.text(self) -> Text {
+  damages = [@cells.0, @cells.1, @cells.2, @cells.3]
+  var cells: List<Text> = ["1", "clay", "gray", "soft"]
+  for index, damage in damages {
+    if index == Int(@sound_cell) % 4 { continue }
+    match damage {
+      :nothing => {}
+      :missing => cells[index] = ""
+      :misspelled => cells[index] = "kil"
+    }
+  }
+
+  cells.join("\t")
+}
+
+test "no row that has any part of a layer is skipped" (row: DamagedRow, has_heading: Bool) {
+  heading = if has_heading { "Derinlik\tZemin\tRenk\tKıvam\n(m)\t\t\t\n" } else { "" }
+  log = read_log("{heading}{row.text()}\n2\tsand\tgray\tloose") catch mistake {
+    expect row.text() != "1\tclay\tgray\tsoft"
+    expect mistake.message.starts_with(if has_heading { "Line 3: " } else { "Line 1: " })
+    return
+  }
+
+  expect log == hole([layer(1_00, :clay, :gray, :soft), layer(2_00, :sand, :gray, :soft)]).log
+}
