@@ -26,11 +26,11 @@ fn add_row(edit log: Log, line: Str) {
   [base, soil, color, firmness, ..] = cells[..]
     else fail Mistake { message: "A layer needs a base, a soil, a color and a firmness." }
 
-  if log.size() == 0 and is_heading(base, soil) { return }
+  if log.size() == 0 and is_heading(base, soil, color, firmness) { return }
   material = Material {
-    soil: read_soil(soil),
-    color: read_color(color),
-    firmness: read_firmness(firmness),
+    soil: soil_named(soil) else fail unknown(soil, "soil"),
+    color: color_named(color) else fail unknown(color, "color"),
+    firmness: firmness_named(firmness) else fail unknown(firmness, "firmness"),
   }
 
   base_cm = entries.depth(base)
@@ -45,9 +45,12 @@ fn add_row(edit log: Log, line: Str) {
   }
 }
 
-// A first layer whose depth is merely missing or mistyped mustn't be skipped as a heading.
-fn is_heading(base: Str, soil: Str) -> Bool {
-  not base.bytes.any(byte => byte.is_digit()) and not Soil.all.any(it => is_named(it.label, soil))
+// A heading has no part of a layer in it, so a first layer that's merely mistyped isn't skipped.
+fn is_heading(base: Str, soil: Str, color: Str, firmness: Str) -> Bool {
+  not base.bytes.any(byte => byte.is_digit())
+    and soil_named(soil) is none
+    and color_named(color) is none
+    and firmness_named(firmness) is none
 }
 
 // A comma separates cells only if nothing else does, since it may be a decimal mark.
@@ -60,17 +63,12 @@ fn cells_of(line: Str) -> List<Text> {
   rows.first() else []
 }
 
-fn read_soil(word: Str) -> Soil {
-  Soil.all.first_where(it => is_named(it.label, word)) else fail unknown(word, "soil")
-}
+fn soil_named(word: Str) -> Soil? { Soil.all.first_where(it => is_named(it.label, word)) }
 
-fn read_color(word: Str) -> Color {
-  Color.all.first_where(it => is_named(it.label, word)) else fail unknown(word, "color")
-}
+fn color_named(word: Str) -> Color? { Color.all.first_where(it => is_named(it.label, word)) }
 
-fn read_firmness(word: Str) -> Firmness {
+fn firmness_named(word: Str) -> Firmness? {
   Firmness.all.first_where(it => is_named(it.label, word) or is_named(it.granular_label, word))
-    else fail unknown(word, "firmness")
 }
 
 fn unknown(word: Str, kind: Str) -> Mistake {
