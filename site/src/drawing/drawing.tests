@@ -38,6 +38,16 @@ test "the seam of a split and the end of the drilling are dashed, since they are
     ].join("")
 }
 
+test "a split is dashed only as far as its branches are the same layer" {
+  tab = open_with(
+    survey_of([layer(1000, :silty_clay)], [layer(500, :clay), layer(1000, :sandy_clay)])
+  )
+  expect (tab.attribute(css(".seams"), "d") else "").starts_with(
+    "M226.0,324.0 385.0,324.0M385.0,324.0 491.0,324.0M226.0,574.0 "
+  )
+  expect (tab.attribute(css(".contacts"), "d") else "").contains("M597.0,324.0 756.0,324.0")
+}
+
 test "each layer is drawn in its hole at its recorded height and thickness" {
   tab = open_with(lens_survey())
   for (side, number, top, height) in [
