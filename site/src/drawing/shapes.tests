@@ -1,4 +1,5 @@
 import ../rules/helpers { Site }
+import ./contacts
 
 // A point is written to a tenth of a unit, which at this scale loses nothing even on a steep base.
 const centimeter = 10_000.0
@@ -48,6 +49,20 @@ test "the drawing and the column agree at every point" (site: Site) {
       } else {
         expect slice.thickness() == 0
       }
+    }
+  }
+}
+
+test "wherever the column changes from one layer to the next, there's a solid line" (site: Site) {
+  survey = site.survey()
+  (section, frame) = (Section(survey), magnified(survey.distance_cm))
+  lines = contacts.of(of(survey, section, frame)).real.split('M').list()[1..].map(corners)
+  for offset_cm in 0..=survey.distance_cm {
+    ground = column.at(survey, section, offset_cm)
+    ys = lines.filter_map(line => cut_through(line, frame.x(offset_cm))?.0)
+    for row in ground.rows {
+      top_y = frame.y(ground.surface_cm - row.top_cm)
+      expect ys.any(y => (y - top_y).abs() <= 2.0 * centimeter)
     }
   }
 }
