@@ -1,9 +1,11 @@
 // The lines between the beds.
-import ../rules/courses { Course }
-import ./shapes { Shape }
+import ../rules/column { source_of }
+import ../rules/decisions { Side }
+import ./shapes { Shape, middle_rib }
 
 // Each is an SVG path. A line is dashed where the ground doesn't change across it: between two
-// branches of one bed, and along the bottom, where the drilling merely stopped.
+// branches that are one layer in the nearer hole, and along the bottom, where the drilling merely
+// stopped.
 pub data Lines { real: Text = "", dashed: Text = "" }
 
 pub fn of(shapes: [Shape]) -> Lines {
@@ -17,7 +19,8 @@ pub fn of(shapes: [Shape]) -> Lines {
       }
 
       below: read Shape? = shapes[index + 1..].first_where(other => is_present(other, rib))
-      is_real = below is some(next) and not are_branches(shape.course, next.course)
+      nearer = if rib <= middle_rib { Side.left } else { :right }
+      is_real = below is some(next) and source_of(shape.course, nearer) != source_of(next.course, nearer)
 
       // A contact goes no further than the bed under it.
       var start = from.base(), end = to.base()
@@ -36,10 +39,4 @@ pub fn of(shapes: [Shape]) -> Lines {
 // Whether a bed has any thickness between a rib and the one before it.
 fn is_present(shape: Shape, rib: Size) -> Bool {
   shape.ribs[rib - 1].height() > 0.0 or shape.ribs[rib].height() > 0.0
-}
-
-fn are_branches(a: Course, b: Course) -> Bool {
-  a is :connects(upper)
-    and b is :connects(lower)
-    and (upper.left == lower.left or upper.right == lower.right)
 }

@@ -23,7 +23,7 @@ pub data Shape {
   base_corner: Point?,
 }
 
-const middle_rib = 2
+pub const middle_rib = 2
 
 pub fn of(survey: Survey, section: Section, frame: Frame) -> List<Shape> {
   var offsets = section.bends()
