@@ -1,7 +1,10 @@
 // Whether the drawing's words and numbers can be read, and say what's so.
+import json
 import test_tabs { BrowserTab, css }
 import ../pages { open_with }
-import ../rules/helpers { hole, layer }
+import ../rules/borehole { Borehole }
+import ../rules/helpers { hole, layer, survey_of }
+import ../rules/soil { Color, Firmness, Soil }
 import ../rules/survey { Survey }
 
 with test_tabs
@@ -18,5 +21,40 @@ test "a height of 123.50 m doesn't read as 23.50, nor -1000 m as 1000" {
     logged = hole([layer(depth_cm, :clay)], surface_cm)
     tab = open_with(Survey(logged, logged, 50_00))
     expect is_whole(tab, css(".height-tick", text: tick))
+  }
+}
+
+fn are_apart(tab: BrowserTab, some_labels: Str, others: Str) -> Bool {
+  boxes = tab.bounding_boxes(others)
+  tab.bounding_boxes(some_labels).all(a => boxes.all(b => a == b or not a.overlaps(b)))
+}
+
+// A layer of each color.
+fn striped(surface_cm: Int, thickness_cm: Int, soil: Soil, firmness: Firmness) -> Borehole {
+  layers = List.filled_by(Color.all.size, index => {
+    layer((index + 1) * thickness_cm, soil, Color.all[index], firmness)
+  })
+
+  hole(layers, surface_cm)
+}
+
+test "no label is cut off or runs into another, at any height, depth, distance or size" {
+  set_time_limit(120s)
+  (width, height) = each((1524, 832), (1100, 700), (390, 800))
+  tab = open_with(survey_of([], []))
+  tab.resize(width, height)
+  for surface_cm in [-9000_00, -10_00, 5_00, 124_30] {
+    for (thickness_cm, distance_cm, soil, firmness) in [
+      (1, 20_000_00, Soil.gravelly_sand, Firmness.firm),
+      (30, 1_00, :sand, :hard),
+      (2_00, 1000_00, :weathered_rock, :very_soft),
+      (10_00, 10_000_00, :fill, :very_soft),
+      (153_00, 1_50, :gravel, :firm),
+    ] {
+      logged = striped(surface_cm, thickness_cm, soil, firmness)
+      tab.store(:local, "survey", json.encode(Survey(logged, logged, distance_cm)))
+      expect is_whole(tab, css("#section text"))
+      expect are_apart(tab, css(".height-tick, .offset-tick, .depth"), css("#section text"))
+    }
   }
 }
