@@ -2,6 +2,7 @@
 import ./rules/borehole { Log }
 import ./rules/decisions { Link }
 import ./rules/meters
+import ./rules/soil { Material }
 import ./rules/survey { Survey }
 
 // Such as "3.20–5.60 m".
@@ -12,6 +13,11 @@ pub fn depths(log: Log, index: Size) -> Text {
 // Such as "Sandy clay, 3.20–5.60 m".
 pub fn layer(log: Log, index: Size) -> Text {
   "{log.material(index).soil.label}, {depths(log, index)}"
+}
+
+// Such as "Medium dense, light brown".
+pub fn qualities(material: Material) -> Text {
+  "{material.firmness_word()}, {material.color.label.lower_ascii()}"
 }
 
 // Such as "clay (5.60–16.40 m) to silty clay (12.30–16.80 m)".

@@ -7,10 +7,15 @@ pub view Axes(frame: Frame) {
     <text x="2" y={frame.top_y() - 18.0}>
       if frame.has_labels { "Height (m)" } else { "m" }
     </text>
-    <path d="M36 {frame.top_y()}V{frame.bottom_y()}" stroke="currentColor"/>
+    <path d="M{frame.axis_x} {frame.top_y()}V{frame.bottom_y()}" stroke="currentColor"/>
     for height_cm in frame.height_ticks() {
-      <path d="M32 {frame.y(height_cm)}h4" stroke="currentColor"/>
-      <text class="height-tick" x="29" y={frame.y(height_cm) + 4.0} text-anchor="end">
+      <path d="M{frame.axis_x} {frame.y(height_cm)}h-4" stroke="currentColor"/>
+      <text
+        class="height-tick"
+        x={frame.axis_x - 7.0}
+        y={frame.y(height_cm) + 4.0}
+        text-anchor="end"
+      >
         {meters.show_briefly(height_cm)}
       </text>
     }

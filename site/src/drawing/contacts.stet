@@ -20,7 +20,8 @@ pub fn of(shapes: [Shape]) -> Lines {
 
       below: read Shape? = shapes[index + 1..].first_where(other => is_present(other, rib))
       nearer = if rib <= middle_rib { Side.left } else { :right }
-      is_real = below is some(next) and source_of(shape.course, nearer) != source_of(next.course, nearer)
+      is_real =
+        below is some(next) and source_of(shape.course, nearer) != source_of(next.course, nearer)
 
       // A contact goes no further than the bed under it.
       var start = from.base(), end = to.base()

@@ -1,40 +1,63 @@
 // Where things go in the drawing.
 import ../rules/decisions { Side }
+import ../rules/meters
 import ../rules/survey { Survey }
+import ../words
 import ./room { Room }
 
 pub const hole_width = 30.0
 const top_margin = 74.0
 const bottom_margin = 46.0
 
+// A digit of the axes' size is no wider than this in any common font.
+const letter_width = 7.0
+
 // The beds run from `left_x` to `right_x`, and the holes are drawn just outside those.
 pub data Frame {
   width: F64,
   height: F64,
+  axis_x: F64,
   left_x: F64,
   right_x: F64,
+  depth_room: F64,  // From a hole to the names of its layers.
   has_labels: Bool,
   distance_cm: Int,
   highest_cm: Int,
   lowest_cm: Int,
 }
 
-// A phone has no room for the layers' names beside the holes.
+// The margins widen for long numbers and words. A phone has no room for the layers' names.
 pub fn Frame.new(survey: Survey, room: Room) -> Frame {
   (left, right) = (survey.left, survey.right)
   highest_cm = max(left.surface_cm, right.surface_cm)
   deepest = min(left.surface_cm - left.log.depth(), right.surface_cm - right.log.depth())
-  (left_margin, right_margin) = if room.is_phone { (106.0, 70.0) } else { (226.0, 184.0) }
+  lowest_cm = if survey.is_blank() { deepest - 10_00 } else { deepest }
+
+  layers = left.log.layers + right.log.layers
+  heights = height_ticks_between(lowest_cm, highest_cm).map(meters.show_briefly)
+  axis_x = 36.0 + overhang(heights, 4)
+  depth_room = 38.0 + overhang(layers.map(layer => meters.show(layer.base_cm)), 5)
+  qualities = layers.map(layer => words.qualities(layer.material))
+  name_room = if room.is_phone { 2.0 } else { 116.0 + overhang(qualities, 20) }
+  margin = hole_width + depth_room + name_room
   Frame {
     width: F64(room.width),
     height: F64(room.height),
-    left_x: left_margin,
-    right_x: F64(room.width) - right_margin,
+    axis_x,
+    left_x: axis_x + (if room.is_phone { 0.0 } else { 6.0 }) + margin,
+    right_x: F64(room.width) - margin,
+    depth_room,
     has_labels: not room.is_phone,
     distance_cm: survey.distance_cm,
     highest_cm,
-    lowest_cm: if survey.is_blank() { deepest - 10_00 } else { deepest },
+    lowest_cm,
   }
+}
+
+// How much more room the longest of these labels needs than one of the usual size.
+fn overhang(labels: [Text], usual_size: Size) -> F64 {
+  longest = labels.map(label => label.size).max() else 0
+  letter_width * F64(max(longest - usual_size, 0))
 }
 
 pub fn Frame.top_y(self) -> F64 { top_margin }
@@ -68,10 +91,13 @@ fn Frame.x_scale(self) -> F64 { (@right_x - @left_x) / F64(@distance_cm) }
 
 fn Frame.y_scale(self) -> F64 { (@bottom_y() - top_margin) / F64(@highest_cm - @lowest_cm) }
 
-pub fn Frame.height_ticks(self) -> List<Int> { ticks(@lowest_cm, @highest_cm, 9) }
+pub fn Frame.height_ticks(self) -> List<Int> { height_ticks_between(@lowest_cm, @highest_cm) }
 
+fn height_ticks_between(low: Int, high: Int) -> List<Int> { ticks(low, high, 9) }
+
+// The longest of their labels is "20000 m".
 pub fn Frame.offset_ticks(self) -> List<Int> {
-  ticks(0, @distance_cm, if @has_labels { 9 } else { 5 })
+  ticks(0, @distance_cm, ((@right_x - @left_x) / (7.5 * letter_width)).floor().to_int_clamped(1, 9))
 }
 
 // Round numbers from `low` to `high`, no more than about `most` of them.

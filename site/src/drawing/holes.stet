@@ -62,7 +62,7 @@ view LoggedLayer(hole: Borehole, side: Side, index: Size, frame: Frame) {
         </text>
       }
       if frame.has_labels and height >= line_height {
-        label_x = edge_x + 38.0 * outward
+        label_x = edge_x + frame.depth_room * outward
         has_two_lines = height >= 2.2 * line_height
         label_y = top_y + height / 2.0 + (if has_two_lines { -2.0 } else { 4.0 })
         <text class="soil" x={label_x} y={label_y} font-size="12.5" font-weight="600">
@@ -70,7 +70,7 @@ view LoggedLayer(hole: Borehole, side: Side, index: Size, frame: Frame) {
         </text>
         if has_two_lines {
           <text x={label_x} y={label_y + line_height} font-size="10" opacity="0.72">
-            "{material.firmness_word()}, {material.color.label.lower_ascii()}"
+            {words.qualities(material)}
           </text>
         }
       }

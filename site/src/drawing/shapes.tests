@@ -8,8 +8,10 @@ fn magnified(distance_cm: Int) -> Frame {
   Frame {
     width: F64(distance_cm) * centimeter,
     height: 120.0 + centimeter,
+    axis_x: 0.0,
     left_x: 0.0,
     right_x: F64(distance_cm) * centimeter,
+    depth_room: 0.0,
     has_labels: false,
     distance_cm,
     highest_cm: 0,

@@ -30,7 +30,7 @@ test "a pinned branch of a layer of one centimeter is listed, drawn and in the c
 
   // A centimeter is 2.5 units here, and the ground is at 74.
   expect (tab.attribute(css("#paint-0 + .outline"), "points") else "").ends_with(
-    "756.0,324.0 597.0,249.0 491.0,199.0 385.0,149.0 226.0,74.0"
+    "756.0,324.0 599.1,249.0 494.5,199.0 389.9,149.0 233.0,74.0"
   )
   tab.click("Column")
   tab.type("Point, in centimeters", "4500")
