@@ -58,3 +58,13 @@ test "no label is cut off or runs into another, at any height, depth, distance o
     }
   }
 }
+
+fn open_deep(depth_cm: Int, distance_cm: Int) -> BrowserTab {
+  logged = hole([layer(depth_cm, :clay)])
+  open_with(Survey(logged, logged, distance_cm))
+}
+
+// 500 units are 90 m down, and 530 units are 3 m along.
+test "deep holes that are close together have a vertical scale that isn't zero" {
+  expect open_deep(90_00, 3_00).is_visible("Vertical scale ×0.031")
+}
