@@ -68,3 +68,15 @@ fn open_deep(depth_cm: Int, distance_cm: Int) -> BrowserTab {
 test "deep holes that are close together have a vertical scale that isn't zero" {
   expect open_deep(90_00, 3_00).is_visible("Vertical scale ×0.031")
 }
+
+fn number(text: Str?) -> F64 { text?.to_float() else panic("that isn't a number") }
+
+test "the vertical scale is within 5% of what's drawn" {
+  (depth_cm, distance_cm) = (each(1, 7_00, 65_00, 2000_00), each(1_00, 10_00, 300_00, 20_000_00))
+  tab = open_deep(depth_cm, distance_cm)
+  tall = number(tab.attribute(css(".hole-left .layer rect[stroke]"), "height"))
+  wide = number(tab.attribute(css("#paint-0"), "x2")) - number(tab.attribute(css("#paint-0"), "x1"))
+  drawn = (tall / F64(depth_cm)) / (wide / F64(distance_cm))
+  label = tab.texts(css("#section text", showing: "Vertical scale"))[0]
+  expect 0.95 <= number(label.strip_prefix("Vertical scale ×")) / drawn <= 1.05
+}
