@@ -29,8 +29,13 @@ pub view Axes(frame: Frame) {
     }
     if frame.has_labels {
       <text x={frame.width - 4.0} y={y + 17.0} text-anchor="end">
-        "Vertical scale ×{frame.exaggeration().to_fixed(1)}"
+        "Vertical scale ×{show_scale(frame.exaggeration())}"
       </text>
     }
   </g>
+}
+
+// At least two figures, however small the scale is.
+fn show_scale(scale: F64) -> Text {
+  scale.to_fixed((1.0 - scale.log10().floor()).to_int_clamped(1, 9))
 }
