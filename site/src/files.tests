@@ -76,6 +76,16 @@ test "the saved drawing stands by itself" {
   expect text.contains("<pattern") and text.contains(">Graywacke<")
 }
 
+// A word processor's line break is this character, which XML doesn't allow.
+test "a name that's pasted with a line break in it doesn't spoil the saved drawing" {
+  tab = open_with(lens_survey())
+  tab.click("Log A")
+  tab.paste("Name", "\u{b}1")
+  tab.press("enter")
+  (_, text) = save(tab, "Drawing, as SVG")
+  expect text.contains(">A 1<")
+}
+
 test "starting again can be undone" {
   tab = open_with(lens_survey())
   tab.click("New")
