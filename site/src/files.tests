@@ -1,7 +1,8 @@
+import json
 import test_tabs { BrowserTab, css, open_tab }
 import ./examples { Example }
 import ./pages { lens_survey, open_with }
-import ./rules/decisions { Link }
+import ./rules/decisions { Link, Side }
 import ./rules/helpers { uneven_survey, valley_survey }
 
 with test_tabs
@@ -84,6 +85,24 @@ test "a name that's pasted with a line break in it doesn't spoil the saved drawi
   tab.press("enter")
   (_, text) = save(tab, "Drawing, as SVG")
   expect text.contains(">A 1<")
+}
+
+test "the saved drawing has only characters that XML allows, whatever the holes are called" {
+  set_time_limit(120s)
+  tab = open_with(lens_survey())
+  odd = List.filled_by(32, code => code) + [0xFFFE, 0xFFFF]
+  for codes in odd.chunks(12) {
+    var survey = lens_survey()
+    for side in Side.all {
+      survey.rename(side, codes.map(code => "{Char(code)}").join(""))
+    }
+
+    tab.store(:local, "survey", json.encode(survey))
+    (_, text) = save(tab, "Drawing, as SVG")
+    for letter in text.chars {
+      expect not odd.has(Int(letter)) or letter is '\t' | '\n' | '\r'
+    }
+  }
 }
 
 test "starting again can be undone" {
