@@ -17,7 +17,7 @@ pub view Hole(hole: Borehole, side: Side, frame: Frame) {
   <g class="hole hole-{side.name}">
     <g fill="currentColor" text-anchor={anchor(side)}>
       <text x={x} y={surface_y - 24.0} font-size="14" font-weight="700">
-        {shortened(hole.name, if frame.has_labels { 16 } else { 7 })}
+        {shortened(printable(hole.name), if frame.has_labels { 16 } else { 7 })}
       </text>
       <text x={x} y={surface_y - 9.0} font-size="11">"{meters.show(hole.surface_cm)} m"</text>
     </g>
@@ -81,6 +81,16 @@ view LoggedLayer(hole: Borehole, side: Side, index: Size, frame: Frame) {
 // Words go on the side of a hole that faces away from the section.
 fn anchor(side: Side) -> Literal {
   if side == :left { "end" } else { "start" }
+}
+
+// The drawing is saved as XML, which can't be opened if it has one of these characters.
+fn printable(name: Str) -> Text {
+  var kept = ""
+  for letter in name.chars {
+    kept.push_char(if letter < ' ' or letter is '\u{fffe}' | '\u{ffff}' { ' ' } else { letter })
+  }
+
+  kept
 }
 
 fn shortened(name: Str, most_letters: Size) -> Text {
