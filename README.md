@@ -9,6 +9,18 @@ It's written in Stet, whose pages are experimental. It has been tried only in Ch
     stet prove          # proves the claims
     stet release        # writes the site to site/dist
 
+## Open questions for the owner
+
+The brief doesn't settle these. Every claim allows the first three, and each can mislead someone who relies on the column's figures. In their examples the holes are 100 m apart, with no pins or cuts.
+
+1. **Should a tapering rock be shown shallower than any hole found it?** One hole has 2 m of fill and then clay to 30 m. The other has the fill, sand to 20 m, limestone to 22 m, and then the clay. At 35 m from the first, "Depth to first rock" is 3.58 m, for a limestone 17 cm thick. Rock that both holes ended in can rise too, if it's unconnected: from 10.50 m and 8.50 m in the holes to 6.25 m between them. The page could instead hold such rock at its logged depth, or mark the figure when its rock tapers.
+2. **Should a tapering layer grow far thicker than it was logged?** A 10 m hole ends in 0.50 m of peat, beside a 40 m hole whose clay goes down to 14 m. The peat is 8.15 m thick at 30 m from its hole, and all of that counts as soft soil. The page could instead give the room to the connected bed above.
+3. **Should the figures jump at the midpoint?** Limestone and marl of one color and firmness are suggested as one bed, so "Depth to first rock" can go from 5 m to "Not reached" in a centimeter. Soft clay that's joined to firm clay does the same to the soft soil. The page could instead show both holes' answers, or never suggest joining rock to soil.
+4. **Should New and Open ask before they replace a section?** The browser keeps only one, and Undo is forgotten on a reload or a change in another tab. Work that wasn't saved to a file is then gone. The page could instead ask first, or keep the section that was replaced.
+5. **Should a paste's headings be read?** The first column is always taken as the base in meters, even under "Top", "Thickness" or "Base (ft)". The page could instead refuse those.
+6. **Should a long name keep its end?** The drawing, saved or not, shows both "Zeytinburnu SK-101" and "Zeytinburnu SK-102" as "Zeytinburnu SK-…". It could instead drop the middle.
+7. **Should a file that repeats a pin or a cut be refused?** Only editing by hand makes one. It opens with the right section, but counts the repeat, and lists a cut twice.
+
 ## Using it
 
 1. **Enter the holes** in their Log tabs, a layer at a time or pasted from a spreadsheet. New gives you empty holes or one of three examples, whose logs are invented.
@@ -59,7 +71,7 @@ These are only tested:
 
 - The scores, against cases worked out by hand.
 - That the suggestion is the best one. That's compared with a model that shares only the scores with the code, on logs of up to 100 layers, and with a search of every choice on logs of up to four.
-- The depths between the holes, within the bounds above, and how a layer that splits is shared out. No proof says how far a tapering layer can be seen from its hole.
+- The depths between the holes, within the bounds above, and how a layer that splits is shared out. No proof says how far a tapering layer can be seen from its hole, or keeps it near its logged depth and thickness on the way.
 - The column's figure for soft or loose soil.
 - The rest of the rule for layers below the stop: their exact tops, that only the base lies under them, and that nothing has a sudden step.
 - Which soils count as rock, and the exact order and depths of the layers under the exception.
@@ -69,7 +81,7 @@ These are only tested:
 
 ## What the brief left open
 
-- **Splits.** A layer may connect to several, which doesn't count as crossing. It's shared among them in proportion to their thickness, but each gets at least a centimeter. If the layer has too few centimeters for that, its upper branches begin from nothing at that hole.
+- **Splits.** A layer may connect to several, which doesn't count as crossing. It's shared among them in proportion to their thickness, but each gets at least a centimeter. If the layer has too few centimeters for that, its upper branches begin from nothing at that hole. The line between two branches is dotted in the half of the section where they're one layer.
 - **Scores** are a rule of thumb that no geologist has calibrated (likeness.stet). Position is judged both level and parallel to the ground, and the better one counts.
 - **The best suggestion** keeps the pins and cuts, and has the most points. A connection earns its score less the least match, plus one. One that shares a layer with the connection above also costs half of what a perfect one earns, rounded down, plus one.
 - **Tapering.** An unmatched layer reaches 70% of the way across, which a slider changes, unless the base cuts it off sooner. The beds next to it take up its room, so one of those can be thicker between the holes than it was logged. A longer reach lessens that.
@@ -77,6 +89,8 @@ These are only tested:
 - **The bottom.** The section's base is dotted, since it's only where the drilling stopped. If the shorter hole ends in unconnected soil, its tapering layers lie over the layers below the stop, and can push those deeper than logged. Beside an empty hole, every layer is below the stop.
 - **The column** describes a bed as the nearer hole did, and as the left one did at the midpoint. The page estimates no wave speeds or shaking.
 - **Pins go** only when you release or cut them, remove one of their layers, replace a whole log or open another section, or when Undo or Redo returns to a section that didn't have them. Tabs share one section, so a pin that goes in one goes in all. A save that can't be read is reported, and gives way to an example.
+- **A typed correction** is read when you press Enter or leave its field. If it's refused, the reason stays under the tabs until you type another or dismiss it.
+- **A pasted row** is skipped as a heading only above the first layer, and only if it has no digit for a base, and no known soil, color or firmness.
 - **Removing a layer** keeps the other bases as they were, so the layer below grows upward.
 - **Limits.** Soils, colors and firmness come from fixed lists. A hole has up to 100 layers and is up to 2,000 m deep, and the holes are 1 m to 20 km apart. A length with a third decimal is refused, and never rounded.
 

@@ -133,7 +133,7 @@ pub fn Section.slices_at(self, offset_cm: Int) -> List<Slice> {
   claim if offset_cm >= @tip(:left) { lacks_wedges(result, :left) }
   claim if offset_cm <= @tip(:right) { lacks_wedges(result, :right) }
 
-  // Nobody is told that the rock is shallower, or the clay deeper, than either hole found it.
+  // A connected bed is never shallower or deeper than both holes found it. One that tapers can be.
   claim stays_between(result, @at_left, @at_right)
   claim keeps_thickness(result, @at_left, @at_right)
 
