@@ -11,11 +11,8 @@ It's written in Stet, whose pages are experimental. It has been tried only in Ch
 
 ## Open questions for the owner
 
-The brief doesn't settle these. Every claim allows the first three, and each can mislead someone who relies on the column's figures. In their examples the holes are 100 m apart, with no pins or cuts.
+The brief doesn't settle these.
 
-1. **Should a tapering rock be shown shallower than any hole found it?** One hole has 2 m of fill and then clay to 30 m. The other has the fill, sand to 20 m, limestone to 22 m, and then the clay. At 35 m from the first, "Depth to first rock" is 3.58 m, for a limestone 17 cm thick. Rock that both holes ended in can rise too, if it's unconnected: from 10.50 m and 8.50 m in the holes to 6.25 m between them. The page could instead hold such rock at its logged depth, or mark the figure when its rock tapers.
-2. **Should a tapering layer grow far thicker than it was logged?** A 10 m hole ends in 0.50 m of peat, beside a 40 m hole whose clay goes down to 14 m. The peat is 8.15 m thick at 30 m from its hole, and all of that counts as soft soil. The page could instead give the room to the connected bed above.
-3. **Should the figures jump at the midpoint?** Limestone and marl of one color and firmness are suggested as one bed, so "Depth to first rock" can go from 5 m to "Not reached" in a centimeter. Soft clay that's joined to firm clay does the same to the soft soil. The page could instead show both holes' answers, or never suggest joining rock to soil.
 4. **Should New and Open ask before they replace a section?** The browser keeps only one, and Undo is forgotten on a reload or a change in another tab. Work that wasn't saved to a file is then gone. The page could instead ask first, or keep the section that was replaced.
 5. **Should a paste's headings be read?** The first column is always taken as the base in meters, even under "Top", "Thickness" or "Base (ft)". The page could instead refuse those.
 6. **Should a long name keep its end?** The drawing, saved or not, shows both "Zeytinburnu SK-101" and "Zeytinburnu SK-102" as "Zeytinburnu SK-…". It could instead drop the middle.
@@ -27,6 +24,16 @@ The brief doesn't settle these. Every claim allows the first three, and each can
 2. **Review the suggestions.** Click a bed to see how it scored, and pin or cut it. To make a connection of your own, click a layer in each hole and pin the pair. Every change makes a new suggestion, and can be undone.
 3. **Drag the dark handle,** or type a distance in the Column tab, for the column at that point.
 4. **Save** the drawing as SVG, the column as CSV, or the whole section to open again.
+
+## When a figure is a guess
+
+Two holes can't settle what lies between them, so the Column tab has three notes. None shows at a hole itself, and none changes a connection, a depth or a figure.
+
+1. **A tapering rock can be far shallower than it was logged.** Whenever the column's first rock is a tapering layer, its hole and logged top go under the figure: "Tapering from B, logged at 20.00 m".
+2. **A layer can swell as it takes up the room of its neighbors.** When a row is more than twice as thick as its own layer was logged, and as each layer connected to that one, it has its own layer's thickness: "logged only 0.50 m thick". Each row counts by itself, and the soft soil still counts all of it.
+3. **The figures can jump at the midpoint,** where rock is joined to soil, or soft soil to firm. Both are worked out again at the same depths, with every connected bed described as the farther hole did. Each branch of a split counts by itself, and at the midpoint the right hole is the farther. A figure that would differ has the other answer under it: "By B's descriptions: Not reached". That can show together with the first note.
+
+A figure with no note is still an estimate. The notes aren't in the drawing, the SVG or the CSV.
 
 ## When one hole is deeper
 
@@ -62,6 +69,8 @@ These are proved for any logs, pins, cuts and settings. The proofs are about the
 | At a hole, the column is that hole's log, row for row, with its surface height. Between the holes, its ground is within half a centimeter of the straight line between the two heights. | column.stet |
 | "Depth to first rock" is the top of the column's shallowest rock, and is "Not reached" just when it has none. | column.stet |
 | If neither log has soil under rock, and no connection joins rock to soil, then no column at any point has soil under rock. | bedrock.stet, courses.stet, column.stet |
+| Each of the column's three notes is due just when its rule says so, with the hole and the number that the rule gives, and never at a hole. | guesses.stet |
+| A depth to first rock that's shallower than any rock in either log has a note. | guesses.stet |
 
 The page's handlers are held to the list under "Pins go", below. Every change is proved to keep the pins that it isn't meant to give up (workspace.stet and rules/pin_loss.stet), and the compiler checks that only the controls named in app.stet can give any up. That relies on Stet's experimental model of a page. It's only tested that each control passes on the pair or the layer that you chose, that a change starts from the section that's open, and which pins Undo, Redo, a file or another tab bring.
 
@@ -72,7 +81,8 @@ These are only tested:
 - The scores, against cases worked out by hand.
 - That the suggestion is the best one. That's compared with a model that shares only the scores with the code, on logs of up to 100 layers, and with a search of every choice on logs of up to four.
 - The depths between the holes, within the bounds above, and how a layer that splits is shared out. No proof says how far a tapering layer can be seen from its hole, or keeps it near its logged depth and thickness on the way.
-- The column's figure for soft or loose soil.
+- The column's figure for soft or loose soil, which its note is compared with.
+- That the Column tab shows the notes that are due. It's compared with a model that shares only the section's beds with it.
 - The rest of the rule for layers below the stop: their exact tops, that only the base lies under them, and that nothing has a sudden step.
 - Which soils count as rock, and the exact order and depths of the layers under the exception.
 - All that's drawn, listed or saved as SVG or CSV, which page tests read back and compare with answers worked out by hand.

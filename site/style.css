@@ -7,6 +7,7 @@
   --font-size: 14px;
   --paper: light-dark(#fffdf7, #211e1b);
   --chosen: #1546d8;
+  --guess: light-dark(#854400, #f2b866);
 }
 
 html { background: light-dark(#f3eee3, #161412) }
@@ -105,6 +106,10 @@ main { display: grid; gap: 16px; grid-template-columns: minmax(0, 1fr) }
 .figures dd { margin: 0; font-size: 1.2rem; font-weight: 600; font-variant-numeric: tabular-nums }
 
 .column .layer-name { white-space: normal }
+
+.figures .guess, .column .guess { color: var(--guess); font-weight: 500 }
+.figures .guess { margin-top: 4px; font-size: 0.85rem; line-height: 1.25 }
+.figures .guess, .column small { white-space: normal; overflow-wrap: anywhere }
 
 /* A log's tab has a set width, or a new name would move the next one from under the pointer. */
 .side-panel [role="tab"]:nth-child(n + 3) { flex: 1 1 0; min-width: 0 }

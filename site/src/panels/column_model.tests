@@ -65,7 +65,8 @@ fn expected(survey: Survey, offset_cm: Int) -> List<Text> {
 
   for depth_cm, sample in core {
     if depth_cm > 0 and core[depth_cm - 1] == sample { continue }
-    lines.push(row_name(survey, sample, core.count(it => it == sample)))
+    below = core[depth_cm..]
+    lines.push(row_name(survey, sample, below.find_where(it => it != sample) else below.size))
   }
 
   lines

@@ -121,3 +121,35 @@ test "each branch of a split counts by itself in the other hole's soft soil" {
   move_to(tab, 0)
   expect soft_soil(tab) == ["10.00 m"] and notes(tab) == []
 }
+
+test "both notes on the rock show together, and all fit a phone with the longest names" {
+  var survey = between(
+    [
+      layer(5_00, :marl, :white, :soft), graywacke(5_10), green_clay(5_30), fill(15_00),
+      peat(20_00),
+    ],
+    [limestone(14_00), green_clay(14_20), peat(20_00)],
+  )
+  for pin in [link(0, 0), link(2, 1)] { survey.pin(pin) }
+  (a, b) = ("W".repeat(40), "M".repeat(40))
+  survey.rename(:left, a)
+  survey.rename(:right, b)
+  tab = open_column(survey)
+  tab.resize(360, 740)
+  move_to(tab, 50_00)
+  expect notes(tab) == [
+    "By {b}'s descriptions: 8.91 m",
+    "Tapering from {a}, logged at 5.00 m",
+    "By {b}'s descriptions: 0.00 m",
+    "logged only 0.20 m thick",
+  ]
+
+  panel = tab.bounding_box(css(".side-panel"))
+  for box in tab.bounding_boxes(css(".guess")) {
+    expect panel.x <= box.x and box.x + box.width <= panel.x + panel.width
+  }
+
+  for figure in 2..=3 {
+    expect not tab.overflows_horizontally(css(".figures > :nth-child({figure})"))
+  }
+}

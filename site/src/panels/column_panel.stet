@@ -2,7 +2,9 @@
 import extra/data_table
 import ../probe
 import ../rules/column { Column, Row }
+import ../rules/decisions { Side }
 import ../rules/entries
+import ../rules/guesses
 import ../rules/meters
 import ../workspace
 import ./parts { Swatch, one_page }
@@ -50,16 +52,38 @@ view PointPicker() {
 }
 
 view Figures(column: Column) {
+  (survey, section) = (workspace.survey, workspace.section)
+
   <dl class="figures">
-    <div><dt>"Ground height"</dt><dd>"{meters.show(column.surface_cm)} m"</dd></div>
-    <div><dt>"Soft or loose soil"</dt><dd>"{meters.show(column.soft_thickness())} m"</dd></div>
+    <div><dt>"Ground height"</dt><dd>{length(column.surface_cm)}</dd></div>
+    <div>
+      <dt>"Soft or loose soil"</dt>
+      <dd>{length(column.soft_thickness())}</dd>
+      if guesses.other_soft_soil(survey, section, column) is some(other) {
+        <dd class="guess">{by_descriptions(other.side, length(other.figure))}</dd>
+      }
+    </div>
     <div>
       <dt>"Depth to first rock"</dt>
-      <dd>
-        if column.depth_to_rock() is some(depth) { "{meters.show(depth)} m" } else { "Not reached" }
-      </dd>
+      <dd>{rock_depth(column.depth_to_rock())}</dd>
+      if guesses.tapering_rock(survey, column) is some(logged) {
+        <dd class="guess">
+          "Tapering from {survey.hole(logged.side).name}, logged at {length(logged.top_cm)}"
+        </dd>
+      }
+      if guesses.other_rock(survey, section, column) is some(other) {
+        <dd class="guess">{by_descriptions(other.side, rock_depth(other.figure))}</dd>
+      }
     </div>
   </dl>
+}
+
+fn length(centimeters: Int) -> Text { "{meters.show(centimeters)} m" }
+
+fn rock_depth(depth_cm: Int?) -> Text { length(depth_cm else return "Not reached") }
+
+fn by_descriptions(side: Side, figure: Str) -> Text {
+  "By {workspace.survey.hole(side).name}'s descriptions: {figure}"
 }
 
 const columns = [
@@ -100,6 +124,9 @@ view LayerName(row: Row) {
       <small>
         if row.is_tapering { "tapering from {hole}" } else { "as in {hole}" }
       </small>
+      if guesses.swollen_from(workspace.survey, workspace.section, row) is some(logged_cm) {
+        " "<small class="guess">"logged only {length(logged_cm)} thick"</small>
+      }
     </span>
   </div>
 }

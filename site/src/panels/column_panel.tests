@@ -37,7 +37,8 @@ test "rock that only the deeper hole met is at its logged depth, or isn't reache
   tab = open_with(uneven_survey())
   tab.click("Column")
   tab.type("Point, in centimeters", "1800")
-  expect tab.texts(css(".figures dd")) == ["5.00 m", "14.00 m", "22.00 m"]
+  expect tab.texts(css(".figures dd"))
+    == ["5.00 m", "14.00 m", "22.00 m", "Tapering from A, logged at 22.00 m"]
   tab.type("Point, in centimeters", "3000")
   expect tab.texts(css(".figures dd")) == ["5.00 m", "14.00 m", "Not reached"]
 }
@@ -46,7 +47,8 @@ test "the rock that the shorter hole ended in is first met under the other's soi
   tab = open_with(valley_survey())
   tab.click("Column")
   tab.type("Point, in centimeters", "5000")
-  expect tab.texts(css(".figures dd")) == ["5.00 m", "6.20 m", "13.00 m"]
+  expect tab.texts(css(".figures dd"))
+    == ["5.00 m", "6.20 m", "13.00 m", "Tapering from A, logged at 2.00 m"]
   tab.type("Point, in centimeters", "7000")
   expect tab.texts(css(".figures dd")) == ["5.00 m", "10.40 m", "Not reached"]
 }

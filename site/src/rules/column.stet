@@ -53,17 +53,23 @@ pub fn at(survey: Survey, section: Section, offset_cm: Int) -> Column {
     if rows.last()?.source == source {
       rows[rows.size - 1].base_cm = slice.base_cm
     } else {
-      rows.push(Row {
-        top_cm: slice.top_cm,
-        base_cm: slice.base_cm,
-        material: source.material(survey),
-        source,
-        is_tapering: slice.course is :tapers(_, _),
-      })
+      rows.push(Row.of(slice, nearer, survey))
     }
   }
 
   Column { offset_cm, surface_cm: section.surface_at(offset_cm), rows }
+}
+
+// The row for one bed, as the hole on `side` described it if the bed gets that far.
+pub fn Row.of(slice: Slice, side: Side, survey: Survey) -> Row {
+  source = source_of(slice.course, side)
+  Row {
+    top_cm: slice.top_cm,
+    base_cm: slice.base_cm,
+    material: source.material(survey),
+    source,
+    is_tapering: slice.course is :tapers(_, _),
+  }
 }
 
 // A connected bed is described as it was in the nearer hole, and a wedge as it was in its own.
@@ -102,7 +108,7 @@ pub fn Column.soft_thickness(self) -> Int {
     .sum(row => row.thickness())
 }
 
-spec fn nearer_hole(section: Section, offset_cm: Int) -> Side {
+pub spec fn nearer_hole(section: Section, offset_cm: Int) -> Side {
   if section.distance_cm - offset_cm < offset_cm { :right } else { :left }
 }
 
@@ -118,7 +124,7 @@ spec fn is_unbroken(rows: [Row]) -> Bool {
 
 // The rows go as deep as the beds, every bed with any thickness is in a row, and every row begins
 // and ends with such a bed. A row is marked as tapering just when its first bed does.
-spec fn shows_beds(rows: [Row], slices: [Slice], nearer: Side) -> Bool {
+pub spec fn shows_beds(rows: [Row], slices: [Slice], nearer: Side) -> Bool {
   (rows.last()?.base_cm else 0) == depth_of(slices)
     and (every slice in slices {
       if slice.thickness() > 0 {
@@ -140,7 +146,7 @@ spec fn begins(row: Row, slice: Slice) -> Bool {
   slice.top_cm == row.top_cm and row.is_tapering == (slice.course is :tapers(_, _))
 }
 
-spec fn is_as_logged(row: Row, survey: Survey) -> Bool {
+pub spec fn is_as_logged(row: Row, survey: Survey) -> Bool {
   log = if row.source.side == :left { survey.left.log } else { survey.right.log }
   log.layers.get(row.source.layer)?.material == row.material
 }
@@ -193,7 +199,7 @@ pub proof fn a_hole_shows_its_log(survey: Survey, side: Side) {
   spec hole = if side == :left { survey.left } else { survey.right }
   claim if Section.new(survey) returns section {
     if at(survey, section, if side == :left { 0 } else { survey.distance_cm }) returns column {
-      column.surface_cm == hole.surface_cm and is_log(column.rows, hole.log)
+      column.surface_cm == hole.surface_cm and is_log(column.rows, hole.log, side)
     }
   }
 
@@ -205,8 +211,10 @@ pub proof fn a_hole_shows_its_log(survey: Survey, side: Side) {
   }
 }
 
-spec fn is_log(rows: [Row], log: Log) -> Bool {
+spec fn is_log(rows: [Row], log: Log, side: Side) -> Bool {
   rows.size == log.layers.size and every i in 0..rows.size {
-    rows[i].base_cm == log.layers[i].base_cm and rows[i].material == log.layers[i].material
+    rows[i].source == Source { side, layer: i }
+      and rows[i].base_cm == log.layers[i].base_cm
+      and rows[i].material == log.layers[i].material
   }
 }

@@ -8,7 +8,7 @@ proof fn rows_are_the_log(rows: [Row], slices: [Slice], survey: Survey, side: Si
   require is_unbroken(rows) and shows_beds(rows, slices, side)
   require every row in rows { is_as_logged(row, survey) }
 
-  claim is_log(rows, log)
+  claim is_log(rows, log, side)
 
   prove every row in rows { lies_in_layer(row, log, side) }
   rows_count_the_layers(rows, log, side)
