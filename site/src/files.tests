@@ -1,23 +1,11 @@
 import json
-import test_tabs { BrowserTab, css, open_tab }
+import test_tabs { css, open_tab }
 import ./examples { Example }
-import ./pages { lens_survey, open_with }
+import ./pages { lens_survey, open, open_with, save }
 import ./rules/decisions { Link, Side }
 import ./rules/helpers { uneven_survey, valley_survey }
 
 with test_tabs
-
-fn save(tab: BrowserTab, item: Str) -> (Text, Text) {
-  tab.click("Save")
-  tab.click(item)
-  file = tab.downloads().last() else panic("nothing was downloaded")
-  (file.name, file.text())
-}
-
-fn open(tab: BrowserTab, name: Str, text: Str) {
-  tab.add_file(name, "application/json", text.bytes)
-  tab.type(css("input[type=file]"), name)
-}
 
 test "a saved section opens in another browser, with its pins" {
   var survey = lens_survey()

@@ -43,3 +43,15 @@ pub fn verdict(tab: BrowserTab) -> Text { tab.texts(css(".verdict > *")).join(",
 pub fn rows(tab: BrowserTab, table: Literal, cell_count: Size) -> List<Text> {
   tab.texts(css(".{table} td")).chunks(cell_count).map(cells => cells.join(" | "))
 }
+
+pub fn save(tab: BrowserTab, item: Str) -> (Text, Text) {
+  tab.click("Save")
+  tab.click(item)
+  file = tab.downloads().last() else panic("nothing was downloaded")
+  (file.name, file.text())
+}
+
+pub fn open(tab: BrowserTab, name: Str, text: Str) {
+  tab.add_file(name, "application/json", text.bytes)
+  tab.type(css("input[type=file]"), name)
+}
