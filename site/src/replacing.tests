@@ -1,7 +1,10 @@
 // New and Open replace the one section that the browser keeps.
 import json
-import test_tabs { BrowserTab, css, open_tab }
-import ./pages { click_layer, inspector_button, lens_survey, open, open_with, verdict }
+import random { Rng }
+import test_tabs { BrowserTab, css, open_tab, wait }
+import ./examples { Example }
+import ./pages { click_layer, inspector_button, lens_survey, open, open_with, save, verdict }
+import ./rules/survey { Survey }
 
 with test_tabs
 
@@ -57,4 +60,115 @@ test "Cancel and Escape leave the chosen layers, the point and the open tab as t
   if is_escape { tab.press("escape") } else { tab.click("Cancel") }
   expect tab.screen() == before and verdict(tab) == "88% match, Pinned"
   expect tab.downloads().is_empty()
+}
+
+type Step =
+  | toggle_pin
+  | slide
+  | undo
+  | save_section
+  | save_column
+  | reload
+  | start_new
+  | open_file
+  | open_damaged
+
+// A tab, with the section that it last saved to a file or opened from one.
+type Sitting { tab: BrowserTab, filed: Survey? = none }
+
+fn stored(tab: BrowserTab) -> Survey {
+  json.try_decode<Survey>(tab.stored(:local, "survey") else "") else panic("nothing is stored")
+}
+
+fn starts() -> List<(Text, Survey)> {
+  var all = Example.all.map(example => ("Example: {example.label}", example.survey()))
+  all.push(("Two empty holes", examples.blank()))
+  all
+}
+
+// Expects the question just when there's work to lose, and gives any answer to it. Returns whether
+// the section was replaced.
+fn Sitting.answer(edit self, was: Survey, next: Survey, edit rng: Rng) -> Bool {
+  is_safe = was == next or @filed == was or starts().any(it => it.1 == was)
+  expect is_asking(@tab) == not is_safe
+  if not is_safe {
+    expect stored(@tab) == was
+    answer = ["Cancel", "Replace", "Save and replace"][rng.below(3)]
+    earlier = @tab.downloads().size
+    @tab.click(answer)
+    expect not is_asking(@tab)
+    downloaded = @tab.downloads()[earlier..].map(file => file.text())
+    if answer == "Save and replace" {
+      expect downloaded == [json.encode(was)]
+      @filed = was
+    } else {
+      expect downloaded.is_empty()
+    }
+
+    if answer == "Cancel" {
+      expect stored(@tab) == was
+      return false
+    }
+  }
+
+  if was != next {
+    @tab.click("Undo")
+    expect stored(@tab) == was
+    @tab.click("Redo")
+  }
+
+  expect stored(@tab) == next
+  true
+}
+
+fn Sitting.take_step(edit self, step: Step, edit on_disk: List<Survey>, edit rng: Rng) {
+  was = stored(@tab)
+  match step {
+    :toggle_pin => if not was.is_blank() {
+      @tab.click(css(".connections tbody tr:first-child .pin"))
+    }
+    :slide => @tab.type("Reach of tapering layers", "{70 + rng.below(3)}")
+    :undo => if @tab.is_enabled("Undo") { @tab.click("Undo") }
+    :save_section => {
+      _ = save(@tab, "Logs and pins, to open again")
+      @filed = was
+      on_disk.push(was)
+    }
+    :save_column => _ = save(@tab, "Column, as CSV")
+    :reload => {
+      @tab.reload()
+      @filed = none
+    }
+    :start_new => {
+      (item, next) = starts()[rng.below(4)]
+      start(@tab, item)
+      _ = @answer(was, next, edit rng)
+    }
+    :open_file => {
+      next = if rng.below(4) == 0 { was } else { on_disk[rng.below(on_disk.size)] }
+      open(@tab, "section.json", json.encode(next))
+      if @answer(was, next, edit rng) { @filed = next }
+    }
+    :open_damaged => {
+      open(@tab, "damaged.json", "[1, 2]")
+      expect not is_asking(@tab) and stored(@tab) == was
+    }
+  }
+}
+
+test "two tabs that take turns are asked just when there's unsaved work to lose" {
+  set_time_limit(120s)
+  var rng = random.new(each(1, 2, 3)), on_disk: List<Survey> = [lens_survey()]
+  var sittings = [Sitting { tab: open_with(lens_survey()) }, Sitting { tab: open_tab("/") }]
+  for _ in 0..30 {
+    edit sitting = sittings[rng.below(2)]
+    var steps = List.filled_by(2, _ => Step.all[rng.below(Step.all.size)])
+    steps.push([Step.start_new, :open_file][rng.below(2)])
+    for step in steps {
+      // A browser holds back downloads that come too fast.
+      wait(1s)
+      sitting.tab.click("Connections")
+      sitting.take_step(step, edit on_disk, edit rng)
+    }
+  }
 }
