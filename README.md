@@ -13,7 +13,6 @@ It's written in Stet, whose pages are experimental. It has been tried only in Ch
 
 The brief doesn't settle these.
 
-4. **Should New and Open ask before they replace a section?** The browser keeps only one, and Undo is forgotten on a reload or a change in another tab. Work that wasn't saved to a file is then gone. The page could instead ask first, or keep the section that was replaced.
 5. **Should a paste's headings be read?** The first column is always taken as the base in meters, even under "Top", "Thickness" or "Base (ft)". The page could instead refuse those.
 6. **Should a long name keep its end?** The drawing, saved or not, shows both "Zeytinburnu SK-101" and "Zeytinburnu SK-102" as "Zeytinburnu SK-…". It could instead drop the middle.
 7. **Should a file that repeats a pin or a cut be refused?** Only editing by hand makes one. It opens with the right section, but counts the repeat, and lists a cut twice.
@@ -24,6 +23,14 @@ The brief doesn't settle these.
 2. **Review the suggestions.** Click a bed to see how it scored, and pin or cut it. To make a connection of your own, click a layer in each hole and pin the pair. Every change makes a new suggestion, and can be undone.
 3. **Drag the dark handle,** or type a distance in the Column tab, for the column at that point.
 4. **Save** the drawing as SVG, the column as CSV, or the whole section to open again.
+
+## New and Open
+
+The browser keeps one section, and forgets Undo on a reload or a change in another tab. So New and Open ask first, offering Cancel, Replace, and Save and replace, which downloads the section's file. Escape cancels, and canceling changes nothing. Undo brings back a section that was replaced.
+
+They don't ask if the section is exactly an example, the two empty holes, the one being opened, or the one that this tab last saved to or opened from a file since loading. Names and settings count, but the order in which pins and cuts were made doesn't. Saving SVG or CSV isn't saving the section, and a damaged file is refused without asking.
+
+The page can't tell whether a download reached the disk, so one that you cancel in the browser still counts as saved.
 
 ## When a figure is a guess
 
@@ -73,6 +80,8 @@ These are proved for any logs, pins, cuts and settings. The proofs are about the
 | A depth to first rock that's shallower than any rock in either log has a note. | guesses.stet |
 
 The page's handlers are held to the list under "Pins go", below. Every change is proved to keep the pins that it isn't meant to give up (workspace.stet and rules/pin_loss.stet), and the compiler checks that only the controls named in app.stet can give any up. That relies on Stet's experimental model of a page. It's only tested that each control passes on the pair or the layer that you chose, that a change starts from the section that's open, and which pins Undo, Redo, a file or another tab bring.
+
+The same model is used to check that New and Open replace a section only from their question, or after finding that no work would be lost. The comparison of two sections is proved to miss no difference (survey.stet). Which sections it's compared with, and what each answer does, are only tested.
 
 The rules that a log is in order, and that pins don't cross or name a missing layer, are checked at run time when a file or the browser's save is read.
 

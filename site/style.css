@@ -146,6 +146,8 @@ dialog.paste { width: min(36rem, 100vw - 2rem) }
 .paste textarea { min-height: 9lh; max-height: 40dvh; font-family: ui-monospace, monospace }
 .known-words p { margin: 0 0 4px; font-size: 0.8rem }
 
+.replace p { overflow-wrap: anywhere }
+
 dialog.help { width: min(38rem, 100vw - 2rem) }
 .help h2 { outline: none }
 .help p { margin: 10px 0; color: inherit }

@@ -23,11 +23,15 @@ claim never uses decide.toggle_cut except [decide.DecisionButtons, commands.pres
 claim never uses workspace.release_all except [settings.ReleaseAll]
 claim never uses workspace.remove_layer except [layer_table.RemoveButton]
 claim never uses workspace.replace_log except [paste_dialog.PasteDialog]
-claim never uses workspace.open except [toolbar.NewMenu, files.open_file]
+claim never uses files.open_survey except [toolbar.NewMenu, files.open_file]
 claim never uses workspace.undo_change except [toolbar.HistoryButtons, commands.press]
 claim never uses workspace.redo_change except [toolbar.HistoryButtons, commands.press]
 
-// Nothing goes round that proof.
+// A section is replaced only if no work would be lost, or by an answer to the question.
+claim never uses workspace.open except [files.replace_with]
+claim never uses files.replace_with except [files.open_survey, files.ReplaceDialog]
+
+// Nothing goes round the proof that pins are kept.
 claim never uses workspace.change_losing except [
   workspace.change,
   workspace.release,
@@ -69,6 +73,7 @@ view Page() {
       <SidePanel/>
     </main>
     <Help/>
+    <files.ReplaceDialog/>
     <toasts.ToastList/>
     <tooltips.Tooltips/>
   </div>

@@ -97,13 +97,14 @@ test "starting again can be undone" {
   tab = open_with(lens_survey())
   tab.click("New")
   tab.click("Two empty holes")
+  tab.click("Replace")
   expect tab.count(css(".bed")) == 0 and tab.value("Name") == "BH-1"
   tab.click("Undo")
   expect tab.count(css(".bed")) == 4 and tab.value("Name") == "A"
 }
 
 test "every example has beds that connect and beds that taper" {
-  tab = open_with(lens_survey())
+  tab = open_with(examples.blank())
   for example in Example.all {
     tab.click("New")
     tab.click("Example: {example.label}")

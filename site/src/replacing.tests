@@ -62,6 +62,30 @@ test "Cancel and Escape leave the chosen layers, the point and the open tab as t
   expect tab.downloads().is_empty()
 }
 
+test "a saved drawing isn't saved work, but a file is, in whatever order its pins are made again" {
+  tab = open_with(lens_survey())
+  first = css(".connections tbody tr:first-child .pin")
+  for pin in [first, css(".connections tbody tr:last-child .pin")] { tab.click(pin) }
+  _ = save(tab, "Drawing, as SVG")
+  start(tab, "Two empty holes")
+  expect is_asking(tab)
+  tab.press("escape")
+  _ = save(tab, "Logs and pins, to open again")
+  for _ in 0..2 { tab.click(first) }
+  start(tab, "Two empty holes")
+  expect not is_asking(tab) and tab.count(css(".layer")) == 0
+}
+
+test "Save and replace saves what another tab did while the question was open" {
+  tab = open_with(lens_survey())
+  other = open_tab("/")
+  start(tab, "Two empty holes")
+  other.click(css(".connections tbody tr:first-child .pin"))
+  latest = stored(other)
+  tab.click("Save and replace")
+  expect latest.decisions.pins.size == 1 and tab.downloads()[0].text() == json.encode(latest)
+}
+
 type Step =
   | toggle_pin
   | slide

@@ -5,7 +5,6 @@ import widgets/menus
 import ./examples { Example }
 import ./files
 import ./help
-import ./panels/side_panel
 import ./workspace
 
 pub view Toolbar() {
@@ -54,17 +53,12 @@ view HistoryButtons() {
 }
 
 view NewMenu() {
-  fn start_blank() {
-    files.open_survey(examples.blank(), "Started with two empty holes.")
-    side_panel.show(:log(:left))
-  }
-
   <menus.Menu class="ghost">
     view label() { <Icon name={icons.file_plus}/>"New" }
-    <menus.MenuItem on.click={start_blank()}>"Two empty holes"</menus.MenuItem>
+    <menus.MenuItem on.click={files.open_survey(examples.blank(), :blank)}>"Two empty holes"</menus.MenuItem>
     for example in Example.all {
       <menus.MenuItem
-        on.click={files.open_survey(example.survey(), "This example's logs are invented.")}
+        on.click={files.open_survey(example.survey(), :example(example))}
       >
         "Example: {example.label}"
       </menus.MenuItem>

@@ -44,6 +44,22 @@ pub fn Survey.hole(self, side: Side) -> read Borehole {
 
 pub fn Survey.is_blank(self) -> Bool { @left.log.size() == 0 and @right.log.size() == 0 }
 
+// Whether two surveys differ in nothing but the order in which their pins and cuts were made.
+pub fn Survey.is_same_as(self, other: Survey) -> Bool {
+  claim result == (differs_only_in_decisions(self, other) and every link: Link {
+    @decisions.pins.has(link) == other.decisions.pins.has(link)
+      and @decisions.cuts.has(link) == other.decisions.cuts.has(link)
+  })
+
+  Survey { ..self, decisions: Decisions() } == Survey { ..other, decisions: Decisions() }
+    and has_same_links(@decisions.pins, other.decisions.pins)
+    and has_same_links(@decisions.cuts, other.decisions.cuts)
+}
+
+fn has_same_links(a: [Link], b: [Link]) -> Bool {
+  a.all(link => b.has(link)) and b.all(link => a.has(link))
+}
+
 pub fn Survey.has_layers_of(self, link: Link) -> Bool {
   link.left < @left.log.size() and link.right < @right.log.size()
 }
