@@ -158,3 +158,28 @@ test "a height that's refused as the other hole's tab is opened is still explain
   tab.click("Log B")
   expect tab.texts(role(:alert)) == ["“12.345” isn't a number of meters with at most two decimals."]
 }
+
+fn paste_over_pinned_log(text: Str) -> BrowserTab {
+  var survey = lens_survey()
+  survey.pin(Link { left: 0, right: 0 })
+  tab = open_with(survey)
+  tab.click("Log A")
+  tab.click("Paste from a spreadsheet")
+  tab.type(css("#pasted-log"), text)
+  tab.click("Replace the log")
+  tab
+}
+
+test "thicknesses and feet aren't pasted as bases in meters" {
+  heading = each("Thickness", "Base (ft)")
+  tab = paste_over_pinned_log("{heading},Soil,Color,Firmness\n2,fill,brown,loose")
+  expect tab.texts(role(:alert))
+    == ["Line 1: The first column has to be each layer's base, as a depth in meters."]
+  expect depths(tab) == ["2.00", "4.00", "6.00", "9.00"] and tab.count(css(".pin-mark")) == 1
+}
+
+test "a heading for depths in meters is skipped" {
+  heading = each("Derinlik (m)", "Depth from surface (m)")
+  expect depths(paste_over_pinned_log("{heading},Soil,Color,Firmness\n2,fill,brown,loose"))
+    == ["2.00"]
+}
