@@ -79,3 +79,45 @@ test "no row that has any part of a layer is skipped" (row: DamagedRow, has_head
 
   expect log == hole([layer(1_00, :clay, :gray, :soft), layer(2_00, :sand, :gray, :soft)]).log
 }
+
+const other_measures: List<Text> = [
+  "top", "Top", "TOP", "thickness", "THICKNESS", "THİCKNESS", "Elevation", "ELEVATION", "ft", "FT",
+  "feet", "Feet", "cm", "CM", "kot", "Kot", "KOT", "kalınlık", "Kalınlık", "KALINLIK",
+]
+
+// What may come before and after a word, and whether that leaves it whole.
+const surroundings: List<(Text, Text, Bool)> = [
+  ("", "", true),
+  (" Layer ", " (m)", true),
+  ("Base(", ")", true),
+  ("Derinlik [", ".]", true),
+  ("depth_", "", true),
+  ("Üst\u{a0}", "/m", true),
+  ("“", "”", true),
+  ("s", "", false),
+  ("", "soil", false),
+  ("çı", "", false),
+  ("Base ", "ü", false),
+]
+
+test "a heading refuses a paste just when its first cell has a word for another measure" {
+  (before, after, is_whole) = surroundings[each(0..surroundings.size)]
+  (separator, line) = (each(",", ";", "\t"), each(1, 2))
+  for word in other_measures {
+    for cell in 0..5 {
+      var rows: List<List<Text>> = [
+        ["Base", "Soil", "Color", "Firmness", "Remarks"],
+        ["(m)", "", "", "", ""],
+        ["2", "fill", "brown", "loose", word],
+      ]
+      rows[line - 1][cell] = "{before}{word}{after}"
+      text = rows.map(row => row.join(separator)).join("\n")
+      if is_whole and cell == 0 {
+        expect complaint(text)
+          == "Line {line}: The first column has to be each layer's base, as a depth in meters."
+      } else {
+        expect read_log(text) == hole([layer(2_00, :fill, :brown, :soft)]).log
+      }
+    }
+  }
+}
