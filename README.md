@@ -13,7 +13,6 @@ It's written in Stet, whose pages are experimental. It has been tried only in Ch
 
 The brief doesn't settle these.
 
-5. **Should a paste's headings be read?** The first column is always taken as the base in meters, even under "Top", "Thickness" or "Base (ft)". The page could instead refuse those.
 6. **Should a long name keep its end?** The drawing, saved or not, shows both "Zeytinburnu SK-101" and "Zeytinburnu SK-102" as "Zeytinburnu SK-…". It could instead drop the middle.
 7. **Should a file that repeats a pin or a cut be refused?** Only editing by hand makes one. It opens with the right section, but counts the repeat, and lists a cut twice.
 
@@ -109,7 +108,8 @@ These are only tested:
 - **The column** describes a bed as the nearer hole did, and as the left one did at the midpoint. The page estimates no wave speeds or shaking.
 - **Pins go** only when you release or cut them, remove one of their layers, replace a whole log or open another section, or when Undo or Redo returns to a section that didn't have them. Tabs share one section, so a pin that goes in one goes in all. A save that can't be read is reported, and gives way to an example.
 - **A typed correction** is read when you press Enter or leave its field. If it's refused, the reason stays under the tabs until you type another or dismiss it.
-- **A pasted row** is skipped as a heading only above the first layer, and only if it has no digit for a base, and no known soil, color or firmness.
+- **A pasted row** is skipped as a heading only above the first layer, and only if it has no digit for a base, and no known soil, color or firmness. A paste gives all of its layers, or changes nothing.
+- **A heading refuses the paste,** by its line, if its first cell has one of these whole words, in either case: top, thickness, elevation, ft, feet, cm, kot, kalınlık. Anything but a letter ends a word, and i, ı, I and İ count as one letter. Under any other heading, such as "Taban kotu" or "Depth (mm)", or under none, the first column is taken as the base in meters.
 - **Removing a layer** keeps the other bases as they were, so the layer below grows upward.
 - **Limits.** Soils, colors and firmness come from fixed lists. A hole has up to 100 layers and is up to 2,000 m deep, and the holes are 1 m to 20 km apart. A length with a third decimal is refused, and never rounded.
 

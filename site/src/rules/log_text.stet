@@ -1,5 +1,6 @@
 // A log as rows of text, to and from a spreadsheet.
 import csv
+import unicode
 import ./borehole { Layer, Log }
 import ./column { Column }
 import ./entries { Mistake }
@@ -7,7 +8,7 @@ import ./meters
 import ./soil { Color, Firmness, Material, Soil }
 
 // Reads a row for each layer, with its base, soil, color and firmness. Any later cells are ignored,
-// and so is a row of headings.
+// and so is a row of headings, unless it says that the first column is something else.
 pub fn read_log(text: Str) -> Log {
   var log = Log()
   for index, line in text.lines() {
@@ -26,7 +27,11 @@ fn add_row(edit log: Log, line: Str) {
   [base, soil, color, firmness, ..] = cells[..]
     else fail Mistake { message: "A layer needs a base, a soil, a color and a firmness." }
 
-  if log.size() == 0 and is_heading(base, soil, color, firmness) { return }
+  if log.size() == 0 and is_heading(base, soil, color, firmness) {
+    if not names_another_measure(base) { return }
+    fail Mistake { message: "The first column has to be each layer's base, as a depth in meters." }
+  }
+
   material = Material {
     soil: soil_named(soil) else fail unknown(soil, "soil"),
     color: color_named(color) else fail unknown(color, "color"),
@@ -51,6 +56,14 @@ fn is_heading(base: Str, soil: Str, color: Str, firmness: Str) -> Bool {
     and soil_named(soil) is none
     and color_named(color) is none
     and firmness_named(firmness) is none
+}
+
+// Turkish pairs I with ı, and İ with i, so all four are taken for one letter.
+fn names_another_measure(heading: Str) -> Bool {
+  folded = heading.replace("ı", "i").replace("İ", "i").lower_ascii()
+  unicode.split_where(folded, letter => not unicode.is_letter(letter)).any(word => {
+    word is "top" | "thickness" | "elevation" | "ft" | "feet" | "cm" | "kot" | "kalinlik"
+  })
 }
 
 // A comma separates cells only if nothing else does, since it may be a decimal mark.

@@ -95,7 +95,7 @@ const surroundings: List<(Text, Text, Bool)> = [
   ("Üst\u{a0}", "/m", true),
   ("“", "”", true),
   ("s", "", false),
-  ("", "soil", false),
+  ("", "soil base", false),
   ("çı", "", false),
   ("Base ", "ü", false),
 ]
