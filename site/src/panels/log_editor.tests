@@ -183,3 +183,7 @@ test "a heading for depths in meters is skipped" {
   expect depths(paste_over_pinned_log("{heading},Soil,Color,Firmness\n2,fill,brown,loose"))
     == ["2.00"]
 }
+
+test "a remark in inches doesn't refuse its row" {
+  expect depths(paste_over_pinned_log(`2,fill,brown,loose,3" cobbles`)) == ["2.00"]
+}
