@@ -121,3 +121,49 @@ test "a heading refuses a paste just when its first cell has a word for another 
     }
   }
 }
+
+// In these cells, a bar stands for the separator.
+const sound_remarks: List<Text> = [
+  "",
+  "wet",
+  `3" cobbles`,
+  `2" to 3"`,
+  `so-called "marl"`,
+  ` "wet"`,
+  `6""`,
+  `"wet|soft"`,
+  `"3""|4"""`,
+]
+
+// Each has a line break, or goes on after its closing quotation mark.
+const broken_remarks: List<Text> = [
+  `"wet" sand`,
+  "\"wet\nsand\"",
+  "\"3\"\"\n3|clay|gray|soft|4\"",
+  "3\" stones\r3|clay|gray|soft",
+]
+
+test "any two remarks are ignored, unless one is broken" {
+  separator = each(",", ";", "\t")
+  remarks = sound_remarks + broken_remarks
+  for start in [`2|fill|brown|loose`, `"2,0"|"fill"|brown|"loose"`] {
+    for first in remarks {
+      for second in remarks {
+        text = "{start}|{first}|{second}\n5|sand|gray|dense".replace("|", separator)
+        if sound_remarks.has(first) and sound_remarks.has(second) {
+          expect complaint(text) == ""
+          expect read_log(text).layers.map(it => it.base_cm) == [2_00, 5_00]
+        } else {
+          expect complaint(text) == "Line 1: A quotation mark is out of place."
+        }
+      }
+    }
+  }
+}
+
+test "a quotation mark inside one of the first four cells is refused" {
+  var cells: List<Text> = [`"Base, in meters"`, "Soil", "Color", "Firmness"]
+  cells[each(0..4)] = `Depth (")`
+  expect complaint("{cells.join(",")}\n2,fill,brown,loose")
+    == "Line 1: A quotation mark is out of place."
+}
