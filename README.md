@@ -110,6 +110,7 @@ These are only tested:
 - **A typed correction** is read when you press Enter or leave its field. If it's refused, the reason stays under the tabs until you type another or dismiss it.
 - **A pasted row** is skipped as a heading only above the first layer, and only if it has no digit for a base, and no known soil, color or firmness. A paste gives all of its layers, or changes nothing.
 - **A heading refuses the paste,** by its line, if its first cell has one of these whole words, in either case: top, thickness, elevation, ft, feet, cm, kot, kalınlık. Anything but a letter ends a word, and i, ı, I and İ count as one letter. Under any other heading, such as "Taban kotu" or "Depth (mm)", or under none, the first column is taken as the base in meters.
+- **A pasted remark,** which is any cell after the fourth, is ignored, along with any quotation marks inside an unquoted one, as in `3" cobbles`. A cell that begins with a quotation mark has to end with one, and a line break in a cell is refused.
 - **Removing a layer** keeps the other bases as they were, so the layer below grows upward.
 - **Limits.** Soils, colors and firmness come from fixed lists. A hole has up to 100 layers and is up to 2,000 m deep, and the holes are 1 m to 20 km apart. A length with a third decimal is refused, and never rounded.
 

@@ -69,11 +69,26 @@ fn names_another_measure(heading: Str) -> Bool {
 // A comma separates cells only if nothing else does, since it may be a decimal mark.
 fn cells_of(line: Str) -> List<Text> {
   separator: csv.Separator = if line.has('\t') { '\t' } else if line.has(';') { ';' } else { ',' }
-  rows = csv.rows(line, separator) catch _ {
+  rows = csv.rows(without_quotes_in_remarks(line, Char(separator)), separator) catch _ {
     fail Mistake { message: "A quotation mark is out of place." }
   }
 
   rows.first() else []
+}
+
+// Drops the quotation marks inside the unquoted cells after the fourth, as in `3" cobbles`.
+// csv.repair would allow them in the first four too, and take a line break in a cell for a new row.
+fn without_quotes_in_remarks(line: Str, separator: Char) -> Text {
+  var kept = "", cell = 1, is_cell_start = true, is_quoted_cell = false, is_in_quotes = false
+  for letter in line.chars {
+    if is_cell_start { is_quoted_cell = letter == '"' }
+    if letter == '"' and is_quoted_cell { is_in_quotes = not is_in_quotes }
+    if letter != '"' or is_quoted_cell or cell <= 4 { kept.push_char(letter) }
+    is_cell_start = letter == separator and not is_in_quotes
+    if is_cell_start { cell += 1 }
+  }
+
+  kept
 }
 
 fn soil_named(word: Str) -> Soil? { Soil.all.first_where(it => is_named(it.label, word)) }
