@@ -112,3 +112,24 @@ test "every example has beds that connect and beds that taper" {
     expect 0 < tab.count(css(".wedge")) < tab.count(css(".bed"))
   }
 }
+
+fn zeytinburnu() -> Survey {
+  var survey = lens_survey()
+  survey.rename(:left, "Zeytinburnu SK-101")
+  survey.rename(:right, "Zeytinburnu SK-102")
+  survey
+}
+
+test "two long names that differ at their ends are told apart, on the page and in the SVG" {
+  tab = open_tab("/")
+  open(tab, "section.json", json.encode(zeytinburnu()))
+  for (width, left, right) in [
+    (1524, "Zeytinb…u SK-101", "Zeytinb…u SK-102"),
+    (390, "Zey…101", "Zey…102"),
+  ] {
+    tab.resize(width, 832)
+    expect tab.texts(css(".hole > g:first-child text:first-child")) == [left, right]
+    (_, drawing) = save(tab, "Drawing, as SVG")
+    expect drawing.contains(">{left}<") and drawing.contains(">{right}<")
+  }
+}
