@@ -80,3 +80,39 @@ test "the vertical scale is within 5% of what's drawn" {
   label = tab.texts(css("#section text", showing: "Vertical scale"))[0]
   expect 0.95 <= number(label.strip_prefix("Vertical scale ×")) / drawn <= 1.05
 }
+
+fn names() -> Text { css(".hole > g:first-child text:first-child") }
+
+fn named(name: Str) -> Text {
+  var logged = hole([layer(9_00, :clay)])
+  logged.name = name
+  json.encode(Survey(logged, logged, 50_00))
+}
+
+test "a name of any length is drawn whole, or with both of its ends" {
+  (width, start, end) = each((1524, 7, 8), (390, 3, 3))
+  tab = open_with(survey_of([], []))
+  tab.resize(width, 832)
+  alphabet = "abcçdefgğhıijklmnoöprsştuüvyz𐰀0123456789".char_list().map(letter => "{letter}")
+  for size in 1..=alphabet.size {
+    letters = alphabet[..size]
+    tab.store(:local, "survey", named(letters.join("")))
+    drawn = if size <= start + 1 + end {
+      letters.join("")
+    } else {
+      "{letters[..start].join("")}…{letters[size - end..].join("")}"
+    }
+
+    expect tab.texts(names()) == [drawn, drawn]
+  }
+}
+
+test "neither end of a long name is cut off by the drawing's edge" {
+  (width, height) = each((1524, 832), (1100, 700), (390, 800))
+  tab = open_with(survey_of([], []))
+  tab.resize(width, height)
+  for name in ["Zeytinburnu SK-102", "MAHMUTBEY DOĞU SK-102", "GÜNGÖREN MERKEZ SK-208A"] {
+    tab.store(:local, "survey", named(name))
+    expect is_whole(tab, names())
+  }
+}
