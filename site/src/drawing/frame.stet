@@ -12,6 +12,9 @@ const bottom_margin = 46.0
 // A digit of the axes' size is no wider than this in any common font.
 const letter_width = 7.0
 
+// A hole's name takes about this much for each letter, if it's in capitals.
+const capital_width = 11.5
+
 // The beds run from `left_x` to `right_x`, and the holes are drawn just outside those.
 pub data Frame {
   width: F64,
@@ -21,6 +24,7 @@ pub data Frame {
   right_x: F64,
   depth_room: F64,  // From a hole to the names of its layers.
   has_labels: Bool,
+  name_letters: Size,  // The most characters that a hole's name is drawn with.
   distance_cm: Int,
   highest_cm: Int,
   lowest_cm: Int,
@@ -40,14 +44,19 @@ pub fn Frame.new(survey: Survey, room: Room) -> Frame {
   qualities = layers.map(layer => words.qualities(layer.material))
   name_room = if room.is_phone { 2.0 } else { 116.0 + overhang(qualities, 20) }
   margin = hole_width + depth_room + name_room
+
+  // The left hole's name has the axis's room too.
+  name_letters = if room.is_phone { 7 } else { 16 }
+  right_margin = max(margin, capital_width * F64(min(right.name.char_count(), name_letters)))
   Frame {
     width: F64(room.width),
     height: F64(room.height),
     axis_x,
     left_x: axis_x + (if room.is_phone { 0.0 } else { 6.0 }) + margin,
-    right_x: F64(room.width) - margin,
+    right_x: F64(room.width) - right_margin,
     depth_room,
     has_labels: not room.is_phone,
+    name_letters,
     distance_cm: survey.distance_cm,
     highest_cm,
     lowest_cm,

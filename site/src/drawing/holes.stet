@@ -17,7 +17,7 @@ pub view Hole(hole: Borehole, side: Side, frame: Frame) {
   <g class="hole hole-{side.name}">
     <g fill="currentColor" text-anchor={anchor(side)}>
       <text x={x} y={surface_y - 24.0} font-size="14" font-weight="700">
-        {shortened(printable(hole.name), if frame.has_labels { 16 } else { 7 })}
+        {shortened(printable(hole.name), frame.name_letters)}
       </text>
       <text x={x} y={surface_y - 9.0} font-size="11">"{meters.show(hole.surface_cm)} m"</text>
     </g>
@@ -93,14 +93,11 @@ fn printable(name: Str) -> Text {
   kept
 }
 
+// A long name loses its middle, since neighboring holes often differ only in their last letters.
 fn shortened(name: Str, most_letters: Size) -> Text {
   if name.char_count() <= most_letters { return name }
-  var start = ""
-  for letter in name.chars {
-    if start.char_count() < most_letters - 1 { start.push_char(letter) }
-  }
-
-  "{start}…"
+  before_end = name.first_chars(name.char_count() - most_letters / 2)
+  "{name.first_chars((most_letters - 1) / 2)}…{name[before_end.size..]}"
 }
 
-expect shortened("Küçükçekmece", 7) == "Küçükç…" and shortened("Avcılar", 7) == "Avcılar"
+expect shortened("Küçükçekmece", 7) == "Küç…ece" and shortened("Avcılar", 7) == "Avcılar"

@@ -13,6 +13,7 @@ fn magnified(distance_cm: Int) -> Frame {
     right_x: F64(distance_cm) * centimeter,
     depth_room: 0.0,
     has_labels: false,
+    name_letters: 16,
     distance_cm,
     highest_cm: 0,
     lowest_cm: -1,
