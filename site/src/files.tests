@@ -133,3 +133,23 @@ test "two long names that differ at their ends are told apart, on the page and i
     expect drawing.contains(">{left}<") and drawing.contains(">{right}<")
   }
 }
+
+test "a pin and a cut that are written twice count once, in a file or the browser's save" {
+  var survey = zeytinburnu()
+  (pin, cut) = (Link { left: 0, right: 0 }, Link { left: 3, right: 1 })
+  survey.pin(pin)
+  survey.cut(cut)
+  var text = json.encode(survey)
+  for once in [json.encode(pin), json.encode(cut)] { text = text.replace(once, "{once},{once}") }
+  tab = open_tab("/")
+  if each(true, false) {
+    open(tab, "section.json", text)
+  } else {
+    tab.store(:local, "survey", text)
+    tab.reload()
+  }
+
+  expect tab.texts(css(".tally")) == ["1 pin and 1 cut, which every suggestion keeps."]
+  expect tab.count(css(`.connections .cut[aria-pressed="true"]`)) == 1
+  expect tab.count(css(".pin-mark")) == 1 and tab.count(css(".cut-mark")) == 1
+}
