@@ -46,10 +46,11 @@ pub fn Survey.is_blank(self) -> Bool { @left.log.size() == 0 and @right.log.size
 
 // Whether two surveys differ in nothing but the order in which their pins and cuts were made.
 pub fn Survey.is_same_as(self, other: Survey) -> Bool {
-  claim result == (differs_only_in_decisions(self, other) and every link: Link {
-    @decisions.pins.has(link) == other.decisions.pins.has(link)
-      and @decisions.cuts.has(link) == other.decisions.cuts.has(link)
-  })
+  claim result
+    == (differs_only_in_decisions(self, other) and every link: Link {
+      @decisions.pins.has(link) == other.decisions.pins.has(link)
+        and @decisions.cuts.has(link) == other.decisions.cuts.has(link)
+    })
 
   Survey { ..self, decisions: Decisions() } == Survey { ..other, decisions: Decisions() }
     and has_same_links(@decisions.pins, other.decisions.pins)

@@ -1,6 +1,6 @@
 import json
 import ./decisions { CrossesPin }
-import ./helpers { layer, link, survey_of }
+import ./helpers { Sketch, layer, link, survey_of }
 
 fn three_by_three() -> Survey {
   layers = [layer(100, :fill), layer(300, :clay), layer(600, :sand)]
@@ -57,4 +57,35 @@ test "a file whose pins cross, or name a missing layer, isn't read" {
   for wrong in [`{"left":2,"right":0}`, `{"left":3,"right":2}`] {
     expect json.try_decode<Survey>(saved.replace(`{"left":2,"right":2}`, wrong)) is none
   }
+}
+
+test "pins and cuts are read once each, however often they're written" (
+  sketch: Sketch,
+  repeats: List<u8>,
+) {
+  survey = sketch.survey()
+  (pins, cuts) =
+    (repeated(survey.decisions.pins, repeats), repeated(survey.decisions.cuts, repeats))
+  written = "\{\"pins\":{json.encode(pins)},\"cuts\":{json.encode(cuts)}}"
+  text = json.encode(survey).replace(json.encode(survey.decisions), written)
+  expect json.try_decode<Survey>(text) == survey
+}
+
+// Each of `repeats` chooses a link to write again, and a later place for it.
+fn repeated(take links: List<Link>, repeats: [u8]) -> List<Link> {
+  if links.is_empty() { return links }
+  for choice in repeats {
+    from = Int(choice) % links.size
+    links.insert(links.size - Int(choice) % (links.size - from), links[from])
+  }
+
+  links
+}
+
+test "a file that both pins and cuts one link isn't read" {
+  var survey = three_by_three()
+  survey.pin(link(0, 1))
+  survey.cut(link(2, 2))
+  saved = json.encode(survey).replace(json.encode(link(2, 2)), json.encode(link(0, 1)))
+  expect json.try_decode<Survey>(saved) is none
 }
