@@ -9,12 +9,6 @@ It's written in Stet, whose pages are experimental. It has been tried only in Ch
     stet prove          # proves the claims
     stet release        # writes the site to site/dist
 
-## Open questions for the owner
-
-The brief doesn't settle these.
-
-7. **Should a file that repeats a pin or a cut be refused?** Only editing by hand makes one. It opens with the right section, but counts the repeat, and lists a cut twice.
-
 ## Using it
 
 1. **Enter the holes** in their Log tabs, a layer at a time or pasted from a spreadsheet. New gives you empty holes or one of three examples, whose logs are invented.
@@ -63,6 +57,7 @@ These are proved for any logs, pins, cuts and settings. The proofs are about the
 | Connections never cross, and the beds never overlap or leave a gap at any point between the holes. | suggest.stet, section.stet |
 | Every pinned connection is in every suggestion, and no cut one is. Any other connection scores at least the least match. | suggest.stet, section.stet |
 | A pin is refused just when it would cross another. Pinning, cutting or releasing one connection changes nothing else that was entered. | survey.stet, decisions.stet |
+| No section holds a pin or a cut twice. Dropping the repeats from those that were read loses none of them, and a repeat is no reason to refuse them. | decisions.stet |
 | Renaming a hole, setting its height, or adding, removing or correcting a layer changes just that, in just that hole. A refused change leaves everything as it was. | survey.stet, borehole.stet |
 | A pin or a cut stays with its two layers when other layers are added or removed, or any layer is corrected, and no new one appears. | survey.stet |
 | Every logged layer is either connected, or tapers to nothing short of the other hole. | courses.stet, section.stet |
@@ -106,6 +101,7 @@ These are only tested:
 - **The bottom.** The section's base is dotted, since it's only where the drilling stopped. If the shorter hole ends in unconnected soil, its tapering layers lie over the layers below the stop, and can push those deeper than logged. Beside an empty hole, every layer is below the stop.
 - **The column** describes a bed as the nearer hole did, and as the left one did at the midpoint. The page estimates no wave speeds or shaking.
 - **Pins go** only when you release or cut them, remove one of their layers, replace a whole log or open another section, or when Undo or Redo returns to a section that didn't have them. Tabs share one section, so a pin that goes in one goes in all. A save that can't be read is reported, and gives way to an example.
+- **A repeated pin or cut** in a file or the browser's save counts once.
 - **A typed correction** is read when you press Enter or leave its field. If it's refused, the reason stays under the tabs until you type another or dismiss it.
 - **A pasted row** is skipped as a heading only above the first layer, and only if it has no digit for a base, and no known soil, color or firmness. A paste gives all of its layers, or changes nothing.
 - **A heading refuses the paste,** by its line, if its first cell has one of these whole words, in either case: top, thickness, elevation, ft, feet, cm, kot, kalınlık. Anything but a letter ends a word, and i, ı, I and İ count as one letter. Under any other heading, such as "Taban kotu" or "Depth (mm)", or under none, the first column is taken as the base in meters.

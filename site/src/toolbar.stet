@@ -55,11 +55,11 @@ view HistoryButtons() {
 view NewMenu() {
   <menus.Menu class="ghost">
     view label() { <Icon name={icons.file_plus}/>"New" }
-    <menus.MenuItem on.click={files.open_survey(examples.blank(), :blank)}>"Two empty holes"</menus.MenuItem>
+    <menus.MenuItem on.click={files.open_survey(examples.blank(), :blank)}>
+      "Two empty holes"
+    </menus.MenuItem>
     for example in Example.all {
-      <menus.MenuItem
-        on.click={files.open_survey(example.survey(), :example(example))}
-      >
+      <menus.MenuItem on.click={files.open_survey(example.survey(), :example(example))}>
         "Example: {example.label}"
       </menus.MenuItem>
     }

@@ -30,8 +30,45 @@ pub type Decisions { pub readonly pins: List<Link>, pub readonly cuts: List<Link
   }
   // allow(slow-guard): As above.
   claim every pin in @pins { not @cuts.has(pin) }
+  claim has_no_repeat(@pins) and has_no_repeat(@cuts)
 
-pub Decisions is Json
+spec fn has_no_repeat(links: [Link]) -> Bool {
+  every later in 0..links.size {
+    every earlier in 0..later { links[earlier] != links[later] }
+  }
+}
+
+// Decisions as a file or the browser has them, where a link may have been written twice.
+pub data Written is Json { pins: List<Link>, cuts: List<Link> }
+
+pub Decisions is StandIn {
+  fn stand_in(self) -> Written { Written { pins: @pins, cuts: @cuts } }
+
+  fn from_stand_in(take written: Written) -> Decisions? { written.decisions() }
+}
+
+// This is none if two pins cross, or a link is both pinned and cut.
+fn Written.decisions(self) -> Decisions? {
+  claim (result is none) == any pin in @pins {
+    @cuts.has(pin) or any other in @pins { pin.crosses(other) }
+  }
+
+  claim if result is some(kept) {
+    every link: Link {
+      kept.pins.has(link) == @pins.has(link) and kept.cuts.has(link) == @cuts.has(link)
+    }
+  }
+
+  (pins, cuts) = (once_each(@pins), once_each(@cuts))
+  if pins.any(pin => cuts.has(pin) or pins.any(other => pin.crosses(other))) { return none }
+  Decisions { pins, cuts }
+}
+
+fn once_each(links: [Link]) -> List<Link> {
+  claim has_no_repeat(result) and every link: Link { result.has(link) == links.has(link) }
+
+  Set.of(links).keys()
+}
 
 pub data CrossesPin { pin: Link }
 

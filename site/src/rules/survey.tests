@@ -89,3 +89,19 @@ test "a file that both pins and cuts one link isn't read" {
   saved = json.encode(survey).replace(json.encode(link(2, 2)), json.encode(link(0, 1)))
   expect json.try_decode<Survey>(saved) is none
 }
+
+test "a section is read and written just as earlier versions wrote it" {
+  saved = [
+    `{"left":{"name":"Hole","surface_cm":0,"log":{"layers":[`,
+    `{"base_cm":100,"material":{"soil":"fill","color":"gray","firmness":"firm"}},`,
+    `{"base_cm":300,"material":{"soil":"clay","color":"gray","firmness":"firm"}}]}},`,
+    `"right":{"name":"Hole","surface_cm":0,"log":{"layers":[`,
+    `{"base_cm":200,"material":{"soil":"clay","color":"gray","firmness":"firm"}}]}},`,
+    `"decisions":{"pins":[{"left":1,"right":0}],"cuts":[{"left":0,"right":0}]},`,
+    `"distance_cm":6000,"settings":{"least_match":55,"position_weight":60,"reach":70}}`,
+  ].join("")
+  var survey = survey_of([layer(100, :fill), layer(300, :clay)], [layer(200, :clay)])
+  survey.pin(link(1, 0))
+  survey.cut(link(0, 0))
+  expect json.try_decode<Survey>(saved) == survey and json.encode(survey) == saved
+}
