@@ -106,7 +106,7 @@ These are only tested:
 - **A pasted row** is skipped as a heading only above the first layer, and only if it has no digit for a base, and no known soil, color or firmness. A paste gives all of its layers, or changes nothing.
 - **A heading refuses the paste,** by its line, if its first cell has one of these whole words, in either case: top, thickness, elevation, ft, feet, cm, kot, kalınlık. Anything but a letter ends a word, and i, ı, I and İ count as one letter. Under any other heading, such as "Taban kotu" or "Depth (mm)", or under none, the first column is taken as the base in meters.
 - **A pasted remark,** which is any cell after the fourth, is ignored, along with any quotation marks inside an unquoted one, as in `3" cobbles`. A cell that begins with a quotation mark has to end with one, and a line break in a cell is refused.
-- **A long name** loses its middle in the drawing and the saved SVG. It takes 16 characters, or 7 on a phone, shared evenly around the "…", with the odd one going to its end. Names that differ only in the part that goes still look alike, and the tabs and the pickers cut a name at its end.
+- **A long name** loses its middle in the drawing and the saved SVG. It takes 16 characters, or 7 on a phone, shared evenly around the "…", with the odd one going to its end. Names that differ only in the part that goes still look alike, and one of very wide letters, such as W, can run past the edge. The tabs and the pickers cut a name at its end.
 - **Removing a layer** keeps the other bases as they were, so the layer below grows upward.
 - **Limits.** Soils, colors and firmness come from fixed lists. A hole has up to 100 layers and is up to 2,000 m deep, and the holes are 1 m to 20 km apart. A length with a third decimal is refused, and never rounded.
 
