@@ -11,10 +11,10 @@ It's written in Stet, whose pages are experimental. It has been tried only in Ch
 
 ## Using it
 
-1. **Enter the holes** in their Log tabs, a layer at a time or pasted from a spreadsheet. New gives you empty holes or one of three examples, whose logs are invented.
+1. **Enter the holes** in their Log tabs, a layer at a time or pasted from a spreadsheet. A layer may have a shear-wave speed. New gives you empty holes or one of three examples, whose logs and speeds are invented.
 2. **Review the suggestions.** Click a bed to see how it scored, and pin or cut it. To make a connection of your own, click a layer in each hole and pin the pair. Every change makes a new suggestion, and can be undone.
-3. **Drag the dark handle,** or type a distance in the Column tab, for the column at that point.
-4. **Save** the drawing as SVG, the column as CSV, or the whole section to open again.
+3. **Drag the dark handle,** or type a distance in the Column tab, for the column at that point, with its Vs30 and site class.
+4. **Save** the drawing as SVG, the column or Vs30 along the section as CSV, or the whole section to open again.
 
 ## New and Open
 
@@ -24,15 +24,35 @@ They don't ask if the section is exactly an example, the two empty holes, the on
 
 The page can't tell whether a download reached the disk, so one that you cancel in the browser still counts as saved.
 
+## Speeds, Vs30 and the site class
+
+Vs30 is the average shear-wave speed of the top 30 m. **The site class goes by Vs30 alone. It's no design class, and never finds ZF.**
+
+- **A layer's speed** is a whole number from 30 to 4000 m/s. Anything else is refused, and a blank clears it. Older files and saves open without speeds, and no speed is guessed from a description.
+- **A connected bed's speed** runs straight from one layer's to the other's, and each branch of a split counts by itself. If only one layer has a speed, the bed has that throughout, even at the other hole. A tapering layer keeps its own.
+- **A row of the column** shows its speed, with "speed from A" if its own layer has none. A row of several branches shows its thickness over its travel time, or nothing if one of them lacks a speed.
+- **Vs30** is 30 m over the travel time through the top 30 m of beds. A bed's time is its thickness over its speed. Each speed is rounded to whole m/s, halves up, and times aren't rounded at all.
+- **The class** follows the rounded figure: ZE below 180, ZD through 360, ZC through 760, ZB through 1500, and ZA above.
+
+The first of these that applies puts its note under Vs30, at a hole too:
+
+| When | Vs30 and the class | Note |
+|-|-|-|
+| A bed that has thickness above 30 m has no speed | Not known | "No speed at 2.00 m", the top of the shallowest such bed |
+| The column ends above 30 m, but is at least 20 m deep or its last row is rock | Its lowest bed is carried on to 30 m | "Assumed below 20.00 m" |
+| Any other column ends above 30 m, even an empty one | Not known | "Ends at 10.00 m" |
+
+Once any layer has a speed, **a strip** under the drawing and in the SVG shows the class at 101 evenly spaced points, each at the nearest centimeter. Its color changes halfway between two points, so a class that lies wholly between two isn't seen. Save always offers those points as CSV, with the notes above, and with unknown figures empty.
+
 ## When a figure is a guess
 
 Two holes can't settle what lies between them, so the Column tab has three notes. None shows at a hole itself, and none changes a connection, a depth or a figure.
 
 1. **A tapering rock can be far shallower than it was logged.** Whenever the column's first rock is a tapering layer, its hole and logged top go under the figure: "Tapering from B, logged at 20.00 m".
 2. **A layer can swell as it takes up the room of its neighbors.** When a row is more than twice as thick as its own layer was logged, and as each layer connected to that one, it has its own layer's thickness: "logged only 0.50 m thick". Each row counts by itself, and the soft soil still counts all of it.
-3. **The figures can jump at the midpoint,** where rock is joined to soil, or soft soil to firm. Both are worked out again at the same depths, with every connected bed described as the farther hole did. Each branch of a split counts by itself, and at the midpoint the right hole is the farther. A figure that would differ has the other answer under it: "By B's descriptions: Not reached". That can show together with the first note.
+3. **The figures can jump at the midpoint,** where rock is joined to soil, or soft soil to firm. Both are worked out again at the same depths, with every connected bed described as the farther hole did. Each branch of a split counts by itself, and at the midpoint the right hole is the farther. A figure that would differ has the other answer under it: "By B's descriptions: Not reached". That can show together with the first note. Vs30 gets this note too, when only one of the holes calls a shallow column's lowest bed rock.
 
-A figure with no note is still an estimate. The notes aren't in the drawing, the SVG or the CSV.
+A figure with no note is still an estimate. These three notes aren't in the drawing, the SVG or either CSV.
 
 ## When one hole is deeper
 
@@ -99,14 +119,16 @@ These are only tested:
 - **Tapering.** An unmatched layer reaches 70% of the way across, which a slider changes, unless the base cuts it off sooner. The beds next to it take up its room, so one of those can be thicker between the holes than it was logged. A longer reach lessens that.
 - **Overlapping wedges.** Each hole's layers keep their order. Where tapering layers from both holes overlap, soil goes over rock, then soft over firm, then shallow over deep, and in a tie the left hole's goes on top.
 - **The bottom.** The section's base is dotted, since it's only where the drilling stopped. If the shorter hole ends in unconnected soil, its tapering layers lie over the layers below the stop, and can push those deeper than logged. Beside an empty hole, every layer is below the stop.
-- **The column** describes a bed as the nearer hole did, and as the left one did at the midpoint. The page estimates no wave speeds or shaking.
+- **The column** describes a bed as the nearer hole did, and as the left one did at the midpoint. The page estimates no shaking.
 - **Pins go** only when you release or cut them, remove one of their layers, replace a whole log or open another section, or when Undo or Redo returns to a section that didn't have them. Tabs share one section, so a pin that goes in one goes in all. A save that can't be read is reported, and gives way to an example.
 - **A repeated pin or cut** in a file or the browser's save counts once.
 - **A typed correction** is read when you press Enter or leave its field. If it's refused, the reason stays under the tabs until you type another or dismiss it.
 - **A pasted row** is skipped as a heading only above the first layer, and only if it has no digit for a base, and no known soil, color or firmness. A paste gives all of its layers, or changes nothing.
-- **A heading refuses the paste,** by its line, if its first cell has one of these whole words, in either case: top, thickness, elevation, ft, feet, cm, kot, kalınlık. Anything but a letter ends a word, and i, ı, I and İ count as one letter. Under any other heading, such as "Taban kotu" or "Depth (mm)", or under none, the first column is taken as the base in meters.
-- **A pasted remark,** which is any cell after the fourth, is ignored, along with any quotation marks inside an unquoted one, as in `3" cobbles`. A cell that begins with a quotation mark has to end with one, and a line break in a cell is refused.
-- **A long name** loses its middle in the drawing and the saved SVG. It takes 16 characters, or 7 on a phone, shared evenly around the "…", with the odd one going to its end. Names that differ only in the part that goes still look alike, and one of very wide letters, such as W, can run past the edge. The tabs and the pickers cut a name at its end.
+- **A heading refuses the paste,** by its line, if its first cell has one of these whole words, in either case: top, thickness, elevation, ft, feet, cm, mm, kot, kotu, kalınlık, kalınlığı. Anything but a letter ends a word. The letters i, ı, I and İ count as one, and so do g and ğ. Under any other heading, or under none, the first column is taken as the base in meters.
+- **Pasted speeds** come from the first column after the fourth that's headed exactly "Vs" or "Vs (m/s)", in either case, in any row of headings. Spaces round a cell don't count. A blank or missing cell is no speed, and a bad one refuses the paste by its line. The column's CSV has such a column last, so when it's pasted as a log, its estimated speeds become the layers' own.
+- **A pasted remark,** which is any other cell after the fourth, is ignored, along with any quotation marks inside an unquoted one, as in `3" cobbles`. A cell that begins with a quotation mark has to end with one, and a line break in a cell is refused.
+- **A long name** loses its middle in the drawing and the saved SVG. It takes 16 characters, or 7 on a phone, shared evenly around the "…", with the odd one going to its end. Names that differ only in the part that goes still look alike, and one of very wide letters, such as W, can run past the edge. The Log tabs and the layer pickers keep its last four characters, and as much of its start as fits.
+- **A layer that's added inside another** has only the speed that's typed with it, and the lower part keeps the old one.
 - **Removing a layer** keeps the other bases as they were, so the layer below grows upward.
 - **Limits.** Soils, colors and firmness come from fixed lists. A hole has up to 100 layers and is up to 2,000 m deep, and the holes are 1 m to 20 km apart. A length with a third decimal is refused, and never rounded.
 
