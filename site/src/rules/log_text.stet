@@ -58,11 +58,14 @@ fn is_heading(base: Str, soil: Str, color: Str, firmness: Str) -> Bool {
     and firmness_named(firmness) is none
 }
 
-// Turkish pairs I with ı, and İ with i, so all four are taken for one letter.
+// Turkish pairs I with ı, and İ with i, so all four are taken for one letter. A keyboard that
+// lacks them lacks ğ too.
 fn names_another_measure(heading: Str) -> Bool {
-  folded = heading.replace("ı", "i").replace("İ", "i").lower_ascii()
+  folded =
+    heading.replace("ı", "i").replace("İ", "i").replace("ğ", "g").replace("Ğ", "g").lower_ascii()
   unicode.split_where(folded, letter => not unicode.is_letter(letter)).any(word => {
-    word is "top" | "thickness" | "elevation" | "ft" | "feet" | "cm" | "kot" | "kalinlik"
+    word is "top" | "thickness" | "elevation" | "ft" | "feet" | "cm" | "mm"
+      or word is "kot" | "kotu" | "kalinlik" | "kalinligi"
   })
 }
 

@@ -83,6 +83,7 @@ test "no row that has any part of a layer is skipped" (row: DamagedRow, has_head
 const other_measures: List<Text> = [
   "top", "Top", "TOP", "thickness", "THICKNESS", "THİCKNESS", "Elevation", "ELEVATION", "ft", "FT",
   "feet", "Feet", "cm", "CM", "kot", "Kot", "KOT", "kalınlık", "Kalınlık", "KALINLIK",
+  "mm", "MM", "kotu", "KOTU", "kalınlığı", "Kalınlığı", "KALINLIĞI", "kalinligi",
 ]
 
 // What may come before and after a word, and whether that leaves it whole.
