@@ -113,7 +113,9 @@ main { display: grid; gap: 16px; grid-template-columns: minmax(0, 1fr) }
 
 /* A log's tab has a set width, or a new name would move the next one from under the pointer. */
 .side-panel [role="tab"]:nth-child(n + 3) { flex: 1 1 0; min-width: 0 }
-.side-panel [role="tab"] span { overflow: hidden; text-overflow: ellipsis }
+
+.ends-in-view { display: flex; min-width: 0; white-space: pre }
+.ends-in-view > :first-child { overflow: hidden; text-overflow: ellipsis }
 
 /* A long log scrolls, and the reason for a refusal has to stay in view. */
 .refusal {

@@ -61,3 +61,26 @@ test "random clicks and typing don't break the page" {
   set_time_limit(120s)
   open_with(lens_survey()).run_random_steps(80)
 }
+
+test "the Log tabs and the layer pickers keep both ends of a long name in view" {
+  (width, height) = each((1524, 832), (1100, 700), (360, 740))
+  start = each("Zeytinburnu", "GÜNGÖREN MERKEZ MAHALLESİ DOĞU")
+  var survey = lens_survey()
+  survey.rename(:left, "{start} SK-101")
+  survey.rename(:right, "{start} SK-102")
+  tab = open_with(survey)
+  tab.resize(width, height)
+  for place in [`[role="tab"]`, ".pickers label"] {
+    (starts, ends) =
+      (css("{place} .ends-in-view > :first-child"), css("{place} .ends-in-view > :last-child"))
+    expect tab.texts(ends) == ["-101", "-102"]
+    for index, line in tab.bounding_boxes(css("{place} .ends-in-view")) {
+      (first, last) = (tab.bounding_boxes(starts)[index], tab.bounding_boxes(ends)[index])
+      expect first.width >= 20.0 and last.x + last.width <= line.x + line.width + 0.5
+    }
+  }
+
+  expect not tab.overflows_horizontally(css("html"))
+  tab.click("Log {start} SK-102")
+  expect tab.value("Name") == "{start} SK-102"
+}

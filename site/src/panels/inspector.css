@@ -8,10 +8,10 @@
   border-top: 1px solid var(--border);
 }
 
-.pickers { display: grid; gap: 6px; flex: 0 1 290px; min-width: 0 }
-.pickers label { display: flex; align-items: center; gap: 8px }
-.pickers select { flex: 1; min-width: 0 }
-.pickers span { flex: 0 0 48px; overflow: hidden; text-overflow: ellipsis; white-space: nowrap }
+.pickers { display: grid; grid-template-columns: fit-content(84px) 1fr; gap: 6px 8px; flex: 0 1 290px; min-width: 0 }
+.pickers label { display: grid; grid-column: 1 / -1; grid-template-columns: subgrid; align-items: center; gap: 8px }
+.pickers select { grid-column: 2; min-width: 0 }
+.pickers :global(.ends-in-view) { min-width: 48px }
 
 .advice, .comparison { flex: 1 1 300px; margin: 0 }
 .advice { color: var(--muted-foreground) }

@@ -6,6 +6,7 @@ import ../selection
 import ../words
 import ../workspace
 import ./decide { DecisionButtons }
+import ./parts { EndsInView }
 
 pub view Inspector() {
   <section class="inspector" aria-label="Chosen layers">
@@ -24,7 +25,7 @@ view LayerPicker(side: Side) {
   hole = workspace.survey.hole(side)
 
   <label>
-    <span>{hole.name}</span>
+    <EndsInView text={hole.name}/>
     <select
       aria-label="Layer in {hole.name}"
       value={selection.layer(side)}

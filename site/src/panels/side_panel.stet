@@ -5,6 +5,7 @@ import ../workspace
 import ./column_panel { ColumnPanel }
 import ./connections { Connections }
 import ./log_editor { LogEditor }
+import ./parts { EndsInView }
 import ./settings { SettingSliders }
 import ./typed_entry { Refusal }
 
@@ -25,7 +26,9 @@ pub view SidePanel() {
       selected={@shown}
       on.select={show(value)}
     >
-      view label(tab) { <span>{title(tab)}</span> }
+      view label(tab) {
+        if tab is :log(_) { <EndsInView text={title(tab)}/> } else { <span>{title(tab)}</span> }
+      }
     </tabs.Tabs>
     <tabs.Panel id="panel">
       match @shown {
