@@ -137,9 +137,21 @@ main { display: grid; gap: 16px; grid-template-columns: minmax(0, 1fr) }
 .log select, .new-layer select { width: 100%; padding-inline: 5px 16px; background-position: right 10px center, right 5px center }
 .log input { width: 4.4em; padding-inline: 6px; text-align: end }
 .log .layer-name { gap: 4px }
+.log .speed input { width: 3.5em }
 .log button { width: 28px; min-width: 0; padding: 0 }
 
-.new-layer { display: grid; grid-template-columns: 5em repeat(3, minmax(0, 1fr)); gap: 8px; max-width: none }
+/* Beside the drawing, a layer's six cells have to fit on one line with no word cut short. */
+@media (min-width: 1100px) {
+  .side-panel .log :is(td, th) { padding-inline: 1px }
+  .log th { white-space: normal }
+  .log :is(input, select), .new-layer :is(input, select) { font-size: 0.75rem }
+  .log input { padding-inline: 4px }
+  .log .swatch { width: 16px; height: 16px }
+  .log :is(td, th):last-child { width: 24px !important; min-width: 0 !important }
+  .log button { width: 24px }
+}
+
+.new-layer { display: grid; grid-template-columns: 4.8em 1.2fr 1fr 1.15fr 4.4em; gap: 8px 4px; max-width: none }
 .new-layer > :not(label) { grid-column: 1 / -1 }
 .new-layer .submit { display: flex; align-items: center; justify-content: space-between; gap: 16px }
 .new-layer button { flex: none }
@@ -162,18 +174,20 @@ dialog.help { width: min(38rem, 100vw - 2rem) }
   .side-panel [role="tablist"], .side-panel [role="tabpanel"] { padding-inline: 10px }
   .connections .swatch { display: none }
   .figures dd { font-size: 1rem }
-  .new-layer { grid-template-columns: 1fr 1fr }
+  .new-layer { grid-template-columns: 1fr 1fr; gap: 8px }
   .slider { flex-wrap: wrap; row-gap: 0 }
   .slider > :first-child { flex-basis: 100% }
 
   /* Each layer of a log takes two lines. */
   .log thead { display: none }
-  .log tbody tr { display: grid; grid-template-columns: 1fr 1fr 36px; padding: 4px 0; border-bottom: 1px solid var(--border) }
+  .log tbody tr { display: grid; grid-template-columns: 1fr 1fr 72px; padding: 4px 0; border-bottom: 1px solid var(--border) }
   .log td { width: auto; max-width: none; border: none }
-  .log td:nth-child(5) { grid-area: 1 / 3 }
+  .log td:nth-child(6) { grid-area: 1 / 3; text-align: end }
   .log td:nth-child(3) { grid-column: 1 }
   .log td:only-child { grid-column: 1 / -1 }
   .log input { flex: 1 }
   .log .layer-name::after { content: "m"; padding-inline-end: 6px }
+  .log .speed { display: flex; align-items: center; gap: 2px }
+  .log .speed::after { content: "m/s"; font-size: 0.8rem }
   .hole-fields { grid-template-columns: 1fr 1.5fr 1.3fr }
 }

@@ -57,6 +57,15 @@ test "every tab fits a phone" {
   expect tab.count(css(".hole-left .layer")) == 6
 }
 
+test "a log fits beside the drawing" {
+  tab = open_tab("/")
+  tab.resize(1440, 900)
+  tab.click("Log BH-1")
+  panel = tab.bounding_box(role(:tabpanel))
+  expect tab.bounding_boxes(css(".log button"))
+    .all(box => box.x + box.width <= panel.x + panel.width)
+}
+
 test "random clicks and typing don't break the page" {
   set_time_limit(120s)
   open_with(lens_survey()).run_random_steps(80)

@@ -4,6 +4,7 @@ import random { Rng }
 import test_tabs { BrowserTab, css, open_tab, wait }
 import ./examples { Example }
 import ./pages { click_layer, inspector_button, lens_survey, open, open_with, save, verdict }
+import ./rules/helpers { basin_survey }
 import ./rules/survey { Survey }
 
 with test_tabs
@@ -74,6 +75,19 @@ test "a saved drawing isn't saved work, but a file is, in whatever order its pin
   for _ in 0..2 { tab.click(first) }
   start(tab, "Two empty holes")
   expect not is_asking(tab) and tab.count(css(".layer")) == 0
+}
+
+test "a speed that's changed after the section was saved is work to lose" {
+  tab = open_with(basin_survey())
+  _ = save(tab, "Logs and pins, to open again")
+  tab.click("Log A")
+  tab.type("Speed of layer 1", "201")
+  start(tab, "Two empty holes")
+  expect is_asking(tab)
+  tab.click("Replace")
+  file = tab.downloads()[0]
+  open(tab, file.name, file.text())
+  expect stored(tab) == basin_survey()
 }
 
 test "Save and replace saves what another tab did while the question was open" {

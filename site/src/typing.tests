@@ -9,6 +9,7 @@ table Field | label: Str           | right: Str | wrong: Str | reason: Str {
   surface   | "Surface height (m)" | "4.25"     | "9001"     | "A height has to be from -9000 to 9000 m."
   distance  | "Holes apart (m)"    | "85.00"    | "0.5"      | "The distance has to be from 1 to 20000 m."
   base      | "Base of layer 2"    | "4.75"     | "0"        | "A depth has to be from 0.01 to 2000 m."
+  speed     | "Speed of layer 2"   | "250"      | "29"       | "“29” isn't a speed, which is a whole number from 30 to 4000 m/s."
 }
 
 type Exit =

@@ -2,6 +2,7 @@
 import fields
 import icons { Icon }
 import extra/data_table
+import ../rules/borehole { Speed }
 import ../rules/decisions { Side }
 import ../rules/entries
 import ../rules/meters
@@ -12,7 +13,7 @@ import ./material_fields { ColorSelect, FirmnessSelect, SoilSelect }
 import ./parts { Swatch, one_page }
 import ./typed_entry
 
-data Entry { index: Size, base_cm: Int, material: Material }
+data Entry { index: Size, base_cm: Int, material: Material, speed: Speed? }
 
 Entry is fields.Fields
 
@@ -21,6 +22,7 @@ const columns = [
   data_table.column("soil", "Soil", has_data: false),
   data_table.column("color", "Color", has_data: false),
   data_table.column("firmness", "Firmness", has_data: false),
+  data_table.column("vs", "Vs (m/s)", has_data: false),
   data_table.actions_column("Remove", width: 48),
 ]
 
@@ -30,6 +32,7 @@ pub view LayerTable(side: Side) {
     index,
     base_cm: @log.base(index),
     material: @log.material(index),
+    speed: @log.speed(index),
   })
 
   live table = data_table.table(@rows, entry => "{entry.index}", columns, one_page)
@@ -54,6 +57,10 @@ pub view LayerTable(side: Side) {
 view Cell(side: Side, entry: Entry, field: Str, on.base: Text) {
   fn describe(material: Material) {
     workspace.change(survey => survey.describe(side, entry.index, material))
+  }
+
+  fn set_speed(text: Str) {
+    typed_entry.enter(survey => survey.set_speed(side, entry.index, entries.speed(text)))
   }
 
   layer = "layer {entry.index + 1}"
@@ -84,6 +91,14 @@ view Cell(side: Side, entry: Entry, field: Str, on.base: Text) {
       material={material}
       on.choose={describe(value)}
     />
+    "vs" => <div class="speed">
+      <input
+        aria-label="Speed of {layer}"
+        inputmode="numeric"
+        value={entries.show_speed(entry.speed)}
+        on.change={set_speed(value)}
+      />
+    </div>
     else => <RemoveButton side={side} index={entry.index}/>
   }
 }

@@ -59,6 +59,7 @@ view HoleFields(side: Side) {
 view NewLayerForm(side: Side) {
   var base = ""
   var material = Material { soil: :clay, color: :brown, firmness: :firm }
+  var speed = ""
   var problem: Text? = none
 
   task forget_problem {
@@ -67,13 +68,14 @@ view NewLayerForm(side: Side) {
   }
 
   fn add() {
-    (text, chosen) = (@base, @material)
+    (base_text, chosen, speed_text) = (@base, @material, @speed)
     @problem = attempt(survey => survey.add_layer(side, Layer {
-      base_cm: entries.depth(text),
+      base_cm: entries.depth(base_text),
       material: chosen,
+      speed: entries.speed(speed_text),
     }))
 
-    if @problem is none { @base = "" }
+    if @problem is none { (@base, @speed) = ("", "") }
     Window.focus("new-base")
   }
 
@@ -85,6 +87,7 @@ view NewLayerForm(side: Side) {
     <label>"Soil" <SoilSelect material={@material} on.choose={@material = value}/></label>
     <label>"Color" <ColorSelect material={@material} on.choose={@material = value}/></label>
     <label>"Firmness" <FirmnessSelect material={@material} on.choose={@material = value}/></label>
+    <label>"Vs (m/s)" <input inputmode="numeric" autocomplete="off" value={edit @speed}/></label>
     if @problem is some(message) { <p class="alert danger" role="alert">{message}</p> }
     <div class="submit">
       <small class="muted">

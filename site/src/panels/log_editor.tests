@@ -2,6 +2,7 @@ import test_tabs { BrowserTab, css, role }
 import ../examples
 import ../pages { click_layer, inspector_button, lens_survey, open_with, verdict }
 import ../rules/decisions { Link }
+import ../rules/helpers { basin_survey }
 
 with test_tabs
 
@@ -186,4 +187,53 @@ test "a heading for depths in meters is skipped" {
 
 test "a remark in inches doesn't refuse its row" {
   expect depths(paste_over_pinned_log(`2,fill,brown,loose,3" cobbles`)) == ["2.00"]
+}
+
+fn speeds(tab: BrowserTab) -> List<Text> {
+  List.filled_by(tab.count(css(".log .speed")), index => tab.value("Speed of layer {index + 1}"))
+}
+
+test "a speed is typed, kept, cleared and undone, in the hole whose tab is open" {
+  tab = open_with(basin_survey())
+  tab.click("Log B")
+  enter(tab, "Speed of layer 1", " 30 ")
+  tab.reload()
+  tab.click("Log A")
+  expect speeds(tab) == ["200", "800"]
+  tab.click("Log B")
+  enter(tab, "Speed of layer 2", "")
+  expect speeds(tab) == ["30", ""]
+  tab.click("Undo")
+  expect speeds(tab) == ["30", "800"]
+}
+
+test "a speed that isn't a whole number from 30 to 4000 is refused, and the old one stays" {
+  var survey = basin_survey()
+  survey.set_speed(:left, 1, none)
+  tab = open_with(survey)
+  tab.click("Log A")
+  for text in ["29", "4001", "180.5", "fast"] {
+    for field in ["Speed of layer 1", "Speed of layer 2"] {
+      enter(tab, field, text)
+      expect tab.texts(role(:alert))
+        == ["“{text}” isn't a speed, which is a whole number from 30 to 4000 m/s."]
+      expect speeds(tab) == ["200", ""] and tab.is_disabled("Undo")
+    }
+  }
+}
+
+test "a new layer has only the speed that's typed with it, and the others keep theirs" {
+  tab = open_with(basin_survey())
+  tab.click("Log A")
+  tab.type("Vs (m/s)", "17")
+  add_layer(tab, "4", "Sand")
+  expect tab.has_text(role(:alert), "“17” isn't a speed") and speeds(tab) == ["200", "800"]
+  tab.type("Vs (m/s)", "170")
+  tab.click("Add layer")
+  add_layer(tab, "2", "Fill")
+  expect speeds(tab) == ["", "170", "200", "800"]
+  tab.type("Soil of layer 3", "Silt")
+  enter(tab, "Base of layer 3", "7")
+  tab.click("Remove layer 2")
+  expect speeds(tab) == ["", "200", "800"]
 }

@@ -6,13 +6,18 @@ import ./soil { Material }
 pub const max_layers = 100
 pub const max_depth = 2_000_00
 pub const max_height = 9_000_00
+pub const min_speed = 30
+pub const max_speed = 4000
 
 // A depth is measured down from the ground, and a height up from sea level.
 pub type Depth = Int where 1 <= it <= max_depth
 pub type Height = Int where -max_height <= it <= max_height
 
+// The speed of a shear wave, in meters a second.
+pub type Speed = Int where min_speed <= it <= max_speed
+
 // A layer begins where the one above it ends, so a log has no gaps or overlaps.
-pub data Layer { base_cm: Depth, material: Material }
+pub data Layer { base_cm: Depth, material: Material, speed: Speed? = none }
 
 pub type Log { pub readonly layers: List<Layer> }
   claim @layers.size <= max_layers
@@ -45,6 +50,8 @@ pub fn Log.thickness(self, index: Size) -> Int {
 }
 
 pub fn Log.material(self, index: Size) -> Material { @layers[index].material }
+
+pub fn Log.speed(self, index: Size) -> Speed? { @layers[index].speed }
 
 // How deep the hole was drilled.
 pub fn Log.depth(self) -> Int { @top(@layers.size) }
@@ -87,6 +94,7 @@ pub fn Log.move_base(edit self, index: Size, base_cm: Depth) {
   claim @layers.size == old @layers.size
   claim if fails { identical(self, old self) } else { @layers[index].base_cm == base_cm }
   claim @layers[index].material == before[index].material
+  claim @layers[index].speed == before[index].speed
   claim every i in 0..@layers.size { i == index or @layers[i] == (old @layers)[i] }
 
   if base_cm <= @top(index) { fail LogRefusal.not_below(@top(index)) }
@@ -100,8 +108,16 @@ pub fn Log.move_base(edit self, index: Size, base_cm: Depth) {
 pub fn Log.describe(edit self, index: Size, material: Material) {
   require index < @layers.size
   claim @layers.size == old @layers.size and @layers[index].material == material
-  claim every i in 0..@layers.size { @base(i) == old @base(i) }
+  claim every i in 0..@layers.size { @base(i) == old @base(i) and @speed(i) == old @speed(i) }
   claim every i in 0..@layers.size { i == index or @layers[i] == (old @layers)[i] }
 
   @layers[index].material = material
+}
+
+pub fn Log.set_speed(edit self, index: Size, speed: Speed?) {
+  require index < @layers.size
+  spec before = old @layers
+  claim @layers == before.with_item_at(index, Layer { ..before[index], speed })
+
+  @layers[index].speed = speed
 }

@@ -1,5 +1,5 @@
 // Short ways for tests to make surveys.
-import ./borehole { Borehole, Depth, Height, Layer, Log }
+import ./borehole { Borehole, Depth, Height, Layer, Log, Speed }
 import ./decisions { Link }
 import ./soil { Color, Firmness, Material, Soil }
 import ./survey { Reach, Survey }
@@ -9,8 +9,17 @@ pub fn layer(
   soil: Soil,
   color: Color = :gray,
   firmness: Firmness = :firm,
+  speed: Speed? = none,
 ) -> Layer {
-  Layer { base_cm, material: Material { soil, color, firmness } }
+  Layer { base_cm, material: Material { soil, color, firmness }, speed }
+}
+
+pub fn soft_clay(base_cm: Depth, speed: Speed? = none) -> Layer {
+  layer(base_cm, :clay, :gray, :soft, speed)
+}
+
+pub fn bedrock(base_cm: Depth, speed: Speed? = none) -> Layer {
+  layer(base_cm, :graywacke, :dark_gray, :hard, speed)
 }
 
 pub fn hole(layers: [Layer], surface_cm: Height = 0) -> Borehole {
@@ -21,6 +30,18 @@ pub fn hole(layers: [Layer], surface_cm: Height = 0) -> Borehole {
 
 // Two holes on level ground, 60 meters apart.
 pub fn survey_of(left: [Layer], right: [Layer]) -> Survey { Survey(hole(left), hole(right), 60_00) }
+
+// Holes A and B, on level ground and 100 meters apart.
+pub fn a_to_b(left: [Layer], right: [Layer]) -> Survey {
+  var a = hole(left), b = hole(right)
+  (a.name, b.name) = ("A", "B")
+  Survey(a, b, 100_00)
+}
+
+// Clay over rock, with speeds. The clay is deeper and slower in B.
+pub fn basin_survey() -> Survey {
+  a_to_b([soft_clay(6_00, 200), bedrock(40_00, 800)], [soft_clay(26_00, 120), bedrock(40_00, 800)])
+}
 
 pub fn link(left: Size, right: Size) -> Link { Link { left, right } }
 

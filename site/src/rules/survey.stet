@@ -1,6 +1,6 @@
 // Everything that the geologist has entered. The section is worked out from this, and never stored.
 import json { Json }
-import ./borehole { Borehole, Depth, Height, Layer, Log, max_layers }
+import ./borehole { Borehole, Depth, Height, Layer, Log, Speed, max_layers }
 import ./decisions { Decisions, Link, Side }
 import ./soil { Material }
 
@@ -171,6 +171,16 @@ pub fn Survey.describe(edit self, side: Side, index: Size, material: Material) {
 
   edit log = if side == :left { @left.log } else { @right.log }
   log.describe(index, material)
+}
+
+pub fn Survey.set_speed(edit self, side: Side, index: Size, speed: Speed?) {
+  require index < @hole(side).log.size()
+  spec before = old @hole(side).log.layers
+  claim @hole(side).log.layers == before.with_item_at(index, Layer { ..before[index], speed })
+  claim differs_only_in_log(self, old self, side) and @decisions == old @decisions
+
+  edit log = if side == :left { @left.log } else { @right.log }
+  log.set_speed(index, speed)
 }
 
 // The old log's pins and cuts go with it, since they can't be matched to the new one's layers.

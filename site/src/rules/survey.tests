@@ -1,6 +1,6 @@
 import json
 import ./decisions { CrossesPin }
-import ./helpers { Sketch, layer, link, survey_of }
+import ./helpers { Sketch, basin_survey, layer, link, survey_of }
 
 fn three_by_three() -> Survey {
   layers = [layer(100, :fill), layer(300, :clay), layer(600, :sand)]
@@ -104,4 +104,11 @@ test "a section is read and written just as earlier versions wrote it" {
   survey.pin(link(1, 0))
   survey.cut(link(0, 0))
   expect json.try_decode<Survey>(saved) == survey and json.encode(survey) == saved
+}
+
+test "a file with a speed that couldn't be typed isn't read" {
+  saved = json.encode(basin_survey())
+  expect json.try_decode<Survey>(saved) == basin_survey()
+  wrong = each("29", "4001", "180.5", `"fast"`)
+  expect json.try_decode<Survey>(saved.replace(`"speed":120`, "\"speed\":{wrong}")) is none
 }
