@@ -32,7 +32,7 @@ test "the column is saved as it's shown" {
   (name, text) = save(tab, "Column, as CSV")
   expect name == "A to B column at 80.00 m.csv"
   expect text.lines()[1..]
-    == ["6.80,Silty clay,Gray,Firm,0.00,6.80,-2.60", "9.00,Graywacke,Gray,Hard,6.80,2.20,-4.80"]
+    == ["6.80,Silty clay,Gray,Firm,0.00,6.80,-2.60,", "9.00,Graywacke,Gray,Hard,6.80,2.20,-4.80,"]
 }
 
 test "the saved files have the rock that only one hole met at its logged depth" {
@@ -40,7 +40,7 @@ test "the saved files have the rock that only one hole met at its logged depth" 
   tab.click("Column")
   tab.type("Point, in centimeters", "1800")
   (_, column) = save(tab, "Column, as CSV")
-  expect column.lines()[4] == "26.00,Weathered rock,Brown,Stiff,22.00,4.00,-21.00"
+  expect column.lines()[4] == "26.00,Weathered rock,Brown,Stiff,22.00,4.00,-21.00,"
   (_, drawing) = save(tab, "Drawing, as SVG")
   expect drawing.contains(`points="226.0,349.0 385.0,349.0 `)
 }
@@ -51,9 +51,9 @@ test "the saved files have the soil over the rock that the shorter hole ended in
   tab.type("Point, in centimeters", "5000")
   (_, column) = save(tab, "Column, as CSV")
   expect column.lines()[4..] == [
-    "13.00,Gravel,Gray,Dense,9.00,4.00,-8.00",
-    "17.90,Weathered rock,Brown,Stiff,13.00,4.90,-12.90",
-    "20.00,Graywacke,Dark gray,Hard,17.90,2.10,-15.00",
+    "13.00,Gravel,Gray,Dense,9.00,4.00,-8.00,",
+    "17.90,Weathered rock,Brown,Stiff,13.00,4.90,-12.90,",
+    "20.00,Graywacke,Dark gray,Hard,17.90,2.10,-15.00,",
   ]
   (_, drawing) = save(tab, "Drawing, as SVG")
   expect drawing.contains(`points="226.0,107.3 385.0,107.3 491.0,290.7 597.0,474.0 `)

@@ -22,7 +22,7 @@ test "a full log below the stop of another keeps its depths" {
   expect tab.count(css(".wedge")) == 2 * max_layers
   tab.click("Column")
   tab.type("Point, in centimeters", "1800")
-  expect tab.texts(css(".column td")).last_items(3) == ["1400.00", "1406.00", "6.00"]
+  expect tab.texts(css(".column td")).last_items(4) == ["1400.00", "1406.00", "6.00", ""]
 }
 
 test "a full log of soil rests on a full log of rock that ended far above it" {

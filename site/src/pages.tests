@@ -39,9 +39,9 @@ pub fn inspector_button(name: Literal) -> Text { css(".inspector .{name}") }
 
 pub fn verdict(tab: BrowserTab) -> Text { tab.texts(css(".verdict > *")).join(", ") }
 
-// Each row of a table, with bars between its cells.
+// The first cells of each row of a table, with bars between them.
 pub fn rows(tab: BrowserTab, table: Literal, cell_count: Size) -> List<Text> {
-  tab.texts(css(".{table} td")).chunks(cell_count).map(cells => cells.join(" | "))
+  tab.texts(css(".{table} td:nth-child(-n+{cell_count})")).chunks(cell_count).map(cells => cells.join(" | "))
 }
 
 pub fn save(tab: BrowserTab, item: Str) -> (Text, Text) {
@@ -54,4 +54,9 @@ pub fn save(tab: BrowserTab, item: Str) -> (Text, Text) {
 pub fn open(tab: BrowserTab, name: Str, text: Str) {
   tab.add_file(name, "application/json", text.bytes)
   tab.type(css("input[type=file]"), name)
+}
+
+pub fn move_to(tab: BrowserTab, offset_cm: Int) {
+  tab.click("Column")
+  tab.type("Point, in centimeters", "{offset_cm}")
 }

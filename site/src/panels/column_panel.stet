@@ -91,6 +91,7 @@ const columns = [
   data_table.column("top_cm", "Top (m)", sortable: false),
   data_table.column("base_cm", "Base (m)", sortable: false),
   data_table.column("thickness", "Thick (m)", numeric: true, has_data: false),
+  data_table.column("speed", "Vs (m/s)", numeric: true, has_data: false),
 ]
 
 view Layers(column: Column) {
@@ -105,25 +106,29 @@ view Layers(column: Column) {
   >
     view cell(row, field) {
       match field {
-        "material" => <LayerName row={row}/>
+        "material" => <LayerName row={row} column={column}/>
         "top_cm" => "{meters.show(row.top_cm)}"
         "base_cm" => "{meters.show(row.base_cm)}"
+        "speed" => "{entries.show_speed(column.speed_of(row))}"
         else => "{meters.show(row.thickness())}"
       }
     }
   </data_table.Table>
 }
 
-view LayerName(row: Row) {
-  hole = workspace.survey.hole(row.source.side).name
+view LayerName(row: Row, column: Column) {
+  hole = workspace.survey.hole(row.source.side)
 
   <div class="layer-name">
     <Swatch material={row.material}/>
     <span>
       "{row.material.description()} "
       <small>
-        if row.is_tapering { "tapering from {hole}" } else { "as in {hole}" }
+        if row.is_tapering { "tapering from {hole.name}" } else { "as in {hole.name}" }
       </small>
+      if hole.log.speed(row.source.layer) is none and column.speed_of(row) is not none {
+        " "<small>"speed from {workspace.survey.hole(row.source.side.other()).name}"</small>
+      }
       if guesses.swollen_from(workspace.survey, workspace.section, row) is some(logged_cm) {
         " "<small class="guess">"logged only {length(logged_cm)} thick"</small>
       }

@@ -237,3 +237,18 @@ test "a new layer has only the speed that's typed with it, and the others keep t
   tab.click("Remove layer 2")
   expect speeds(tab) == ["", "200", "800"]
 }
+
+const with_speeds =
+  "Base,Soil,Color,Firmness,Remark,VS\n2,fill,brown,loose,wet,170\n9,clay,gray,soft"
+
+test "speeds are pasted only under their heading" {
+  expect speeds(paste_over_pinned_log(with_speeds)) == ["170", ""]
+  expect speeds(paste_over_pinned_log(with_speeds.lines()[1..].join("\n"))) == ["", ""]
+}
+
+test "a paste with a bad speed, or with heights for bases, changes nothing" {
+  (right, wrong, line) = each(("170", "17", 2), ("Base", "Taban kotu", 1))
+  tab = paste_over_pinned_log(with_speeds.replace(right, wrong))
+  expect tab.texts(role(:alert))[0].starts_with("Line {line}: ")
+  expect depths(tab) == ["2.00", "4.00", "6.00", "9.00"] and tab.count(css(".pin-mark")) == 1
+}

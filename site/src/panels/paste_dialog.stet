@@ -37,6 +37,7 @@ pub view PasteDialog(side: Side, on.close) {
           value={edit @text}
         ></textarea>
       </label>
+      <p class="muted">"For speeds, add a row of headings, with “Vs” over a later column."</p>
       <KnownWords/>
       if not decisions.pins.is_empty() or not decisions.cuts.is_empty() {
         <p class="alert warning">

@@ -1,12 +1,13 @@
 // The log that a borehole would be expected to have, if it were drilled between the two.
 import fields
 import ./bedrock
-import ./borehole { Log }
+import ./borehole { Log, Speed }
 import ./courses { Course }
 import ./decisions { Side }
 import ./section { Section }
 import ./slices { Slice, depth_of, shows_log }
 import ./soil { Material }
+import ./speeds { Bed }
 import ./suggest
 import ./survey { Survey }
 
@@ -19,7 +20,9 @@ pub data Row { top_cm: Int, base_cm: Int, material: Material, source: Source, is
 
 pub Row is fields.Fields
 
-pub data Column { offset_cm: Int, surface_cm: Int, rows: List<Row> }
+// The beds are those that have any thickness here. A row holds several where they're branches of
+// one layer, and each of those has its own speed.
+pub data Column { offset_cm: Int, surface_cm: Int, rows: List<Row>, beds: List<Bed> }
 
 pub fn at(survey: Survey, section: Section, offset_cm: Int) -> Column {
   require section.fits(survey) and 0 <= offset_cm <= section.distance_cm
@@ -36,7 +39,7 @@ pub fn at(survey: Survey, section: Section, offset_cm: Int) -> Column {
   claim every row in result.rows { is_as_logged(row, survey) }
 
   nearer = if 2 * offset_cm <= section.distance_cm { Side.left } else { :right }
-  var rows = List<Row>()
+  var rows = List<Row>(), beds = List<Bed>()
   slices = section.slices_at(offset_cm)
   for bed, slice in slices {
     invariant is_unbroken(rows) and shows_beds(rows, slices[..bed], nearer)
@@ -47,6 +50,8 @@ pub fn at(survey: Survey, section: Section, offset_cm: Int) -> Column {
     }
 
     if slice.thickness() == 0 { continue }
+    speed = speeds.of_bed(survey, slice.course, offset_cm)
+    beds.push(Bed { top_cm: slice.top_cm, base_cm: slice.base_cm, speed })
     source = source_of(slice.course, nearer)
 
     // The branches of a split are one layer again where nothing comes between them.
@@ -57,7 +62,7 @@ pub fn at(survey: Survey, section: Section, offset_cm: Int) -> Column {
     }
   }
 
-  Column { offset_cm, surface_cm: section.surface_at(offset_cm), rows }
+  Column { offset_cm, surface_cm: section.surface_at(offset_cm), rows, beds }
 }
 
 // The row for one bed, as the hole on `side` described it if the bed gets that far.
@@ -88,6 +93,10 @@ pub fn Source.material(self, survey: Survey) -> Material { survey.hole(@side).lo
 pub fn Row.thickness(self) -> Int { @base_cm - @top_cm }
 
 pub fn Column.depth(self) -> Int { @rows.last()?.base_cm else 0 }
+
+pub fn Column.speed_of(self, row: Row) -> Speed? {
+  speeds.average(@beds.filter(bed => row.top_cm <= bed.top_cm < row.base_cm))
+}
 
 pub fn Column.depth_to_rock(self) -> Int? {
   claim (result is none) == not @rows.any(row => row.material.soil.is_rock())

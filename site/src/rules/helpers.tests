@@ -43,6 +43,22 @@ pub fn basin_survey() -> Survey {
   a_to_b([soft_clay(6_00, 200), bedrock(40_00, 800)], [soft_clay(26_00, 120), bedrock(40_00, 800)])
 }
 
+// Only A has speeds, and only B has peat.
+pub fn marsh_survey() -> Survey {
+  a_to_b(
+    [soft_clay(10_00, 150), bedrock(30_00, 900)],
+    [layer(4_00, :peat, :black, :very_soft), soft_clay(14_00), bedrock(30_00)],
+  )
+}
+
+// A's clay is pinned to both of B's.
+pub fn split_survey(upper: Speed?, lower: Speed?, whole: Speed?) -> Survey {
+  var survey =
+    a_to_b([soft_clay(30_00, whole)], [soft_clay(15_00, upper), layer(30_00, :clay, speed: lower)])
+  for right in 0..2 { survey.pin(link(0, right)) }
+  survey
+}
+
 pub fn link(left: Size, right: Size) -> Link { Link { left, right } }
 
 // A 40 m hole that met rock at 22 m, on the left of one that was stopped early. That one has the

@@ -7,13 +7,13 @@ import ./entries { Mistake }
 import ./meters
 import ./soil { Color, Firmness, Material, Soil }
 
-// Reads a row for each layer, with its base, soil, color and firmness. Any later cells are ignored,
-// and so is a row of headings, unless it says that the first column is something else.
+// Reads a row for each layer, with its base, soil, color and firmness. Later cells are ignored,
+// unless a heading says that one is the speed. A heading can also refuse the first column.
 pub fn read_log(text: Str) -> Log {
-  var log = Log()
+  var log = Log(), speed_cell: Size? = none
   for index, line in text.lines() {
     if line.is_blank() { continue }
-    add_row(edit log, line) catch mistake {
+    add_row(edit log, edit speed_cell, line) catch mistake {
       fail Mistake { message: "Line {index + 1}: {mistake.message}" }
     }
   }
@@ -22,12 +22,16 @@ pub fn read_log(text: Str) -> Log {
   log
 }
 
-fn add_row(edit log: Log, line: Str) {
+fn add_row(edit log: Log, edit speed_cell: Size?, line: Str) {
   cells = cells_of(line)
   [base, soil, color, firmness, ..] = cells[..]
     else fail Mistake { message: "A layer needs a base, a soil, a color and a firmness." }
 
   if log.size() == 0 and is_heading(base, soil, color, firmness) {
+    if cells[4..].find_where(names_speed) is some(late) {
+      speed_cell = min(4 + late, speed_cell else cells.size)
+    }
+
     if not names_another_measure(base) { return }
     fail Mistake { message: "The first column has to be each layer's base, as a depth in meters." }
   }
@@ -45,7 +49,8 @@ fn add_row(edit log: Log, line: Str) {
     fail Mistake { message: entries.explain(:not_below(log.depth())) }
   }
 
-  _ = log.insert(Layer { base_cm, material }) catch refusal {
+  speed = if speed_cell is some(at) and at < cells.size { entries.speed(cells[at]) } else { none }
+  _ = log.insert(Layer { base_cm, material, speed }) catch refusal {
     fail Mistake { message: entries.explain(refusal) }
   }
 }
@@ -57,6 +62,8 @@ fn is_heading(base: Str, soil: Str, color: Str, firmness: Str) -> Bool {
     and color_named(color) is none
     and firmness_named(firmness) is none
 }
+
+fn names_speed(heading: Str) -> Bool { heading.trim().lower_ascii() is "vs" | "vs (m/s)" }
 
 // Turkish pairs I with ı, and İ with i, so all four are taken for one letter. A keyboard that
 // lacks them lacks ğ too.
@@ -72,21 +79,22 @@ fn names_another_measure(heading: Str) -> Bool {
 // A comma separates cells only if nothing else does, since it may be a decimal mark.
 fn cells_of(line: Str) -> List<Text> {
   separator: csv.Separator = if line.has('\t') { '\t' } else if line.has(';') { ';' } else { ',' }
-  rows = csv.rows(without_quotes_in_remarks(line, Char(separator)), separator) catch _ {
+  rows = csv.rows(with_inch_marks(line, Char(separator)), separator) catch _ {
     fail Mistake { message: "A quotation mark is out of place." }
   }
 
   rows.first() else []
 }
 
-// Drops the quotation marks inside the unquoted cells after the fourth, as in `3" cobbles`.
+// Takes a quotation mark inside an unquoted cell after the fourth for inches, as in `3" cobbles`.
+// It isn't dropped, since `17"0` would then pass for a speed.
 // csv.repair would allow them in the first four too, and take a line break in a cell for a new row.
-fn without_quotes_in_remarks(line: Str, separator: Char) -> Text {
+fn with_inch_marks(line: Str, separator: Char) -> Text {
   var kept = "", cell = 1, is_cell_start = true, is_quoted_cell = false, is_in_quotes = false
   for letter in line.chars {
     if is_cell_start { is_quoted_cell = letter == '"' }
     if letter == '"' and is_quoted_cell { is_in_quotes = not is_in_quotes }
-    if letter != '"' or is_quoted_cell or cell <= 4 { kept.push_char(letter) }
+    kept.push_char(if letter != '"' or is_quoted_cell or cell <= 4 { letter } else { '\u{2033}' })
     is_cell_start = letter == separator and not is_in_quotes
     if is_cell_start { cell += 1 }
   }
@@ -112,11 +120,12 @@ fn plain(words: Str) -> Text {
   words.trim().lower_ascii().replace("-", " ").replace("grey", "gray")
 }
 
-// The first four columns are a log's, so a column can be read back in as a borehole.
+// The first four columns and the last are a log's, so a column can be read back in as a borehole.
 pub fn write_column(column: Column) -> Text {
   var out = csv.Writer.for_programs(',')
   out.write_row([
     "Base (m)", "Soil", "Color", "Firmness", "Top (m)", "Thickness (m)", "Height of base (m)",
+    "Vs (m/s)",
   ])
   for row in column.rows {
     out.write_row([
@@ -127,6 +136,7 @@ pub fn write_column(column: Column) -> Text {
       meters.show(row.top_cm),
       meters.show(row.thickness()),
       meters.show(column.surface_cm - row.base_cm),
+      entries.show_speed(column.speed_of(row)),
     ])
   }
 

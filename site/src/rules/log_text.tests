@@ -168,3 +168,39 @@ test "a quotation mark inside one of the first four cells is refused" {
   expect complaint("{cells.join(",")}\n2,fill,brown,loose")
     == "Line 1: A quotation mark is out of place."
 }
+
+fn speeds(text: Str) -> List<Int?> { read_log(text).layers.map(it => it.speed) }
+
+test "speeds come from a late column that's headed Vs, and a blank or missing cell is none" {
+  (heading, separator) = (each("Vs", "VS", " vs ", "Vs (m/s)", `"VS (M/S)"`), each(",", ";", "\t"))
+  rows = [
+    "Base|Soil|Color|Firmness|Remark|{heading}|N",
+    `2|fill|brown|loose|3" cobbles|170|40`,
+    "9|clay|gray|soft",
+    "10|clay|gray|soft|300| |50",
+    `11|sand|gray|dense|"wet|soft"|"4000"`,
+  ]
+  expect speeds(rows.join("\n").replace("|", separator)) == [170, none, none, 4000]
+  expect speeds(rows[1..].join("\n").replace("|", separator)) == [none, none, none, none]
+}
+
+test "any other heading leaves its column a remark" {
+  heading = each("Vs30", "Vs (ft/s)", "Vs(m/s)", "Vp", "Mean Vs", `V"s`, "")
+  expect speeds("Base,Soil,Color,Vs,{heading}\n2,fill,brown,loose,170") == [none]
+}
+
+test "the first column that's headed Vs is read, in whichever row of headings" {
+  headings = each(
+    "Base,,,,Vs (m/s),Vs",
+    "Base,,,,Vs\n(m),,,,,Vs",
+    "Base,,,,,Vs\n(m),,,,Vs",
+    "Base,,,,Vs\n(m),,,",
+  )
+  expect speeds("{headings}\n2,fill,brown,loose,170,fast") == [170]
+}
+
+test "a bad speed refuses the paste by its line" {
+  speed = each("17", "4001", "180.5", "fast", "-", `17"0`, `170"`)
+  expect complaint("Base,Soil,Color,Firmness,Vs\n\n2,fill,brown,loose,{speed}")
+    == "Line 3: “{speed.replace(`"`, "\u{2033}")}” isn't a speed, which is a whole number from 30 to 4000 m/s."
+}
