@@ -100,15 +100,16 @@ main { display: grid; gap: 16px; grid-template-columns: minmax(0, 1fr) }
 
 .point-picker { display: grid; grid-template-columns: 10em minmax(0, 1fr); align-items: end; gap: 16px }
 
-.figures { display: grid; grid-template-columns: repeat(3, 1fr); gap: 8px }
-.figures > div { display: block; padding: 8px 10px; border-radius: 8px; background: var(--muted) }
+.figures { display: grid; grid-template-columns: repeat(6, 1fr); gap: 8px }
+.figures > div { grid-column: span 2; display: block; padding: 8px 10px; border-radius: 8px; background: var(--muted) }
+.figures > :is(.vs30, .site-class) { grid-column: span 3 }
 .figures dt { font-size: 0.8rem; color: var(--muted-foreground) }
 .figures dd { margin: 0; font-size: 1.2rem; font-weight: 600; font-variant-numeric: tabular-nums }
 
 .column .layer-name { white-space: normal }
 
-.figures .guess, .column .guess { color: var(--guess); font-weight: 500 }
-.figures .guess { margin-top: 4px; font-size: 0.85rem; line-height: 1.25 }
+.figures :is(.guess, .caveat), .column .guess { color: var(--guess); font-weight: 500 }
+.figures :is(.guess, .caveat) { margin-top: 4px; font-size: 0.85rem; line-height: 1.25 }
 .figures .guess, .column small { white-space: normal; overflow-wrap: anywhere }
 
 /* A log's tab has a set width, or a new name would move the next one from under the pointer. */
@@ -174,6 +175,9 @@ dialog.help { width: min(38rem, 100vw - 2rem) }
   .side-panel [role="tablist"], .side-panel [role="tabpanel"] { padding-inline: 10px }
   .connections .swatch { display: none }
   .figures dd { font-size: 1rem }
+  .figures > :is(.vs30, .site-class) { padding-inline-end: 2px }
+  .side-panel .column :is(td, th) { padding-inline: 4px }
+  .column th { white-space: normal }
   .new-layer { grid-template-columns: 1fr 1fr; gap: 8px }
   .slider { flex-wrap: wrap; row-gap: 0 }
   .slider > :first-child { flex-basis: 100% }

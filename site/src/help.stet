@@ -31,6 +31,12 @@ pub view Help() {
         "Drag the dark handle to get the column at any point. A dotted line isn't a change in the "
         "ground. It marks the two branches of one bed, or where the drilling stopped."
       </p>
+      <p>
+        <b>"Give the layers speeds, for Vs30. "</b>
+        "That's the average shear-wave speed of the top 30 m, and no speed is guessed from a "
+        "description. The site class goes by Vs30 alone: ZE below 180 m/s, ZD through 360, ZC through "
+        "760, ZB through 1500, and ZA above. It's no design class, and never finds ZF."
+      </p>
       <shortcuts.Sheet commands={commands.all}/>
       <footer><button class="primary" on.click={@is_open = false}>"Close"</button></footer>
     </dialog.Dialog>

@@ -60,3 +60,12 @@ pub fn move_to(tab: BrowserTab, offset_cm: Int) {
   tab.click("Column")
   tab.type("Point, in centimeters", "{offset_cm}")
 }
+
+// The ground's height, the soft soil and the depth to rock, each followed by its notes.
+pub fn lengths(tab: BrowserTab) -> List<Text> { tab.texts(css(".figures > :nth-child(-n+3) dd")) }
+
+// Vs30, its notes and the class.
+pub fn shaking_at(tab: BrowserTab, offset_cm: Int) -> List<Text> {
+  move_to(tab, offset_cm)
+  tab.texts(css(".vs30 dd, .site-class dd"))
+}

@@ -1,9 +1,10 @@
 // How the page names things.
-import ./rules/borehole { Log }
+import ./rules/borehole { Log, Speed }
 import ./rules/decisions { Link }
 import ./rules/meters
 import ./rules/soil { Material }
 import ./rules/survey { Survey }
+import ./rules/vs30 { SiteClass }
 
 // Such as "3.20–5.60 m".
 pub fn depths(log: Log, index: Size) -> Text {
@@ -19,6 +20,10 @@ pub fn layer(log: Log, index: Size) -> Text {
 pub fn qualities(material: Material) -> Text {
   "{material.firmness_word()}, {material.color.label.lower_ascii()}"
 }
+
+pub fn vs30_figure(speed: Speed?) -> Text { "{speed else return "Not known"} m/s" }
+
+pub fn site_class(found: SiteClass?) -> Text { found?.label else "Not known" }
 
 // Such as "clay (5.60–16.40 m) to silty clay (12.30–16.80 m)".
 pub fn link(survey: Survey, named: Link) -> Text {

@@ -134,7 +134,7 @@ test "each note shows just when its rule says so, beside the same figures" {
       60_00,
     ] {
       tab.type("Point, in centimeters", "{offset_cm}")
-      shown = tab.texts(css(".figures dd, .column .layer-name"))[1..].list()
+      shown = tab.texts(css(".figures > :nth-child(-n+3) dd, .column .layer-name"))[1..].list()
       expect shown == expected(survey, offset_cm)
       seen.extend(shown)
     }

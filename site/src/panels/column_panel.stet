@@ -6,6 +6,8 @@ import ../rules/decisions { Side }
 import ../rules/entries
 import ../rules/guesses
 import ../rules/meters
+import ../rules/vs30
+import ../words
 import ../workspace
 import ./parts { Swatch, one_page }
 
@@ -53,6 +55,7 @@ view PointPicker() {
 
 view Figures(column: Column) {
   (survey, section) = (workspace.survey, workspace.section)
+  average = vs30.of(column)
 
   <dl class="figures">
     <div><dt>"Ground height"</dt><dd>{length(column.surface_cm)}</dd></div>
@@ -74,6 +77,18 @@ view Figures(column: Column) {
       if guesses.other_rock(survey, section, column) is some(other) {
         <dd class="guess">{by_descriptions(other.side, rock_depth(other.figure))}</dd>
       }
+    </div>
+    <div class="vs30">
+      <dt>"Vs30"</dt>
+      <dd>{words.vs30_figure(average.speed())}</dd>
+      if average.note() is some(note) { <dd class="caveat">{note}</dd> }
+      if guesses.other_vs30(survey, section, column) is some(other) {
+        <dd class="guess">{by_descriptions(other.side, words.vs30_figure(other.figure))}</dd>
+      }
+    </div>
+    <div class="site-class">
+      <dt>"Site class (by Vs30 alone)"</dt>
+      <dd>{words.site_class(average.site_class())}</dd>
     </div>
   </dl>
 }

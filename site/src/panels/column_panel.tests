@@ -1,5 +1,5 @@
 import test_tabs { BrowserTab, css, role }
-import ../pages { click_layer, inspector_button, lens_survey, open_with, rows }
+import ../pages { click_layer, inspector_button, lengths, lens_survey, open_with, rows }
 import ../rules/helpers { slab_survey, uneven_survey, valley_survey }
 
 with test_tabs
@@ -15,7 +15,7 @@ test "the column at a typed point is the one worked out by hand" {
     "Firm gray clay as in A | 3.85 | 6.30 | 2.45",
     "Hard gray graywacke as in A | 6.30 | 9.00 | 2.70",
   ]
-  expect tab.texts(css(".figures dd")) == ["4.70 m", "1.40 m", "6.30 m"]
+  expect lengths(tab) == ["4.70 m", "1.40 m", "6.30 m"]
 
   // The drawing has the same sand, at 50 units to a meter.
   sand = css(`.probe rect[fill="#ecca6e"]`)
@@ -30,27 +30,25 @@ test "past the lens, the clay is one layer again" {
     "Firm gray silty clay as in B | 0.00 | 6.80 | 6.80",
     "Hard gray graywacke as in B | 6.80 | 9.00 | 2.20",
   ]
-  expect tab.texts(css(".figures dd")) == ["4.20 m", "0.00 m", "6.80 m"]
+  expect lengths(tab) == ["4.20 m", "0.00 m", "6.80 m"]
 }
 
 test "rock that only the deeper hole met is at its logged depth, or isn't reached" {
   tab = open_with(uneven_survey())
   tab.click("Column")
   tab.type("Point, in centimeters", "1800")
-  expect tab.texts(css(".figures dd"))
-    == ["5.00 m", "14.00 m", "22.00 m", "Tapering from A, logged at 22.00 m"]
+  expect lengths(tab) == ["5.00 m", "14.00 m", "22.00 m", "Tapering from A, logged at 22.00 m"]
   tab.type("Point, in centimeters", "3000")
-  expect tab.texts(css(".figures dd")) == ["5.00 m", "14.00 m", "Not reached"]
+  expect lengths(tab) == ["5.00 m", "14.00 m", "Not reached"]
 }
 
 test "the rock that the shorter hole ended in is first met under the other's soil" {
   tab = open_with(valley_survey())
   tab.click("Column")
   tab.type("Point, in centimeters", "5000")
-  expect tab.texts(css(".figures dd"))
-    == ["5.00 m", "6.20 m", "13.00 m", "Tapering from A, logged at 2.00 m"]
+  expect lengths(tab) == ["5.00 m", "6.20 m", "13.00 m", "Tapering from A, logged at 2.00 m"]
   tab.type("Point, in centimeters", "7000")
-  expect tab.texts(css(".figures dd")) == ["5.00 m", "10.40 m", "Not reached"]
+  expect lengths(tab) == ["5.00 m", "10.40 m", "Not reached"]
 }
 
 fn column_at(tab: BrowserTab, offset_cm: Int) -> List<Text> {

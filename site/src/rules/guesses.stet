@@ -1,11 +1,12 @@
 // What a column shows that two holes can't settle, for the notes that say so.
-import ./borehole { Log }
+import ./borehole { Log, Speed }
 import ./column { Column, Row }
 import ./decisions { Link, Side }
 import ./section { Section }
 import ./slices { Slice }
 import ./soil { Material }
 import ./survey { Survey }
+import ./vs30
 
 part lemmas/guesses
 
@@ -87,6 +88,15 @@ pub fn other_soft_soil(survey: Survey, section: Section, ground: Column) -> Othe
   side = farther_hole(section, ground)
   figure = described_by(side, survey, section.slices_at(ground.offset_cm), ground).soft_thickness()
   if is_at_hole(survey, ground) or figure == ground.soft_thickness() { return none }
+  OtherFigure { side, figure }
+}
+
+// Vs30 by the farther hole's descriptions, if that differs. They change no speed, but they can
+// change whether the column ends in rock.
+pub fn other_vs30(survey: Survey, section: Section, ground: Column) -> OtherFigure<Speed?>? {
+  side = farther_hole(section, ground)
+  figure = vs30.of(described_by(side, survey, section.slices_at(ground.offset_cm), ground)).speed()
+  if is_at_hole(survey, ground) or figure == vs30.of(ground).speed() { return none }
   OtherFigure { side, figure }
 }
 

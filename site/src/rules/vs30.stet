@@ -1,0 +1,63 @@
+// The average shear-wave speed of a column's top 30 m, and the site class that it gives.
+import ./borehole { Speed }
+import ./column { Column }
+import ./meters
+import ./speeds { Bed }
+
+const full_depth_cm = 30_00
+
+// A column that ends in soil has to be this deep for its lowest bed to be carried on.
+const least_depth_cm = 20_00
+
+pub type Vs30 =
+  | found(Speed)
+  | assumed(speed: Speed, below_cm: Int)
+  | no_speed(top_cm: Int)
+  | too_shallow(depth_cm: Int)
+
+pub table SiteClass | label: Str {
+  za | "ZA"
+  zb | "ZB"
+  zc | "ZC"
+  zd | "ZD"
+  ze | "ZE"
+}
+
+pub table class_of(speed: Int) -> SiteClass {
+  0..=179     => :ze
+  180..=360   => :zd
+  361..=760   => :zc
+  761..=1500  => :zb
+  else        => :za
+}
+
+pub fn of(ground: Column) -> Vs30 {
+  var upper = ground.beds.filter(bed => bed.top_cm < full_depth_cm)
+  if upper.first_where(bed => bed.speed is none) is some(bed) { return :no_speed(bed.top_cm) }
+  depth_cm = ground.depth()
+  ends_in_rock = ground.rows.last() is some(row) and row.material.soil.is_rock()
+  if depth_cm < least_depth_cm and not ends_in_rock { return :too_shallow(depth_cm) }
+
+  // The last of these beds is either cut off at 30 m, or carried on to it.
+  upper[upper.size - 1].base_cm = full_depth_cm
+  speed = speeds.average(upper) else panic("each of these beds has a speed")
+  if depth_cm < full_depth_cm { :assumed(speed, depth_cm) } else { :found(speed) }
+}
+
+pub fn Vs30.speed(self) -> Speed? {
+  match self {
+    :found(speed) | :assumed(speed, _) => speed
+    :no_speed(_) | :too_shallow(_) => none
+  }
+}
+
+pub fn Vs30.site_class(self) -> SiteClass? { class_of(try @speed()) }
+
+pub fn Vs30.note(self) -> Text? {
+  match self {
+    :found(_) => none
+    :assumed(_, below_cm) => "Assumed below {meters.show(below_cm)} m"
+    :no_speed(top_cm) => "No speed at {meters.show(top_cm)} m"
+    :too_shallow(depth_cm) => "Ends at {meters.show(depth_cm)} m"
+  }
+}
