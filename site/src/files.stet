@@ -8,6 +8,7 @@ import ./panels/side_panel
 import ./probe
 import ./rules/log_text
 import ./rules/meters
+import ./rules/profile
 import ./rules/survey { Survey }
 import ./selection
 import ./workspace
@@ -112,6 +113,10 @@ pub fn save_survey() {
 pub fn save_column() {
   ending = "column at {meters.show(probe.offset_cm)} m.csv"
   download(log_text.write_column(probe.ground), ending, "text/csv")
+}
+
+pub fn save_profile() {
+  download(profile.write(workspace.stations), "Vs30.csv", "text/csv")
 }
 
 // The drawing keeps its colors in its own attributes, so it looks the same outside the page.

@@ -3,7 +3,9 @@ import test_tabs { css, open_tab }
 import ./examples { Example }
 import ./pages { lens_survey, open, open_with, save }
 import ./rules/decisions { Link, Side }
-import ./rules/helpers { uneven_survey, valley_survey }
+import ./rules/helpers {
+  a_to_b, basin_survey, marsh_survey, soft_clay, uneven_survey, valley_survey,
+}
 
 with test_tabs
 
@@ -152,4 +154,29 @@ test "a pin and a cut that are written twice count once, in a file or the browse
   expect tab.texts(css(".tally")) == ["1 pin and 1 cut, which every suggestion keeps."]
   expect tab.count(css(`.connections .cut[aria-pressed="true"]`)) == 1
   expect tab.count(css(".pin-mark")) == 1 and tab.count(css(".cut-mark")) == 1
+}
+
+fn saved_profile(survey: Survey) -> List<Text> {
+  (name, text) = save(open_with(survey), "Vs30 along the section, as CSV")
+  expect name == "A to B Vs30.csv" and text.lines()[0] == "Distance (m),Vs30 (m/s),Class,Note"
+  text.lines()[1..].map(line => line)
+}
+
+test "Vs30 is saved for 101 points from hole to hole" {
+  lines = saved_profile(basin_survey())
+  expect lines.size == 101 and lines[0] == "0.00,500,ZC," and lines[100] == "100.00,135,ZE,"
+  expect lines[23] == "23.00,364,ZC," and lines[78..80] == ["78.00,180,ZD,", "79.00,177,ZE,"]
+}
+
+test "a Vs30 that isn't known is saved empty, with its note" {
+  expect saved_profile(marsh_survey())[50] == "50.00,,,No speed at 0.00 m"
+  lines = saved_profile(a_to_b([soft_clay(10_00, 180)], [soft_clay(30_00, 180)]))
+  expect lines[49..51] == ["49.00,,,Ends at 19.80 m", "50.00,180,ZD,Assumed below 20.00 m"]
+}
+
+test "each saved point is at the nearest centimeter" {
+  var survey = basin_survey()
+  survey.distance_cm = 1_25
+  distances = saved_profile(survey).map(line => line[..4].text())
+  expect distances[..5] == ["0.00", "0.01", "0.03", "0.04", "0.05"] and distances[100] == "1.25"
 }

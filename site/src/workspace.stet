@@ -5,6 +5,7 @@ import ./examples { Example }
 import ./rules/borehole { Log }
 import ./rules/decisions { Link, Side }
 import ./rules/pin_loss { PinLoss, loses_at_most }
+import ./rules/profile
 import ./rules/section { Section }
 import ./rules/survey { Settings, Survey }
 import ./selection
@@ -19,6 +20,7 @@ pub live survey = @saved.value
 
 // There's no button to suggest again. Every change makes a new suggestion, round the pins and cuts.
 pub live section = Section(@survey)
+pub live stations = profile.of(@survey, @section)
 
 pub live is_unreadable = @saved.is_unreadable
 pub live can_undo = @history.can_undo()

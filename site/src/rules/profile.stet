@@ -1,0 +1,34 @@
+// Vs30 at evenly spaced points from hole to hole, for the strip and its CSV.
+import csv
+import ./column
+import ./entries
+import ./meters
+import ./section { Section }
+import ./survey { Survey }
+import ./vs30 { Vs30 }
+
+const steps = 100
+
+pub data Station { offset_cm: Int, vs30: Vs30 }
+
+pub fn of(survey: Survey, section: Section) -> List<Station> {
+  List.filled_by(steps + 1, step => {
+    offset_cm = (section.distance_cm * step + steps / 2) / steps
+    Station { offset_cm, vs30: vs30.of(column.at(survey, section, offset_cm)) }
+  })
+}
+
+pub fn write(stations: [Station]) -> Text {
+  var out = csv.Writer.for_programs(',')
+  out.write_row(["Distance (m)", "Vs30 (m/s)", "Class", "Note"])
+  for station in stations {
+    out.write_row([
+      meters.show(station.offset_cm),
+      entries.show_speed(station.vs30.speed()),
+      station.vs30.site_class()?.label else "",
+      station.vs30.note() else "",
+    ])
+  }
+
+  out.take_text()
+}
