@@ -31,10 +31,10 @@ fn shore() -> Survey {
   ])
   quay = hole("BH-2", 2_10, [
     (3_90, :fill, :dark_brown, :soft, 150),
-    (5_30, :peat, :black, :very_soft, 70),
-    (9_60, :clay, :blue_gray, :soft, 110),
-    (12_30, :silty_sand, :beige, :soft, 170),
-    (16_80, :silty_clay, :blue_gray, :soft, 140),
+    (5_30, :peat, :black, :very_soft, 60),
+    (9_60, :clay, :blue_gray, :soft, 90),
+    (12_30, :silty_sand, :beige, :soft, 150),
+    (16_80, :silty_clay, :blue_gray, :soft, 120),
     (21_40, :gravel, :light_brown, :stiff, 400),
     (24_20, :weathered_rock, :brown, :stiff, 580),
     (29_00, :graywacke, :dark_gray, :hard, 1050),

@@ -13,6 +13,7 @@ import ./marks { Marks }
 import ./probe_column { ProbeColumn }
 import ./room
 import ./shapes
+import ./strip { Strip }
 
 // The drawing is laid out for the window, so that its words stay at a size that can be read.
 var window_size = Window.size()
@@ -84,6 +85,7 @@ pub view Drawing() {
       <ProbeColumn column={probe.ground} frame={@frame} on.grab={grab_probe()}/>
     }
     <Marks shapes={@beds} frame={@frame}/>
+    if workspace.survey.has_speeds() { <Strip stations={workspace.stations} frame={@frame}/> }
   </svg>
 }
 

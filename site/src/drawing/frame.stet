@@ -8,6 +8,7 @@ import ./room { Room }
 pub const hole_width = 30.0
 const top_margin = 74.0
 const bottom_margin = 46.0
+const strip_and_key_height = 50.0
 
 // A digit of the axes' size is no wider than this in any common font.
 const letter_width = 7.0
@@ -28,6 +29,7 @@ pub data Frame {
   distance_cm: Int,
   highest_cm: Int,
   lowest_cm: Int,
+  strip_room: F64 = 0.0,  // This is added at the bottom, so that the strip moves nothing else.
 }
 
 // The margins widen for long numbers and words. A phone has no room for the layers' names.
@@ -48,9 +50,10 @@ pub fn Frame.new(survey: Survey, room: Room) -> Frame {
   // The left hole's name has the axis's room too.
   name_letters = if room.is_phone { 7 } else { 16 }
   right_margin = max(margin, capital_width * F64(min(right.name.char_count(), name_letters)))
+  strip_room = if survey.has_speeds() { strip_and_key_height } else { 0.0 }
   Frame {
     width: F64(room.width),
-    height: F64(room.height),
+    height: F64(room.height) + strip_room,
     axis_x,
     left_x: axis_x + (if room.is_phone { 0.0 } else { 6.0 }) + margin,
     right_x: F64(room.width) - right_margin,
@@ -60,6 +63,7 @@ pub fn Frame.new(survey: Survey, room: Room) -> Frame {
     distance_cm: survey.distance_cm,
     highest_cm,
     lowest_cm,
+    strip_room,
   }
 }
 
@@ -71,7 +75,9 @@ fn overhang(labels: [Text], usual_size: Size) -> F64 {
 
 pub fn Frame.top_y(self) -> F64 { top_margin }
 
-pub fn Frame.bottom_y(self) -> F64 { @height - bottom_margin }
+pub fn Frame.bottom_y(self) -> F64 { @strip_y() - bottom_margin }
+
+pub fn Frame.strip_y(self) -> F64 { @height - @strip_room }
 
 pub fn Frame.x(self, offset_cm: Int) -> F64 { @left_x + F64(offset_cm) * @x_scale() }
 

@@ -44,6 +44,10 @@ pub fn Survey.hole(self, side: Side) -> read Borehole {
 
 pub fn Survey.is_blank(self) -> Bool { @left.log.size() == 0 and @right.log.size() == 0 }
 
+pub fn Survey.has_speeds(self) -> Bool {
+  Side.all.any(side => @hole(side).log.layers.any(layer => layer.speed is not none))
+}
+
 // Whether two surveys differ in nothing but the order in which their pins and cuts were made.
 pub fn Survey.is_same_as(self, other: Survey) -> Bool {
   claim result
