@@ -1,5 +1,5 @@
 import test_tabs { css }
-import ./pages { open_with }
+import ./pages { open_with, save, shaking_at, stretch_titles }
 import ./rules/borehole { max_layers }
 import ./rules/helpers { layer, survey_of }
 
@@ -36,4 +36,16 @@ test "a full log of soil rests on a full log of rock that ended far above it" {
 
   // Halfway between the tips, the soil has half of the 1,406 m that it has where the rock ends.
   expect tab.texts(css(".figures dd"))[2] == "703.00 m"
+}
+
+// All 200 beds are in the top 30 m, and each has another speed, which makes the longest fractions.
+test "two full logs with a speed for every layer have their Vs30" {
+  set_time_limit(120s)
+  clays = List.filled_by(max_layers, index => layer((index + 1) * 30, :clay, speed: 3801 + index))
+  rocks = clays.map(it => layer(it.base_cm, :graywacke, speed: it.base_cm / 30 + 3900))
+  tab = open_with(survey_of(clays, rocks))
+  expect shaking_at(tab, 30_00) == ["3900 m/s", "ZA"] and tab.count(css(".column tbody tr")) == 200
+  expect stretch_titles(tab) == ["ZA from 0.00 to 60.00 m"]
+  (_, text) = save(tab, "Vs30 along the section, as CSV")
+  expect text.lines()[1] == "0.00,3850,ZA," and text.lines()[101] == "60.00,3950,ZA,"
 }

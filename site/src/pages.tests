@@ -69,3 +69,10 @@ pub fn shaking_at(tab: BrowserTab, offset_cm: Int) -> List<Text> {
   move_to(tab, offset_cm)
   tab.texts(css(".vs30 dd, .site-class dd"))
 }
+
+// Each stretch of the strip, as in "ZC from 0.00 to 23.00 m".
+pub fn stretch_titles(tab: BrowserTab) -> List<Text> {
+  List.filled_by(tab.count(css(".stretch")), index => {
+    tab.attribute(css(".stretch:nth-of-type({index + 2})"), "aria-label") else ""
+  })
+}

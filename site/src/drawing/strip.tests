@@ -1,15 +1,9 @@
 import json
 import test_tabs { BrowserTab, css }
-import ../pages { open, open_with, save }
+import ../pages { open, open_with, save, stretch_titles }
 import ../rules/helpers { a_to_b, basin_survey, marsh_survey, soft_clay }
 
 with test_tabs
-
-fn titles(tab: BrowserTab) -> List<Text> {
-  List.filled_by(tab.count(css(".stretch")), index => {
-    tab.attribute(css(".stretch:nth-of-type({index + 2})"), "aria-label") else ""
-  })
-}
 
 fn number(tab: BrowserTab, target: Str, name: Str) -> F64 {
   tab.attribute(target, name)?.to_float() else panic("that isn't a number")
@@ -18,7 +12,7 @@ fn number(tab: BrowserTab, target: Str, name: Str) -> F64 {
 // The beds run from 226 to 756, so a meter along is 5.3 units.
 test "the strip has each point's class, changes halfway between two, and lines up with the beds" {
   tab = open_with(basin_survey())
-  expect titles(tab)
+  expect stretch_titles(tab)
     == ["ZC from 0.00 to 23.00 m", "ZD from 24.00 to 78.00 m", "ZE from 79.00 to 100.00 m"]
   expect tab.texts(css(".stretch text")) == ["ZC", "ZD", "ZE"]
   expect tab.attribute(css("#paint-0"), "x1") == "226"
@@ -34,7 +28,7 @@ test "the strip has each point's class, changes halfway between two, and lines u
 
 test "the key names every class and Not known, each in its own color" {
   tab = open_with(marsh_survey())
-  expect titles(tab) == ["ZD from 0.00 to 30.00 m", "Not known from 31.00 to 100.00 m"]
+  expect stretch_titles(tab) == ["ZD from 0.00 to 30.00 m", "Not known from 31.00 to 100.00 m"]
   expect tab.texts(css(".key text")) == ["ZA", "ZB", "ZC", "ZD", "ZE", "Not known"]
   paints =
     List.filled_by(6, index => tab.attribute(css(".key rect:nth-of-type({index + 1})"), "fill"))
@@ -43,7 +37,7 @@ test "the key names every class and Not known, each in its own color" {
 
 test "a stretch that's too short for its name has only its color" {
   tab = open_with(a_to_b([soft_clay(30_00, 179)], [soft_clay(30_00, 300)]))
-  expect titles(tab) == ["ZE from 0.00 to 0.00 m", "ZD from 1.00 to 100.00 m"]
+  expect stretch_titles(tab) == ["ZE from 0.00 to 0.00 m", "ZD from 1.00 to 100.00 m"]
   expect tab.texts(css(".stretch text")) == ["ZD"]
 }
 
@@ -54,7 +48,7 @@ test "the strip comes with the first speed in either hole, and moves nothing abo
   tab.click(each("Log A", "Log B"))
   tab.type("Speed of layer 1", "800")
   tab.press("enter")
-  expect titles(tab) == ["ZB from 0.00 to 100.00 m"]
+  expect stretch_titles(tab) == ["ZB from 0.00 to 100.00 m"]
   expect tab.attribute(css(".outline"), "points") == outline
     and tab.is_visible("Vertical scale ×2.7")
   tab.click("Undo")

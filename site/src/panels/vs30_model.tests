@@ -1,0 +1,191 @@
+// Compares the speeds in the Column tab, the strip and its CSV with a model that works in floats.
+// The model shares only the section's beds with the page.
+import json
+import random { Rng }
+import test_tabs { BrowserTab, css, wait }
+import ../pages { open_with, save, shaking_at, stretch_titles }
+import ../rules/borehole { Layer }
+import ../rules/decisions { Side }
+import ../rules/helpers { a_to_b, layer, link }
+import ../rules/meters
+import ../rules/section { Section }
+import ../rules/soil { Soil }
+import ../rules/survey { Survey }
+
+with test_tabs
+
+// A bed with some thickness, and the logged layer that describes it.
+data Part { top_cm: Int, base_cm: Int, speed: Int?, side: Side, logged: Layer }
+
+// The margin keeps an exact half from being lost to a float's own rounding.
+fn rounded(speed: F64) -> Int { (speed + 0.5 + 1e-9).floor().to_int() else panic("no speed") }
+
+fn parts_at(survey: Survey, section: Section, offset_cm: Int, describer: Side) -> List<Part> {
+  section.slices_at(offset_cm).filter(slice => slice.base_cm > slice.top_cm).map(slice => {
+    (side, index, ends) = match slice.course {
+      :connects(pair) => (
+        describer,
+        pair.at(describer),
+        [survey.left.log.layers[pair.left].speed, survey.right.log.layers[pair.right].speed],
+      )
+      :tapers(from, own) => (from, own, [survey.hole(from).log.layers[own].speed, none])
+    }
+
+    known = ends.filter_map(end => end)
+    way = F64(offset_cm) / F64(survey.distance_cm)
+    speed = known.last().map(last => rounded(F64(known[0]) + F64(last - known[0]) * way))
+    logged = survey.hole(side).log.layers[index]
+    Part { top_cm: slice.top_cm, base_cm: slice.base_cm, speed, side, logged }
+  })
+}
+
+fn Part.time_to(self, depth_cm: Int) -> F64 {
+  F64(depth_cm - @top_cm) / F64(@speed else panic("no speed"))
+}
+
+// Vs30, and its note.
+fn figure(parts: [Part]) -> (Int?, Text) {
+  var time = 0.0
+  for part in parts {
+    if part.speed is none { return (none, "No speed at {meters.show(part.top_cm)} m") }
+    if part.base_cm >= 30_00 { return (rounded(3000.0 / (time + part.time_to(30_00))), "") }
+    if part == parts[parts.size - 1] {
+      is_rock = part.logged.material.soil is :limestone | :weathered_rock | :graywacke
+      depth = meters.show(part.base_cm)
+      if part.base_cm < 20_00 and not is_rock { return (none, "Ends at {depth} m") }
+      return (rounded(3000.0 / (time + part.time_to(30_00))), "Assumed below {depth} m")
+    }
+
+    time += part.time_to(part.base_cm)
+  }
+
+  (none, "Ends at 0.00 m")
+}
+
+fn class_name(speed: Int?) -> Text {
+  found = speed else return "Not known"
+  ["ZE", "ZD", "ZC", "ZB", "ZA"][[179, 360, 760, 1500].count(limit => found > limit)]
+}
+
+fn with_unit(speed: Int?) -> Text { "{speed else return "Not known"} m/s" }
+
+fn nearer(survey: Survey, offset_cm: Int) -> Side {
+  if offset_cm > survey.distance_cm - offset_cm { :right } else { :left }
+}
+
+// Returns all that the tab was expected to show.
+fn check_tab(tab: BrowserTab, survey: Survey, offset_cm: Int) -> List<Text> {
+  (section, near) = (Section(survey), nearer(survey, offset_cm))
+  parts = parts_at(survey, section, offset_cm, near)
+  (speed, note) = figure(parts)
+  (other, _) = figure(parts_at(survey, section, offset_cm, near.other()))
+  var lines: List<Text> = [with_unit(speed)]
+  if note != "" { lines.push(note) }
+  if other != speed and 0 < offset_cm < survey.distance_cm {
+    lines.push("By {survey.hole(near.other()).name}'s descriptions: {with_unit(other)}")
+  }
+
+  lines.push(class_name(speed))
+  expect shaking_at(tab, offset_cm) == lines
+
+  var rows = List<List<Part>>()
+  for part in parts {
+    if rows.last() is some(row) and (row[0].side, row[0].logged) == (part.side, part.logged) {
+      rows[rows.size - 1].push(part)
+    } else {
+      rows.push([part])
+    }
+  }
+
+  (names, cells) = (tab.texts(css(".column .layer-name")), tab.texts(css(".column td:last-child")))
+  expect cells == rows.map(row => row_speed(row))
+  for index, row in rows {
+    is_borrowed = cells[index] != "" and row[0].logged.speed is none
+    lender = survey.hole(row[0].side.other()).name
+    expect names[index].contains("speed from {lender}") == is_borrowed
+  }
+
+  lines + names
+}
+
+fn row_speed(branches: [Part]) -> Text {
+  if branches.any(part => part.speed is none) { return "" }
+  var time = 0.0
+  for part in branches { time += part.time_to(part.base_cm) }
+  "{rounded(F64(branches.sum(part => part.base_cm - part.top_cm)) / time)}"
+}
+
+fn check_strip_and_csv(tab: BrowserTab, survey: Survey) {
+  section = Section(survey)
+  var lines = List<Text>(), runs = List<(Text, Text, Text)>()
+  for step in 0..=100 {
+    offset_cm = rounded(F64(survey.distance_cm * step) / 100.0)
+    (speed, note) = figure(parts_at(survey, section, offset_cm, nearer(survey, offset_cm)))
+    (at, name) = (meters.show(offset_cm), class_name(speed))
+    lines.push(if speed is some(known) { "{at},{known},{name},{note}" } else { "{at},,,{note}" })
+    if runs.last()?.0 == name { runs[runs.size - 1].2 = at } else { runs.push((name, at, at)) }
+  }
+
+  if (survey.left.log.layers + survey.right.log.layers).all(it => it.speed is none) { runs = [] }
+  expect stretch_titles(tab) == runs.map(run => "{run.0} from {run.1} to {run.2} m")
+
+  // A browser holds back downloads that come too fast.
+  wait(1s)
+  (_, text) = save(tab, "Vs30 along the section, as CSV")
+  expect text.lines()[1..].join("\n") == lines.join("\n")
+}
+
+// The bases often fall on 20 m and 30 m, or a centimeter to either side.
+fn random_log(edit rng: Rng) -> List<Layer> {
+  soils = [Soil.clay, :sand, :marl, :limestone, :graywacke]
+  var layers = List<Layer>(), base_cm = 0
+  for _ in 0..rng.below(6) {
+    base_cm += [1, 4_99, 5_00, 10_00, 10_00][rng.below(5)]
+    speed = 30 + rng.below([200, 800, 3971][rng.below(3)])
+    layers.push(
+      layer(
+        base_cm,
+        soils[rng.below(soils.size)],
+        speed: if rng.below(6) > 0 { speed } else { none },
+      )
+    )
+  }
+
+  layers
+}
+
+fn random_survey(edit rng: Rng) -> Survey {
+  left = random_log(edit rng)
+  right = random_log(edit rng)
+  var survey = a_to_b(left, right)
+  survey.distance_cm = [1_00, 1_25, 77_77, 20_000_00][rng.below(4)]
+  if left.is_empty() or right.is_empty() { return survey }
+  for _ in 0..rng.below(4) {
+    pin = link(rng.below(left.size), rng.below(right.size))
+    if survey.decisions.pin_crossed_by(pin) is none { survey.pin(pin) }
+  }
+
+  survey
+}
+
+test "the tab, the strip and the CSV all give the model's speeds, classes and notes" {
+  set_time_limit(120s)
+  var rng = random.new(1), seen = List<Text>()
+  tab = open_with(a_to_b([], []))
+  for _ in 0..60 {
+    survey = random_survey(edit rng)
+    tab.store(:local, "survey", json.encode(survey))
+    end = survey.distance_cm
+    for offset_cm in [0, rng.below(end), end / 2, end / 2 + 1, end] {
+      seen.extend(check_tab(tab, survey, offset_cm))
+    }
+
+    check_strip_and_csv(tab, survey)
+  }
+
+  for words in [
+    "No speed", "Assumed", "Ends at", "By ", "speed from", "ZA", "ZB", "ZC", "ZD", "ZE",
+  ] {
+    expect seen.count(line => line.contains(words)) >= 3
+  }
+}
