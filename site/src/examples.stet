@@ -84,7 +84,11 @@ fn valley() -> Survey {
   Survey(bank, channel, 45_00)
 }
 
-fn hole(name: Str, surface_cm: Height, layers: [(Depth, Soil, Color, Firmness, Speed)]) -> Borehole {
+fn hole(
+  name: Str,
+  surface_cm: Height,
+  layers: [(Depth, Soil, Color, Firmness, Speed)],
+) -> Borehole {
   var log = Log()
   for (base_cm, soil, color, firmness, speed) in layers {
     material = Material { soil, color, firmness }

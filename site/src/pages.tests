@@ -41,7 +41,9 @@ pub fn verdict(tab: BrowserTab) -> Text { tab.texts(css(".verdict > *")).join(",
 
 // The first cells of each row of a table, with bars between them.
 pub fn rows(tab: BrowserTab, table: Literal, cell_count: Size) -> List<Text> {
-  tab.texts(css(".{table} td:nth-child(-n+{cell_count})")).chunks(cell_count).map(cells => cells.join(" | "))
+  tab.texts(css(".{table} td:nth-child(-n+{cell_count})"))
+    .chunks(cell_count)
+    .map(cells => cells.join(" | "))
 }
 
 pub fn save(tab: BrowserTab, item: Str) -> (Text, Text) {

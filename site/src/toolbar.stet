@@ -72,6 +72,8 @@ view SaveMenu() {
     <menus.MenuItem on.click={files.save_survey()}>"Logs and pins, to open again"</menus.MenuItem>
     <menus.MenuItem on.click={files.save_drawing()}>"Drawing, as SVG"</menus.MenuItem>
     <menus.MenuItem on.click={files.save_column()}>"Column, as CSV"</menus.MenuItem>
-    <menus.MenuItem on.click={files.save_profile()}>"Vs30 along the section, as CSV"</menus.MenuItem>
+    <menus.MenuItem on.click={files.save_profile()}>
+      "Vs30 along the section, as CSV"
+    </menus.MenuItem>
   </menus.Menu>
 }

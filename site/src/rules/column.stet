@@ -37,9 +37,18 @@ pub fn at(survey: Survey, section: Section, offset_cm: Int) -> Column {
   claim is_unbroken(result.rows)
   claim shows_beds(result.rows, section.slices_at(offset_cm), nearer_hole(section, offset_cm))
   claim every row in result.rows { is_as_logged(row, survey) }
+  claim speeds.reach_to(result.beds, result.depth())
+  claim speeds.lack_none_of(result.beds, section.slices_at(offset_cm))
+  claim speeds.come_from(
+    result.beds,
+    survey,
+    section.slices_at(offset_cm),
+    offset_cm,
+    section.distance_cm,
+  )
 
   nearer = if 2 * offset_cm <= section.distance_cm { Side.left } else { :right }
-  var rows = List<Row>(), beds = List<Bed>()
+  var rows = List<Row>()
   slices = section.slices_at(offset_cm)
   for bed, slice in slices {
     invariant is_unbroken(rows) and shows_beds(rows, slices[..bed], nearer)
@@ -50,8 +59,6 @@ pub fn at(survey: Survey, section: Section, offset_cm: Int) -> Column {
     }
 
     if slice.thickness() == 0 { continue }
-    speed = speeds.of_bed(survey, slice.course, offset_cm)
-    beds.push(Bed { top_cm: slice.top_cm, base_cm: slice.base_cm, speed })
     source = source_of(slice.course, nearer)
 
     // The branches of a split are one layer again where nothing comes between them.
@@ -62,6 +69,7 @@ pub fn at(survey: Survey, section: Section, offset_cm: Int) -> Column {
     }
   }
 
+  beds = speeds.beds_of(survey, slices, offset_cm, section.distance_cm)
   Column { offset_cm, surface_cm: section.surface_at(offset_cm), rows, beds }
 }
 
@@ -95,6 +103,12 @@ pub fn Row.thickness(self) -> Int { @base_cm - @top_cm }
 pub fn Column.depth(self) -> Int { @rows.last()?.base_cm else 0 }
 
 pub fn Column.speed_of(self, row: Row) -> Speed? {
+  spec branches = @beds.filter(bed => row.top_cm <= bed.top_cm < row.base_cm)
+  claim (result is none) == (branches.is_empty() or branches.any(bed => bed.speed is none))
+  claim if result is some(speed) {
+    speeds.is_average(speed, branches) and speeds.is_within(speed, branches)
+  }
+
   speeds.average(@beds.filter(bed => row.top_cm <= bed.top_cm < row.base_cm))
 }
 
@@ -216,6 +230,41 @@ pub proof fn a_hole_shows_its_log(survey: Survey, side: Side) {
   if Section.new(survey) returns section {
     if at(survey, section, offset_cm) returns column {
       rows_are_the_log(column.rows, section.slices_at(offset_cm), survey, side)
+    }
+  }
+}
+
+// At a borehole, each layer's row has the very speed that was entered for it.
+pub proof fn a_hole_shows_its_speeds(survey: Survey, side: Side, layer: Size) {
+  spec log = if side == :left { survey.left.log } else { survey.right.log }
+
+  require layer < log.layers.size and log.layers[layer].speed is not none
+
+  claim if Section.new(survey) returns section {
+    if at(survey, section, if side == :left { 0 } else { survey.distance_cm }) returns column {
+      if column.speed_of(column.rows[layer]) returns shown { shown == log.layers[layer].speed }
+    }
+  }
+
+  a_hole_shows_its_log(survey, side)
+  offset_cm = if side == :left { 0 } else { survey.distance_cm }
+  if Section.new(survey) returns section {
+    if at(survey, section, offset_cm) returns column {
+      row = column.rows[layer]
+      prove row.top_cm == log.top(layer) and row.base_cm == log.base(layer)
+      prove every slice in section.slices_at(offset_cm) {
+        if slice.thickness() > 0 and row.top_cm <= slice.top_cm < row.base_cm {
+          slice.course.layer_at(side) == layer
+            and speeds.of_bed(survey, slice.course, offset_cm, section.distance_cm)
+              == log.speed(layer)
+        }
+      }
+
+      prove every bed in column.beds {
+        if row.top_cm <= bed.top_cm < row.base_cm { bed.speed == log.speed(layer) }
+      }
+
+      prove column.beds.any(bed => bed.top_cm == row.top_cm)
     }
   }
 }

@@ -94,6 +94,8 @@ pub fn other_soft_soil(survey: Survey, section: Section, ground: Column) -> Othe
 // Vs30 by the farther hole's descriptions, if that differs. They change no speed, but they can
 // change whether the column ends in rock.
 pub fn other_vs30(survey: Survey, section: Section, ground: Column) -> OtherFigure<Speed?>? {
+  claim if ground.offset_cm == 0 or ground.offset_cm == survey.distance_cm { result is none }
+
   side = farther_hole(section, ground)
   figure = vs30.of(described_by(side, survey, section.slices_at(ground.offset_cm), ground)).speed()
   if is_at_hole(survey, ground) or figure == vs30.of(ground).speed() { return none }

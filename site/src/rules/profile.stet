@@ -12,6 +12,12 @@ const steps = 100
 pub data Station { offset_cm: Int, vs30: Vs30 }
 
 pub fn of(survey: Survey, section: Section) -> List<Station> {
+  claim result.size == 101
+  claim every index, station in result {
+    -50 < 100 * station.offset_cm - index * section.distance_cm <= 50
+      and station.vs30 == vs30.of(column.at(survey, section, station.offset_cm))
+  }
+
   List.filled_by(steps + 1, step => {
     offset_cm = (section.distance_cm * step + steps / 2) / steps
     Station { offset_cm, vs30: vs30.of(column.at(survey, section, offset_cm)) }

@@ -18,7 +18,8 @@ fn stacked(parts: [(Int, Speed)]) -> List<Bed> {
 test "a bed's speed rounds a half up, whichever hole is the faster" {
   (left, right) = each((200, 201), (201, 200))
   survey = a_to_b([soft_clay(5_00, left)], [soft_clay(5_00, right)])
-  along = [49_99, 50_00, 50_01].map(offset_cm => of_bed(survey, :connects(link(0, 0)), offset_cm))
+  along =
+    [49_99, 50_00, 50_01].map(offset_cm => of_bed(survey, :connects(link(0, 0)), offset_cm, 100_00))
   expect along[0] == left and along[1] == 201 and along[2] == right
 }
 

@@ -16,32 +16,68 @@ pub type Vs30 =
   | too_shallow(depth_cm: Int)
 
 pub table SiteClass | label: Str {
-  za | "ZA"
-  zb | "ZB"
-  zc | "ZC"
-  zd | "ZD"
-  ze | "ZE"
+  za                | "ZA"
+  zb                | "ZB"
+  zc                | "ZC"
+  zd                | "ZD"
+  ze                | "ZE"
 }
 
 pub table class_of(speed: Int) -> SiteClass {
-  0..=179     => :ze
-  180..=360   => :zd
-  361..=760   => :zc
-  761..=1500  => :zb
-  else        => :za
+  0..=179    => :ze
+  180..=360  => :zd
+  361..=760  => :zc
+  761..=1500 => :zb
+  else       => :za
+}
+
+claim every speed: Speed {
+  (class_of(speed) == :ze) == (speed < 180)
+    and (class_of(speed) == :zd) == (180 <= speed <= 360)
+    and (class_of(speed) == :zc) == (360 < speed <= 760)
+    and (class_of(speed) == :zb) == (760 < speed <= 1500)
 }
 
 pub fn of(ground: Column) -> Vs30 {
+  spec used = ground.beds.filter(bed => bed.top_cm < 30_00)
+  spec end_cm = ground.depth()
+  spec is_deep_enough = end_cm >= 20_00 or ground.rows.last()?.material.soil.is_rock() == true
+  claim (result is :no_speed(_)) == used.any(bed => bed.speed is none)
+  claim match result {
+    :no_speed(top_cm) => used.first_where(bed => bed.speed is none)?.top_cm == top_cm
+    :too_shallow(depth_cm) => depth_cm == end_cm and not is_deep_enough
+    :assumed(_, below_cm) => below_cm == end_cm and is_deep_enough and end_cm < 30_00
+    :found(_) => end_cm >= 30_00
+  }
+
+  claim if result.speed() is some(speed) {
+    speeds.is_within(speed, used) and speeds.is_average(speed, ended_at_30_m(used))
+  }
+
+  claim if result.speed() is not none and speeds.reach_to(ground.beds, end_cm) {
+    speeds.thickness_of(ended_at_30_m(used)) == 30_00
+  }
+
   var upper = ground.beds.filter(bed => bed.top_cm < full_depth_cm)
   if upper.first_where(bed => bed.speed is none) is some(bed) { return :no_speed(bed.top_cm) }
   depth_cm = ground.depth()
   ends_in_rock = ground.rows.last() is some(row) and row.material.soil.is_rock()
   if depth_cm < least_depth_cm and not ends_in_rock { return :too_shallow(depth_cm) }
 
+  prove if speeds.reach_to(ground.beds, depth_cm) {
+    speeds.thickness_of(upper) == (upper.last()?.base_cm else 0)
+  } by {
+    speeds.upper_beds_reach(ground.beds, depth_cm, full_depth_cm)
+  }
+
   // The last of these beds is either cut off at 30 m, or carried on to it.
   upper[upper.size - 1].base_cm = full_depth_cm
   speed = speeds.average(upper) else panic("each of these beds has a speed")
   if depth_cm < full_depth_cm { :assumed(speed, depth_cm) } else { :found(speed) }
+}
+
+spec fn ended_at_30_m(beds: [Bed]) -> [Bed] {
+  beds.with_item_at(beds.size - 1, Bed { ..beds[beds.size - 1], base_cm: 30_00 })
 }
 
 pub fn Vs30.speed(self) -> Speed? {
