@@ -23,8 +23,8 @@ pub table SiteClass | label: Str {
   ze                | "ZE"
 }
 
-pub table class_of(speed: Int) -> SiteClass {
-  0..=179    => :ze
+pub table class_of(speed: Speed) -> SiteClass {
+  30..=179   => :ze
   180..=360  => :zd
   361..=760  => :zc
   761..=1500 => :zb

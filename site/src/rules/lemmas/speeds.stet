@@ -10,7 +10,6 @@ proof fn average_keeps_to(beds: [Bed], limit: Int) {
   if beds.last() is some(last) and last.speed is some(speed) {
     above = beds[..beds.size - 1]
     average_keeps_to(above, limit)
-    prove thickness_of(beds) == thickness_of(above) + (last.base_cm - last.top_cm)
 
     // The last bed adds to the excess just as its own speed exceeds the limit.
     prove excess(beds, limit)
@@ -32,7 +31,7 @@ proof fn average_is_within(beds: [Bed], speed: Int) {
   average_keeps_to(beds, speed - 1)
 }
 
-// The beds that begin above a depth leave no gap either, and end at it or at the column's end.
+// The beds that begin above a depth leave no gap either, so their thickness is their last base.
 pub proof fn upper_beds_reach(beds: [Bed], end_cm: Int, depth_cm: Int) {
   require reach_to(beds, end_cm)
 
