@@ -20,7 +20,7 @@ It's written in Stet, whose pages are experimental. It has been tried only in Ch
 
 The browser keeps one section, and forgets Undo on a reload or a change in another tab. So New and Open ask first, offering Cancel, Replace, and Save and replace, which downloads the section's file. Escape cancels, and canceling changes nothing. Undo brings back a section that was replaced.
 
-They don't ask if the section is exactly an example, the two empty holes, the one being opened, or the one that this tab last saved to or opened from a file since loading. Names and settings count, but the order in which pins and cuts were made doesn't. Saving SVG or CSV isn't saving the section, and a damaged file is refused without asking.
+They don't ask if the section is exactly an example, the two empty holes, the one being opened, or the one that this tab last saved to or opened from a file since loading. Names, speeds and settings count, so an example that was kept from before it had speeds is asked about. The order in which pins and cuts were made doesn't count. Saving SVG or CSV isn't saving the section, and a damaged file is refused without asking.
 
 The page can't tell whether a download reached the disk, so one that you cancel in the browser still counts as saved.
 
@@ -42,7 +42,7 @@ The first of these that applies puts its note under Vs30, at a hole too:
 | The column ends above 30 m, but is at least 20 m deep or its last row is rock | Its lowest bed is carried on to 30 m | "Assumed below 20.00 m" |
 | Any other column ends above 30 m, even an empty one | Not known | "Ends at 10.00 m" |
 
-Once any layer has a speed, **a strip** under the drawing and in the SVG shows the class at 101 evenly spaced points, each at the nearest centimeter. Its color changes halfway between two points, so a class that lies wholly between two isn't seen. Save always offers those points as CSV, with the notes above, and with unknown figures empty.
+Once any layer has a speed, **a strip** under the drawing and in the SVG shows the class at 101 evenly spaced points, each at the nearest centimeter. Its color changes halfway between two points, so a class that lies wholly between two isn't seen. The drawing grows to hold it. Save always offers those points as CSV, with the notes above, and with unknown figures empty.
 
 ## When a figure is a guess
 
@@ -70,7 +70,7 @@ Rock is what "Depth to first rock" counts: limestone, weathered rock and graywac
 
 ## The rules, and what's proved
 
-These are proved for any logs, pins, cuts and settings. The proofs are about the section's numbers, and not about what's drawn. Working out a section or a column is proved never to panic, but it's only tested that it ends. The other proofs are about calls that finish without a panic.
+These are proved for any logs, pins, cuts and settings. The proofs are about the section's numbers, and not about what's drawn. Working out a section or a column, with its beds' speeds, is proved never to panic, but it's only tested that it ends. The other proofs are about calls that finish without a panic.
 
 | Rule | Where, in site/src/rules |
 |-|-|
@@ -89,8 +89,14 @@ These are proved for any logs, pins, cuts and settings. The proofs are about the
 | At a hole, the column is that hole's log, row for row, with its surface height. Between the holes, its ground is within half a centimeter of the straight line between the two heights. | column.stet |
 | "Depth to first rock" is the top of the column's shallowest rock, and is "Not reached" just when it has none. | column.stet |
 | If neither log has soil under rock, and no connection joins rock to soil, then no column at any point has soil under rock. | bedrock.stet, courses.stet, column.stet |
-| Each of the column's three notes is due just when its rule says so, with the hole and the number that the rule gives, and never at a hole. | guesses.stet |
+| Each of the column's three notes is due just when its rule says so, with the hole and the number that the rule gives, and never at a hole. For the farther hole's Vs30, only "never at a hole" is proved. | guesses.stet |
 | A depth to first rock that's shallower than any rock in either log has a note. | guesses.stet |
+| Setting or clearing a speed changes nothing else that was entered. A speed stays with its layer when layers are added, removed or corrected, and when anything is pinned or cut. | survey.stet, borehole.stet |
+| A connected bed's speed is on the straight line between its layers' speeds, rounded halves up, or else is the only one that they have. A tapering bed has its own. | speeds.stet |
+| At its own hole, a layer's row has the very speed that was entered. Any row's speed is its beds' thickness over their travel time, rounded halves up, and it has none if one of them has none. | column.stet, speeds.stet |
+| Vs30 is exactly 30 m over the travel time, rounded halves up, and lies between the slowest and fastest of the beds that begin above 30 m. It's never given if one of those has no speed. | vs30.stet, speeds.stet, column.stet |
+| Which of "No speed", "Assumed below" and "Ends at" is due, and with what depth, follows the table above. Each speed has the class that its range gives. | vs30.stet |
+| The strip and its CSV are given 101 points, each at the nearest centimeter, and each with the Vs30 of the column there. | profile.stet |
 
 The page's handlers are held to the list under "Pins go", below. Every change is proved to keep the pins that it isn't meant to give up (workspace.stet and rules/pin_loss.stet), and the compiler checks that only the controls named in app.stet can give any up. That relies on Stet's experimental model of a page. It's only tested that each control passes on the pair or the layer that you chose, that a change starts from the section that's open, and which pins Undo, Redo, a file or another tab bring.
 
@@ -105,6 +111,8 @@ These are only tested:
 - The depths between the holes, within the bounds above, and how a layer that splits is shared out. No proof says how far a tapering layer can be seen from its hole, or keeps it near its logged depth and thickness on the way.
 - The column's figure for soft or loose soil, which its note is compared with.
 - That the Column tab shows the notes that are due. It's compared with a model that shares only the section's beds with it.
+- That the Column tab, the strip and the CSV agree on Vs30, its class and its notes, the farther hole's included. Each is compared with a model that shares only the section's beds with it, as are the rows' speeds and "speed from A". It's also only tested that working these out never panics.
+- That no speed changes a score, a connection, a depth or an older figure.
 - The rest of the rule for layers below the stop: their exact tops, that only the base lies under them, and that nothing has a sudden step.
 - Which soils count as rock, and the exact order and depths of the layers under the exception.
 - All that's drawn, listed or saved as SVG or CSV, which page tests read back and compare with answers worked out by hand.
