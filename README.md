@@ -24,6 +24,16 @@ They don't ask if the section is exactly an example, the two empty holes, the on
 
 The page can't tell whether a download reached the disk, so one that you cancel in the browser still counts as saved.
 
+## Joining the first rock
+
+Across a buried valley, the bedrock can be so much deeper in one hole that it isn't connected. Tick "Join the first rock", under "Tune the suggestions", and the suggestion connects the shallowest rock layer of one hole to the shallowest of the other, however low their match. Rock is what "Depth to first rock" counts. **The first rock may be a slab or a boulder, and the page can't tell.**
+
+- **It's a suggested connection,** and no pin. It follows the logs, so correcting a layer can move it. The other layers, deeper rock included, are suggested round it by the usual rules, so either of its layers may also split.
+- **It shows its real match.** If that's under the least match, clicking the bed says "Joined as the first rock", unless you've pinned it.
+- **Your pins and cuts come first.** The first rocks stay apart if you cut their connection, or if it would cross a pin.
+- **When the box joins nothing,** the suggestion is as if it were unticked, and a line under it says why: a hole has no rock, neither has, the connection is cut, or it would cross a pin, which the line names. The first of those that applies is given.
+- **It starts unticked,** also in the examples and in older files and saves. It's saved, undone and asked about like the other settings.
+
 ## Speeds, Vs30 and the site class
 
 Vs30 is the average shear-wave speed of the top 30 m. **The site class goes by Vs30 alone. It's no design class, and never finds ZF.**
@@ -123,7 +133,7 @@ These are only tested:
 
 - **Splits.** A layer may connect to several, which doesn't count as crossing. It's shared among them in proportion to their thickness, but each gets at least a centimeter. If the layer has too few centimeters for that, its upper branches begin from nothing at that hole. The line between two branches is dotted in the half of the section where they're one layer.
 - **Scores** are a rule of thumb that no geologist has calibrated (likeness.stet). Position is judged both level and parallel to the ground, and the better one counts.
-- **The best suggestion** keeps the pins and cuts, and has the most points. A connection earns its score less the least match, plus one. One that shares a layer with the connection above also costs half of what a perfect one earns, rounded down, plus one.
+- **The best suggestion** keeps the pins, the cuts and any join of the first rock, and has the most points. A connection earns its score less the least match, plus one. One that shares a layer with the connection above also costs half of what a perfect one earns, rounded down, plus one.
 - **Tapering.** An unmatched layer reaches 70% of the way across, which a slider changes, unless the base cuts it off sooner. The beds next to it take up its room, so one of those can be thicker between the holes than it was logged. A longer reach lessens that.
 - **Overlapping wedges.** Each hole's layers keep their order. Where tapering layers from both holes overlap, soil goes over rock, then soft over firm, then shallow over deep, and in a tie the left hole's goes on top.
 - **The bottom.** The section's base is dotted, since it's only where the drilling stopped. If the shorter hole ends in unconnected soil, its tapering layers lie over the layers below the stop, and can push those deeper than logged. Beside an empty hole, every layer is below the stop.
