@@ -143,7 +143,7 @@ These are only tested:
 - **A typed correction** is read when you press Enter or leave its field. If it's refused, the reason stays under the tabs until you type another or dismiss it.
 - **A pasted row** is skipped as a heading only above the first layer, and only if it has no digit for a base, and no known soil, color or firmness. A paste gives all of its layers, or changes nothing.
 - **A heading refuses the paste,** by its line, if its first cell has one of these whole words, in either case: top, thickness, elevation, ft, feet, cm, mm, kot, kotu, kalınlık, kalınlığı. Anything but a letter ends a word. The letters i, ı, I and İ count as one, and so do g and ğ. Under any other heading, or under none, the first column is taken as the base in meters.
-- **Pasted speeds** come from the first column after the fourth that's headed exactly "Vs" or "Vs (m/s)", in either case, in any row of headings. Spaces round a cell don't count. A blank or missing cell is no speed, and a bad one refuses the paste by its line. The column's CSV has such a column last, so when it's pasted as a log, its estimated speeds become the layers' own.
+- **Pasted speeds** come from the first column after the fourth that's headed exactly "Vs" or "Vs (m/s)", in either case, in any row of headings. They're taken as m/s, whatever unit a second heading row gives. Spaces round a cell don't count. A blank or missing cell is no speed, and a bad one refuses the paste by its line. The column's CSV has such a column last, so when it's pasted as a log, its estimated speeds become the layers' own.
 - **A pasted remark,** which is any other cell after the fourth, is ignored, along with any quotation marks inside an unquoted one, as in `3" cobbles`. A cell that begins with a quotation mark has to end with one, and a line break in a cell is refused.
 - **A long name** loses its middle in the drawing and the saved SVG. It takes 16 characters, or 7 on a phone, shared evenly around the "…", with the odd one going to its end. Names that differ only in the part that goes still look alike, and one of very wide letters, such as W, can run past the edge. The Log tabs and the layer pickers keep its last four characters, and as much of its start as fits.
 - **A layer that's added inside another** has only the speed that's typed with it, and the lower part keeps the old one.

@@ -199,6 +199,10 @@ test "the first column that's headed Vs is read, in whichever row of headings" {
   expect speeds("{headings}\n2,fill,brown,loose,170,fast") == [170]
 }
 
+test "a speed is taken as m/s, whatever unit a second row of headings gives" {
+  expect speeds("Base,Soil,Color,Firmness,Vs\n(m),,,,(ft/s)\n2,fill,brown,loose,560") == [560]
+}
+
 test "a bad speed refuses the paste by its line" {
   speed = each("17", "4001", "180.5", "fast", "-", `17"0`, `170"`)
   expect complaint("Base,Soil,Color,Firmness,Vs\n\n2,fill,brown,loose,{speed}")
