@@ -2,7 +2,7 @@
 import ./borehole { Borehole, Depth, Height, Layer, Log, Speed }
 import ./decisions { Link }
 import ./soil { Color, Firmness, Material, Soil }
-import ./survey { Reach, Survey }
+import ./survey { Landmark, Reach, Survey }
 
 pub fn layer(
   base_cm: Depth,
@@ -21,6 +21,8 @@ pub fn soft_clay(base_cm: Depth, speed: Speed? = none) -> Layer {
 pub fn bedrock(base_cm: Depth, speed: Speed? = none) -> Layer {
   layer(base_cm, :graywacke, :dark_gray, :hard, speed)
 }
+
+pub fn weathered(base_cm: Depth) -> Layer { layer(base_cm, :weathered_rock, :brown, :stiff) }
 
 pub fn hole(layers: [Layer], surface_cm: Height = 0) -> Borehole {
   var log = Log()
@@ -41,6 +43,16 @@ pub fn a_to_b(left: [Layer], right: [Layer]) -> Survey {
 // Clay over rock, with speeds. The clay is deeper and slower in B.
 pub fn basin_survey() -> Survey {
   a_to_b([soft_clay(6_00, 200), bedrock(40_00, 800)], [soft_clay(26_00, 120), bedrock(40_00, 800)])
+}
+
+// The rock is so much deeper in B that it matches A's by only 40%.
+pub fn buried_valley() -> Survey {
+  a_to_b([soft_clay(4_00, 200), bedrock(10_00, 800)], [soft_clay(28_00, 200), bedrock(34_00, 800)])
+}
+
+pub fn joining_first_rock(take survey: Survey) -> Survey {
+  survey.settings.always_join = :first_rock
+  survey
 }
 
 // Only A has speeds, and only B has peat.
@@ -120,6 +132,7 @@ pub data Sketch {
   rise_cm: i8,
   pins: List<(u8, u8)>,
   cuts: List<(u8, u8)>,
+  always_join: Landmark?,
 }
 
 pub data SketchedLayer { extra_cm: u8, soil: u8, firmness: Firmness }
@@ -127,6 +140,7 @@ pub data SketchedLayer { extra_cm: u8, soil: u8, firmness: Firmness }
 pub fn Sketch.survey(self, most_layers: Size = 20) -> Survey {
   (left, right) = (stacked(@left, most_layers), stacked(@right, most_layers))
   var survey = Survey(hole(left), hole(right, @rise_cm), 60_00)
+  survey.settings.always_join = @always_join
   if left.is_empty() or right.is_empty() { return survey }
   for (a, b) in @cuts { survey.cut(link(Int(a) % left.size, Int(b) % right.size)) }
   for (a, b) in @pins {

@@ -2,6 +2,7 @@
 import ./borehole { max_layers }
 import ./chain { Candidate }
 import ./decisions { Link }
+import ./first_rock
 import ./likeness
 import ./survey { Survey }
 
@@ -31,19 +32,28 @@ pub fn connections(survey: Survey) -> List<Link> {
   claim is_top_down(result)
   claim never panics
 
-  // Only the geologist can connect a poor match.
+  // Only the geologist can connect a poor match, by a pin or by asking to join the first rock.
   claim every link in result {
-    survey.decisions.pins.has(link) or is_good_enough(survey, link)
+    survey.decisions.pins.has(link)
+      or first_rock.join(survey) == :made(link)
+      or is_good_enough(survey, link)
   }
 
   var links = List<Link>()
-  for pin in survey.decisions.pins { add(edit links, pin) }
+  for link in anchors_of(survey) { add(edit links, link) }
   for link in proposal(survey) {
     is_allowed = survey.has_layers_of(link) and not survey.decisions.cuts.has(link)
     if is_allowed and not links.any(other => other.crosses(link)) { add(edit links, link) }
   }
 
   links
+}
+
+// The links that the others are suggested round.
+fn anchors_of(survey: Survey) -> List<Link> {
+  var anchors = survey.decisions.pins
+  if first_rock.join(survey) is :made(link) { anchors.push(link) }
+  anchors
 }
 
 fn add(edit links: List<Link>, link: Link) {
@@ -58,8 +68,8 @@ fn add(edit links: List<Link>, link: Link) {
   links.insert(index else links.size, link)
 }
 
-// This is more than any split costs, so the best chain goes through every pin.
-const pin_gain = 1000
+// This is more than any split costs, so the best chain goes through every anchor.
+const anchor_gain = 1000
 
 fn proposal(survey: Survey) -> List<Link> { chain.best(candidates(survey), split_cost(survey)) }
 
@@ -72,16 +82,17 @@ fn candidates(survey: Survey) -> List<Candidate> {
   claim never panics
   claim every it in result {
     survey.has_layers_of(it.link)
-      and (survey.decisions.pins.has(it.link) or is_good_enough(survey, it.link))
+      and (anchors_of(survey).has(it.link) or is_good_enough(survey, it.link))
   }
 
+  anchors = anchors_of(survey)
   var found = List<Candidate>()
   for left in 0..survey.left.log.size() {
     invariant found.size <= left * max_layers
 
     for right in 0..survey.right.log.size() {
       link = Link { left, right }
-      gain = gain_of(survey, link)
+      gain = gain_of(survey, anchors, link)
       if gain > 0 { found.push(Candidate { link, gain }) }
     }
   }
@@ -89,10 +100,9 @@ fn candidates(survey: Survey) -> List<Candidate> {
   found
 }
 
-fn gain_of(survey: Survey, link: Link) -> Int {
-  decisions = survey.decisions
-  if decisions.pins.has(link) { return pin_gain }
-  if decisions.cuts.has(link) or decisions.pin_crossed_by(link) is not none { return 0 }
+fn gain_of(survey: Survey, anchors: [Link], link: Link) -> Int {
+  if anchors.has(link) { return anchor_gain }
+  if survey.decisions.cuts.has(link) or anchors.any(anchor => anchor.crosses(link)) { return 0 }
 
   // A pair that just reaches the least match is still worth a link.
   likeness.of(survey, link).total - survey.settings.least_match + 1

@@ -1,6 +1,6 @@
 import random { Rng }
 import ./borehole { Layer, max_layers }
-import ./helpers { Sketch, layer, link, survey_of }
+import ./helpers { Sketch, joining_first_rock, layer, link, survey_of }
 import ./soil { Color, Firmness, Soil }
 import ./survey { Settings }
 
@@ -71,6 +71,26 @@ test "a split is suggested only if it gains more than it costs" {
 
 // What follows is a model of the best suggestion, from README.md. All that it takes from the code
 // is each pair's score. It considers every pair, and a pin is a condition here and not a gain.
+// So is the join of the first rock.
+fn required(survey: Survey) -> List<Link> {
+  pins = survey.decisions.pins
+  pair = link(layers_over_rock(survey.left.log.layers), layers_over_rock(survey.right.log.layers))
+  is_joined = survey.settings.always_join == :first_rock
+    and pair.left < survey.left.log.size()
+    and pair.right < survey.right.log.size()
+    and not survey.decisions.cuts.has(pair)
+    and pins.all(pin => (pin.left - pair.left) * (pin.right - pair.right) >= 0)
+  if is_joined { pins + [pair] } else { pins }
+}
+
+fn layers_over_rock(layers: [Layer]) -> Size {
+  for index, it in layers {
+    if it.material.soil is :limestone | :weathered_rock | :graywacke { return index }
+  }
+
+  layers.size
+}
+
 fn link_worth(survey: Survey, pair: Link, is_split: Bool) -> Int {
   least = survey.settings.least_match
   likeness.of(survey, pair).total - (least - 1) - (if is_split { (103 - least) / 2 } else { 0 })
@@ -87,13 +107,13 @@ fn worth(survey: Survey, links: [Link]) -> Int {
 }
 
 // Tries every way of adding to `chosen` from the pairs that aren't yet `tried`. It's none if no way
-// keeps the pins.
+// keeps the required links.
 fn best_of_all(survey: Survey, chosen: List<Link>, tried: Int) -> Int? {
   width = survey.right.log.size()
   if tried == survey.left.log.size() * width { return worth(survey, chosen) }
   pair = link(tried / width, tried % width)
   var totals = List<Int?>()
-  if not survey.decisions.pins.has(pair) { totals.push(best_of_all(survey, chosen, tried + 1)) }
+  if not required(survey).has(pair) { totals.push(best_of_all(survey, chosen, tried + 1)) }
   if not survey.decisions.cuts.has(pair) and chosen.all(it => it.right <= pair.right) {
     totals.push(best_of_all(survey, chosen + [pair], tried + 1))
   }
@@ -107,7 +127,7 @@ data Place { pair: Link, is_left_linked: Bool, is_right_linked: Bool }
 // The same answer for logs of any size. At each pair the walk links it or doesn't, and then goes a
 // layer down one of the holes.
 fn best_of_walks(survey: Survey, place: Place, edit known: Map<Place, Int?>) -> Int? {
-  (pair, pins) = (place.pair, survey.decisions.pins)
+  (pair, pins) = (place.pair, required(survey))
   if pair.left == survey.left.log.size() or pair.right == survey.right.log.size() { return 0 }
   if known.get(place) is some(total) { return total }
   var totals = List<Int>()
@@ -190,15 +210,19 @@ fn random_survey(left: Size, right: Size, edit rng: Rng) -> Survey {
 test "no other set of links is better for longer logs" (seed: u32) {
   var rng = random.new(seed)
   (left, right) = (1 + rng.below(16), 1 + rng.below(16))
-  survey = random_survey(left, right, edit rng)
-  expect worth(survey, connections(survey)) == best_worth(survey)
+  unticked = random_survey(left, right, edit rng)
+  for survey in [unticked, joining_first_rock(unticked)] {
+    expect worth(survey, connections(survey)) == best_worth(survey)
+  }
 }
 
 test "no other set of links is better for two full logs" {
   set_time_limit(120s)
   var rng = random.new(each(1, 2, 3))
-  survey = random_survey(max_layers, max_layers, edit rng)
-  expect worth(survey, connections(survey)) == best_worth(survey)
+  unticked = random_survey(max_layers, max_layers, edit rng)
+  for survey in [unticked, joining_first_rock(unticked)] {
+    expect worth(survey, connections(survey)) == best_worth(survey)
+  }
 }
 
 // The 1,600 pairs of clay all lie between the peat and the sand, in the order of the left hole.

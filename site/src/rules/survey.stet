@@ -12,10 +12,14 @@ pub type Percent = Int where 0 <= it <= 100
 // This is over half, so that wedges from the two holes overlap and leave no void between them.
 pub type Reach = Int where 55 <= it <= 95
 
+// A layer that can be picked out in each hole, and connected however low the match.
+pub type Landmark = | first_rock
+
 pub data Settings is Json {
   least_match: Percent = 55,  // The score that a suggested connection has to reach.
   position_weight: Percent = 60,  // How much of its score a pair can lose for being out of line.
   reach: Reach = 70,  // How far an unmatched layer gets, as a percentage of the way across.
+  always_join: Landmark? = none,  // Unlike a false, a none is left out of the saved file.
 }
 
 pub type Survey {
