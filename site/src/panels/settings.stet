@@ -1,8 +1,10 @@
-// The sliders that tune the suggestions.
-import ../rules/survey { Settings }
+// The controls that tune the suggestions.
+import ../rules/first_rock { Reason }
+import ../rules/survey { Landmark, Settings }
+import ../words
 import ../workspace
 
-pub view SettingSliders() {
+pub view SettingsPanel() {
   settings = workspace.survey.settings
   decisions = workspace.survey.decisions
 
@@ -29,6 +31,7 @@ pub view SettingSliders() {
       high={95}
       on.slide={workspace.slide(Settings { ..workspace.survey.settings, reach: value })}
     />
+    <FirstRockBox/>
     <p class="row">
       <span class="muted tally">
         "{decisions.pins.size.with_noun("pin", "pins")} and {decisions.cuts.size.with_noun("cut", "cuts")}, which every suggestion keeps."
@@ -36,6 +39,36 @@ pub view SettingSliders() {
       <ReleaseAll/>
     </p>
   </section>
+}
+
+view FirstRockBox() {
+  fn always_join(landmark: Landmark?) {
+    workspace.change(survey => survey.settings.always_join = landmark)
+  }
+
+  <div class="first-rock">
+    <label>
+      <input
+        type="checkbox"
+        checked={workspace.survey.settings.always_join == :first_rock}
+        on.change={always_join(if checked { :first_rock } else { none })}
+      />
+      "Join the first rock"
+    </label>
+    if first_rock.join(workspace.survey) is :refused(reason) {
+      <p role="status">{explain(reason)}</p>
+    }
+  </div>
+}
+
+fn explain(reason: Reason) -> Text {
+  survey = workspace.survey
+  match reason {
+    :no_rock_in_either => "Neither hole has rock."
+    :no_rock_in(side) => "{survey.hole(side).name} has no rock."
+    :cut => "You cut the connection between the first rocks."
+    :crosses(pin) => "Joining the first rocks would cross your pin from {words.link(survey, pin)}."
+  }
 }
 
 view ReleaseAll() {

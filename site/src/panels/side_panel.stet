@@ -6,7 +6,7 @@ import ./column_panel { ColumnPanel }
 import ./connections { Connections }
 import ./log_editor { LogEditor }
 import ./parts { EndsInView }
-import ./settings { SettingSliders }
+import ./settings { SettingsPanel }
 import ./typed_entry { Refusal }
 
 pub type Tab = connections | column | log(Side)
@@ -34,7 +34,7 @@ pub view SidePanel() {
       match @shown {
         :connections => {
           <Connections/>
-          <SettingSliders/>
+          <SettingsPanel/>
         }
         :column => <ColumnPanel/>
         :log(side) => <LogEditor side={side} key={side}/>
