@@ -21,6 +21,7 @@
 
 .verdict { display: flex; flex-wrap: wrap; align-items: center; gap: 2px 10px; margin: 0 }
 .verdict strong { font-size: 1.15rem }
+.joined { color: var(--guess) }
 
 .scores, .obstacle { grid-column: 1 / -1; margin: 0 }
 .scores { display: grid; grid-template-columns: repeat(4, 1fr); gap: 14px; font-size: 0.8rem }

@@ -1,5 +1,6 @@
 // The bar under the drawing, which compares the two chosen layers and lets them be pinned or cut.
 import ../rules/decisions { Link, Side }
+import ../rules/first_rock
 import ../rules/likeness
 import ../rules/standing
 import ../selection
@@ -66,6 +67,9 @@ view Comparison(link: Link) {
     <p class="verdict" role="status">
       <strong>"{scores.total}% match"</strong>
       <span class="badge standing-{status.name}">{status.label}</span>
+      if first_rock.accounts_for(workspace.survey, link) {
+        <span class="joined">"Joined as the first rock"</span>
+      }
     </p>
     <dl class="scores">
       <Score label="Soil" percent={scores.soil}/>

@@ -1,6 +1,8 @@
 import test_tabs { css, open_tab }
 import ../pages { click_layer, inspector_button, lens_survey, open_with, verdict }
-import ../rules/helpers { layer, link, survey_of }
+import ../rules/helpers {
+  a_to_b, bedrock, buried_valley, joining_first_rock, layer, link, soft_clay, survey_of,
+}
 
 with test_tabs
 
@@ -110,4 +112,40 @@ test "a chosen layer is let go when another tab removes it" {
   other.click("Log A")
   other.click("Remove layer 4")
   expect tab.value("Layer in A") == "" and tab.count(css(".hole-left .layer")) == 3
+}
+
+test "a bed says that it's joined as the first rock just when it's under the least match" {
+  tab = open_with(joining_first_rock(buried_valley()))
+  tab.click(css(".bed:nth-of-type(3) .outline"))
+  expect verdict(tab) == "40% match, Suggested, Joined as the first rock"
+  tab.type("Least match to suggest", "40")
+  expect verdict(tab) == "40% match, Suggested"
+  tab.type("Least match to suggest", "41")
+  expect verdict(tab) == "40% match, Suggested, Joined as the first rock"
+  tab.click("Join the first rock")
+  expect verdict(tab) == "40% match, Not connected"
+}
+
+test "first rocks that are pinned or cut, and other poor matches, aren't said to be joined" {
+  tab = open_with(joining_first_rock(buried_valley()))
+  tab.click(css(".bed:nth-of-type(3) .outline"))
+  tab.click(inspector_button("pin"))
+  expect verdict(tab) == "40% match, Pinned" and tab.count(css(".first-rock p")) == 0
+  tab.click(inspector_button("cut"))
+  expect verdict(tab) == "40% match, Cut"
+  tab.click(inspector_button("cut"))
+  tab.type("Layer in B", "Clay, 0.00–28.00 m")
+  expect verdict(tab) == "0% match, Not connected"
+}
+
+test "first rocks that are corrected to match are an ordinary suggestion" {
+  limestone = layer(10_00, :limestone, :white, :hard)
+  survey = a_to_b([soft_clay(4_00), limestone], [soft_clay(6_00), bedrock(10_00)])
+  tab = open_with(joining_first_rock(survey))
+  tab.click(css(".bed:nth-of-type(3) .outline"))
+  expect verdict(tab) == "0% match, Suggested, Joined as the first rock"
+  tab.click("Log A")
+  tab.type("Soil of layer 2", "Graywacke")
+  tab.type("Color of layer 2", "Dark gray")
+  expect verdict(tab) == "100% match, Suggested"
 }

@@ -1,6 +1,7 @@
 // What comes of the setting that joins the shallowest rock of one hole to that of the other.
 import ./borehole { Log }
 import ./decisions { Link, Side }
+import ./likeness
 import ./survey { Survey }
 
 // Why the first rocks aren't joined. The geologist's pins and cuts outrank the setting.
@@ -20,6 +21,13 @@ pub fn join(survey: Survey) -> Join {
   if survey.decisions.cuts.has(link) { return :refused(:cut) }
   if survey.decisions.pin_crossed_by(link) is some(pin) { return :refused(:crosses(pin)) }
   :made(link)
+}
+
+// Whether two layers are connected only because they're the first rocks.
+pub fn accounts_for(survey: Survey, link: Link) -> Bool {
+  join(survey) == :made(link)
+    and not survey.decisions.pins.has(link)
+    and likeness.of(survey, link).total < survey.settings.least_match
 }
 
 fn first_in(log: Log) -> Size? {
