@@ -23,6 +23,11 @@ pub view Help() {
         "split a bed, and a layer with no match tapers out."
       </p>
       <p>
+        <b>"Join the first rock across a buried valley. "</b>
+        "That box connects the shallowest rock of the two holes, however low their match, unless you've "
+        "cut it or a pin is in the way. The first rock may be a slab or a boulder, and the page can't tell."
+      </p>
+      <p>
         <b>"You have the last word. "</b>
         "Every change makes a new suggestion, which keeps all your pins and leaves out all your cuts."
       </p>

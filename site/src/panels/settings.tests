@@ -220,3 +220,9 @@ test "every example, and two empty holes, start unticked" {
     expect not tab.is_checked(box)
   }
 }
+
+test "the help gives the limit of the box" {
+  tab = open_tab("/")
+  tab.click("How it works")
+  expect tab.has_text(css("dialog"), "may be a slab or a boulder, and the page can't tell.")
+}
