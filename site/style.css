@@ -93,7 +93,9 @@ main { display: grid; gap: 16px; grid-template-columns: minmax(0, 1fr) }
 .slider > :first-child { flex: 0 0 12em }
 .slider input { flex: 1; min-width: 0 }
 .slider .number { flex: 0 0 2.8em; text-align: end }
-.first-rock label { font-weight: normal }
+
+/* A tick moves the box, so a wider label would put Release all under a double click. */
+.first-rock label { width: fit-content; font-weight: normal }
 .first-rock p { margin: 4px 0 0; color: var(--guess); overflow-wrap: anywhere }
 
 /* A finger that moves sideways drags the column. Chromium ignores this on the parts of an SVG. */

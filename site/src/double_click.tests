@@ -3,8 +3,8 @@ import json
 import test_tabs { BrowserTab, css }
 import ./examples { Example }
 import ./pages { click_layer, inspector_button, open_with }
-import ./rules/helpers { layer, link, survey_of }
-import ./rules/survey { Survey }
+import ./rules/helpers { buried_valley, layer, link, survey_of }
+import ./rules/survey { Landmark, Survey }
 
 with test_tabs
 
@@ -75,4 +75,27 @@ test "a double click doesn't also cut the connection that moves into the row" {
   tab = open_with(survey)
   tab.double_click(css(".connections .cut"))
   expect tab.texts(css(".tally")) == ["0 pins and 1 cut, which every suggestion keeps."]
+}
+
+// Each click adds or takes away a row above the box, which brings a slider or Release all near.
+test "a double click on the box for the first rock, or beside it, changes nothing else" {
+  set_time_limit(120s)
+  var survey = buried_valley()
+  survey.pin(link(0, 0))
+  survey.settings.always_join = each(none, some(Landmark.first_rock))
+  tab = open_with(survey)
+  line = tab.bounding_box(css(".first-rock"))
+  for share in [0.02, 0.2, 0.6, 0.95] {
+    for y in [2.0, line.height - 2.0] {
+      tab.point_at(css(".first-rock"), share * line.width, y)
+      for _ in 0..2 {
+        tab.pointer_down()
+        tab.pointer_up()
+      }
+
+      expect saved_pins(tab) == [(4_00, 28_00)] and tab.value("Reach of tapering layers") == "70"
+      expect tab.value("Weight of position") == "60"
+      while tab.is_enabled("Undo") { tab.click("Undo") }
+    }
+  }
 }
