@@ -1,6 +1,6 @@
 import test_tabs { css }
 import ./pages { open_with, save, shaking_at, stretch_titles }
-import ./rules/borehole { max_layers }
+import ./rules/borehole { Layer, max_layers }
 import ./rules/helpers { layer, survey_of }
 
 with test_tabs
@@ -48,4 +48,17 @@ test "two full logs with a speed for every layer have their Vs30" {
   expect stretch_titles(tab) == ["ZA from 0.00 to 60.00 m"]
   (_, text) = save(tab, "Vs30 along the section, as CSV")
   expect text.lines()[1] == "0.00,3850,ZA," and text.lines()[101] == "60.00,3950,ZA,"
+}
+
+fn clay_with_rock_at(rock: Size) -> List<Layer> {
+  List.filled_by(max_layers, it => layer((it + 1) * 5, if it == rock { :graywacke } else { :clay }))
+}
+
+// Every clay of the left hole is under its rock, and every clay of the right one is over its own.
+test "the first rock is joined from the top of one full log to the bottom of the other" {
+  set_time_limit(120s)
+  tab = open_with(survey_of(clay_with_rock_at(0), clay_with_rock_at(max_layers - 1)))
+  expect tab.count(css(".wedge")) == 2
+  tab.click("Join the first rock")
+  expect tab.count(css(".match")) == 1 and tab.count(css(".wedge")) == 2 * max_layers - 2
 }

@@ -1,7 +1,10 @@
+import ./column
+import ./guesses
 import ./helpers {
-  Sketch, a_to_b, bedrock, buried_valley, joining_first_rock, layer, link, mirrored, soft_clay,
-  weathered,
+  Site, Sketch, a_to_b, bedrock, buried_valley, joining_first_rock, layer, link, mirrored,
+  soft_clay, weathered,
 }
+import ./section { Section }
 import ./suggest { connections }
 
 test "the first rocks are connected however low their match, but only when that's asked for" {
@@ -64,4 +67,26 @@ test "the setting changes nothing if it joins nothing, or only what was joined" 
   ticked = joining_first_rock(unticked)
   if join(ticked) is :made(joined) and not connections(unticked).has(joined) { return }
   expect connections(ticked) == connections(unticked)
+}
+
+// This is what the box is for. Where rock is joined to soil, the column's own notes take over.
+test "between joined rocks, the depth to rock is between those that were logged" (site: Site) {
+  survey = joining_first_rock(site.survey())
+  :made(rocks) = join(survey) else return
+  is_mixed = connections(survey).any(it => {
+    survey.left.log.material(it.left).soil.is_rock()
+      != survey.right.log.material(it.right).soil.is_rock()
+  })
+
+  (left, right) = (survey.left.log, survey.right.log)
+  is_too_thin = connections(survey).count(it => it.left == rocks.left) > left.thickness(rocks.left)
+    or connections(survey).count(it => it.right == rocks.right) > right.thickness(rocks.right)
+  if is_mixed or is_too_thin { return }
+  tops = [left.top(rocks.left), right.top(rocks.right)].sorted()
+  section = Section(survey)
+  for offset_cm in 0..=survey.distance_cm {
+    ground = column.at(survey, section, offset_cm)
+    expect ground.depth_to_rock() is some(depth) and tops[0] <= depth <= tops[1]
+    expect guesses.tapering_rock(survey, ground) is none
+  }
 }
