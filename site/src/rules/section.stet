@@ -6,6 +6,7 @@ import ./between {
 import ./borehole { Height, Log }
 import ./courses { Course }
 import ./decisions { Link, Side }
+import ./first_rock
 import ./slices { Slice, depth_of, is_stacked, shows_branches, shows_log }
 import ./stop { Stop }
 import ./suggest
@@ -282,6 +283,31 @@ pub proof fn every_connection_is_seen(survey: Survey, bed: Size) {
       is_a_last_branch(section.courses(), suggest.connections(survey), bed)
       prove section.at_left[bed].thickness() > 0 or section.at_right[bed].thickness() > 0
       shows_beside_its_hole(section, bed)
+    }
+  }
+}
+
+// Whoever asks to join the first rock gets that bed, or else a true reason why there's none.
+pub proof fn first_rock_is_joined_or_explained(survey: Survey) {
+  require survey.settings.always_join == :first_rock
+  claim if Section.new(survey) returns section {
+    match first_rock.join(survey) {
+      :unasked => false
+      :made(link) => first_rock.is_pair(survey, link) and section.has(:connects(link))
+      :refused(reason) => first_rock.is_true(reason, survey) and every link: Link {
+        if first_rock.is_pair(survey, link) { not section.has(:connects(link)) }
+      }
+    }
+  }
+
+  if Section.new(survey) returns section {
+    links = suggest.connections(survey)
+    prove every link: Link {
+      if section.has(:connects(link)) { links.has(link) }
+    }
+
+    if first_rock.join(survey) is :refused(_) {
+      prove every link in links { not first_rock.is_pair(survey, link) }
     }
   }
 }

@@ -28,6 +28,7 @@ pub fn connections(survey: Survey) -> List<Link> {
 
   claim every pin in survey.decisions.pins { result.has(pin) }
   claim every cut in survey.decisions.cuts { not result.has(cut) }
+  claim if first_rock.join(survey) is :made(link) { result.has(link) }
   claim every link in result { survey.has_layers_of(link) }
   claim is_top_down(result)
   claim never panics
@@ -35,7 +36,7 @@ pub fn connections(survey: Survey) -> List<Link> {
   // Only the geologist can connect a poor match, by a pin or by asking to join the first rock.
   claim every link in result {
     survey.decisions.pins.has(link)
-      or first_rock.join(survey) == :made(link)
+      or (survey.settings.always_join == :first_rock and first_rock.is_pair(survey, link))
       or is_good_enough(survey, link)
   }
 
