@@ -85,7 +85,8 @@ These are proved for any logs, pins, cuts and settings. The proofs are about the
 | Rule | Where, in site/src/rules |
 |-|-|
 | Connections never cross, and the beds never overlap or leave a gap at any point between the holes. | suggest.stet, section.stet |
-| Every pinned connection is in every suggestion, and no cut one is. Any other connection scores at least the least match. | suggest.stet, section.stet |
+| Every pinned connection is in every suggestion, and no cut one is. Any other connection scores at least the least match, or joins the two first rocks while that box is ticked. | suggest.stet, section.stet |
+| With "Join the first rock" ticked, either the two first rocks are connected, or they aren't and the reason that's worked out is true. With it unticked, there's no join and no reason. | first_rock.stet, section.stet |
 | A pin is refused just when it would cross another. Pinning, cutting or releasing one connection changes nothing else that was entered. | survey.stet, decisions.stet |
 | No section holds a pin or a cut twice. Dropping the repeats from those that were read loses none of them, and a repeat is no reason to refuse them. | decisions.stet |
 | Renaming a hole, setting its height, or adding, removing or correcting a layer changes just that, in just that hole. A refused change leaves everything as it was. | survey.stet, borehole.stet |
@@ -118,6 +119,8 @@ These are only tested:
 
 - The scores, against cases worked out by hand.
 - That the suggestion is the best one. That's compared with a model that shares only the scores with the code, on logs of up to 100 layers, and with a search of every choice on logs of up to four.
+- That a box that's unticked, or joins nothing, changes no answer. The same model checks the suggestion with the box and without it.
+- The line under the box, which reason it gives when two apply, and when a bed says "Joined as the first rock".
 - The depths between the holes, within the bounds above, and how a layer that splits is shared out. No proof says how far a tapering layer can be seen from its hole, or keeps it near its logged depth and thickness on the way.
 - The column's figure for soft or loose soil, which its note is compared with.
 - That the Column tab shows the notes that are due. It's compared with a model that shares only the section's beds with it.
