@@ -235,6 +235,17 @@ pub proof fn nothing_rises_to_a_stop(survey: Survey, offset_cm: Int) {
       }
     }
   }
+
+  // Such a layer is in the deeper hole, and begins no higher than the section's stop.
+  if Section.new(survey) returns section {
+    prove every slice in section.at_left {
+      if slice.course is :tapers(side, layer) and is_below_stop(survey, side, layer) {
+        section.stop is some(it)
+          and it.deeper == side
+          and it.top_cm <= survey.hole(side).log.top(layer)
+      }
+    }
+  }
 }
 
 // Both of the link's layers have a centimeter for each of their connections.
