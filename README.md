@@ -80,51 +80,76 @@ Rock is what "Depth to first rock" counts: limestone, weathered rock and graywac
 
 ## The rules, and what's proved
 
-These are proved for any logs, pins, cuts and settings. The proofs are about the section's numbers, and not about what's drawn. Working out a section or a column, with its beds' speeds, is proved never to panic, but it's only tested that it ends. The other proofs are about calls that finish without a panic.
+The rules in these tables are proved for any logs, pins, cuts and settings. They share two limits:
+
+- **They're about the numbers that the page holds and works out.** Reading what you type or paste is only tested, and so is all that's drawn, shown or saved. So no proof says that a pasted depth or speed is the one that you meant.
+- **They hold when the calculation finishes.** Working out a section or a column, with its beds' speeds, is proved never to stop with an error, but it's only tested that it ends. For Vs30 and the notes, both are only tested.
+
+### Connections
 
 | Rule | Where, in site/src/rules |
 |-|-|
 | Connections never cross, and the beds never overlap or leave a gap at any point between the holes. | suggest.stet, section.stet |
-| Every pinned connection is in every suggestion, and no cut one is. Any other connection scores at least the least match, or joins the two first rocks while that box is ticked. | suggest.stet, section.stet |
-| With "Join the first rock" ticked, either the two first rocks are connected, or they aren't and the reason that's worked out is true. With it unticked, there's no join and no reason. | first_rock.stet, section.stet |
+| Every pinned connection is in every suggestion, and no cut one is. Any other connection scores at least the least match, or joins the two first rocks while "Join the first rock" is ticked. | suggest.stet, section.stet |
+| With that box ticked, either the two first rocks are connected, or the page has found a true reason why they aren't. Unticked, it forces no connection and finds no reason. | first_rock.stet, section.stet |
 | A pin is refused just when it would cross another. Pinning, cutting or releasing one connection changes nothing else that was entered. | survey.stet, decisions.stet |
-| No section holds a pin or a cut twice. Dropping the repeats from those that were read loses none of them, and a repeat is no reason to refuse them. | decisions.stet |
+| No section holds a pin or a cut twice. One that a file repeats is kept once, and is no reason to refuse the file. | decisions.stet |
+
+### Changing a log
+
+| Rule | Where, in site/src/rules |
+|-|-|
 | Renaming a hole, setting its height, or adding, removing or correcting a layer changes just that, in just that hole. A refused change leaves everything as it was. | survey.stet, borehole.stet |
 | A pin or a cut stays with its two layers when other layers are added or removed, or any layer is corrected, and no new one appears. | survey.stet |
+| Setting or clearing a speed changes nothing else that was entered. A speed stays with its layer when layers are added, removed or corrected, and when anything is pinned or cut. | survey.stet, borehole.stet |
+
+### The section and the column
+
+| Rule | Where, in site/src/rules |
+|-|-|
 | Every logged layer is either connected, or tapers to nothing short of the other hole. | courses.stet, section.stet |
 | At its own hole, every layer has its recorded depths and thickness to the centimeter, even if it splits. | slices.stet, section.stet |
-| A connected bed is at least a centimeter thick at every point, unless one of its layers has more branches than centimeters. Even then it has some thickness at one hole, and somewhere between the two. | slices.stet, section.stet |
+| A connected bed is at least a centimeter thick at every point. The exception is a layer too thin to give each of its branches a centimeter. Each of those still has some thickness at one hole, and somewhere between the two. | slices.stet, section.stet |
 | Between the holes, a connected bed's top and base stay between their depths in the two holes, and it's never thinner than at its thinner end. | section.stet |
 | Wherever a layer below the stop has any thickness, its top is no shallower than logged. | stop.stet, section.stet |
 | A column's rows run from the ground to the section's base, with no gap and no empty row. Every bed that has any thickness there is in a row, described as it was logged in the nearer hole that has it. | column.stet |
 | At a hole, the column is that hole's log, row for row, with its surface height. Between the holes, its ground is within half a centimeter of the straight line between the two heights. | column.stet |
 | "Depth to first rock" is the top of the column's shallowest rock, and is "Not reached" just when it has none. | column.stet |
 | If neither log has soil under rock, and no connection joins rock to soil, then no column at any point has soil under rock. | bedrock.stet, courses.stet, column.stet |
-| Each of the column's three notes is due just when its rule says so, with the hole and the number that the rule gives, and never at a hole. For the farther hole's Vs30, only "never at a hole" is proved. | guesses.stet |
+| The three notes under "When a figure is a guess" follow their rules, name the right hole and number, and never apply at a hole. For the note under Vs30, only "never at a hole" is proved. | guesses.stet |
 | A depth to first rock that's shallower than any rock in either log has a note. | guesses.stet |
-| Setting or clearing a speed changes nothing else that was entered. A speed stays with its layer when layers are added, removed or corrected, and when anything is pinned or cut. | survey.stet, borehole.stet |
-| A connected bed's speed is on the straight line between its layers' speeds, rounded halves up, or else is the only one that they have. A tapering bed has its own. | speeds.stet |
-| At its own hole, a layer's row has the very speed that was entered. Any row's speed is its beds' thickness over their travel time, rounded halves up, and it has none if one of them has none. | column.stet, speeds.stet |
-| Vs30 is exactly 30 m over the travel time, rounded halves up, and lies between the slowest and fastest of the beds that begin above 30 m. It's never given if one of those has no speed. | vs30.stet, speeds.stet, column.stet |
-| Which of "No speed", "Assumed below" and "Ends at" is due, and with what depth, follows the table above. Each speed has the class that its range gives. | vs30.stet |
-| The strip and its CSV are given 101 points, each at the nearest centimeter, and each with the Vs30 of the column there. | profile.stet |
 
-The page's handlers are held to the list under "Pins go", below. Every change is proved to keep the pins that it isn't meant to give up (workspace.stet and rules/pin_loss.stet), and the compiler checks that only the controls named in app.stet can give any up. That relies on Stet's experimental model of a page. It's only tested that each control passes on the pair or the layer that you chose, that a change starts from the section that's open, and which pins Undo, Redo, a file or another tab bring.
+### Speeds and Vs30
 
-The same model is used to check that New and Open replace a section only from their question, or after finding that no work would be lost. The comparison of two sections is proved to miss no difference (survey.stet). Which sections it's compared with, and what each answer does, are only tested.
+| Rule | Where, in site/src/rules |
+|-|-|
+| A connected bed's speed is on the straight line between its two layers' speeds, rounded halves up. If only one of them has a speed, the bed has that. A tapering bed has its own. | speeds.stet |
+| At its own hole, a layer that has a speed shows exactly that speed. Any row's speed is its beds' thickness over their travel time, rounded halves up. If one of those beds has no speed, neither has the row. | column.stet, speeds.stet |
+| Vs30 is 30 m over the travel time, rounded halves up, with a shallow column's lowest bed carried on to 30 m. It lies between the slowest and fastest of the beds that it uses. | vs30.stet, speeds.stet, column.stet |
+| Vs30 is never given if a bed in the top 30 m has no speed. A layer with no speed doesn't prevent it, if its bed has one from the other hole. | vs30.stet, speeds.stet |
+| The notes "No speed", "Assumed below" and "Ends at", and their depths, follow the table under "Speeds, Vs30 and the site class". Each speed gets the class that its range gives. | vs30.stet |
+| The strip and its CSV are made from 101 evenly spaced points, each at the nearest centimeter, and each with the Vs30 of the column there. | profile.stet |
 
-The rules that a log is in order, and that pins don't cross or name a missing layer, are checked at run time when a file or the browser's save is read.
+### Keeping your work
 
-These are only tested:
+The first two of these rely on Stet's model of how a page runs, which is experimental.
+
+- **Pins go only in the ways listed under "Pins go", below.** The compiler checks that no other control can remove one (app.stet), and each change is proved to keep all the pins that it isn't meant to remove (workspace.stet and rules/pin_loss.stet). It's only tested that a control acts on the pair or the layer that you chose, in the section that's open, and which pins come with Undo, Redo, a file or another tab.
+- **New and Open replace a section only after asking, or after finding that no work would be lost.** Comparing two sections is proved to miss no difference but the order of their pins and cuts (survey.stet). It's only tested that the right sections are compared, and what each answer does.
+- **A file or the browser's save is checked each time that it's read.** Its logs have to be in order, and its pins mustn't cross or name a missing layer.
+
+### Only tested
+
+A *model* here is a second version of a calculation, written for the tests.
 
 - The scores, against cases worked out by hand.
 - That the suggestion is the best one. That's compared with a model that shares only the scores with the code, on logs of up to 100 layers, and with a search of every choice on logs of up to four.
 - That a box that's unticked, or joins nothing, changes no answer. The same model checks the suggestion with the box and without it.
 - The line under the box, which reason it gives when two apply, and when a bed says "Joined as the first rock".
 - The depths between the holes, within the bounds above, and how a layer that splits is shared out. No proof says how far a tapering layer can be seen from its hole, or keeps it near its logged depth and thickness on the way.
-- The column's figure for soft or loose soil, which its note is compared with.
-- That the Column tab shows the notes that are due. It's compared with a model that shares only the section's beds with it.
-- That the Column tab, the strip and the CSV agree on Vs30, its class and its notes, the farther hole's included. Each is compared with a model that shares only the section's beds with it, as are the rows' speeds and "speed from A". It's also only tested that working these out never panics.
+- The column's figure for soft or loose soil. The proof about its note takes that figure as right.
+- That the Column tab shows the notes that apply. It's compared with a model that shares only the section's beds with it.
+- That the Column tab, the strip and the CSV agree on Vs30, its class and its notes, the farther hole's included. Each is compared with a model that shares only the section's beds with it, as are the rows' speeds and "speed from A".
 - That no speed changes a score, a connection, a depth or an older figure.
 - The rest of the rule for layers below the stop: their exact tops, that only the base lies under them, and that nothing has a sudden step.
 - Which soils count as rock, and the exact order and depths of the layers under the exception.
