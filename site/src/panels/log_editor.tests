@@ -1,6 +1,6 @@
 import test_tabs { BrowserTab, css, role }
 import ../examples
-import ../pages { click_layer, inspector_button, lens_survey, open_with, verdict }
+import ../pages { click_layer, inspector_button, lens_survey, open_with, shaking_at, verdict }
 import ../rules/decisions { Link }
 import ../rules/helpers { basin_survey }
 
@@ -250,5 +250,20 @@ test "a paste with a bad speed, or with heights for bases, changes nothing" {
   (right, wrong, line) = each(("170", "17", 2), ("Base", "Taban kotu", 1))
   tab = paste_over_pinned_log(with_speeds.replace(right, wrong))
   expect tab.texts(role(:alert))[0].starts_with("Line {line}: ")
+  expect depths(tab) == ["2.00", "4.00", "6.00", "9.00"] and tab.count(css(".pin-mark")) == 1
+}
+
+const with_blow_count = """
+  Base, Soil, Color, Firmness, Remark, SPT, Vs
+  30, sand, gray, dense, "wet, shelly", 42, 400
+  """
+
+test "a log with a quoted remark and a blow count has the class of its speed" {
+  expect shaking_at(paste_over_pinned_log(with_blow_count), 0) == ["400 m/s", "ZC"]
+}
+
+test "a paste with a row that's longer than its headings changes nothing" {
+  tab = paste_over_pinned_log(with_blow_count.replace(`"`, ""))
+  expect tab.texts(role(:alert)) == ["Line 2: This row has more cells than the headings."]
   expect depths(tab) == ["2.00", "4.00", "6.00", "9.00"] and tab.count(css(".pin-mark")) == 1
 }

@@ -208,3 +208,23 @@ test "a bad speed refuses the paste by its line" {
   expect complaint("Base,Soil,Color,Firmness,Vs\n\n2,fill,brown,loose,{speed}")
     == "Line 3: “{speed.replace(`"`, "\u{2033}")}” isn't a speed, which is a whole number from 30 to 4000 m/s."
 }
+
+const spt_headings = "Base, Soil, Color, Firmness, Remark, SPT, Vs"
+
+test "a quoted remark after a space doesn't make the blow count the speed" {
+  (remark, blows) = (each(`"wet, shelly"`, `"wet, shelly" `, `3" cobbles`), each("42", ""))
+  text = "{spt_headings}\n30, sand, gray, dense, {remark}, {blows}, 400"
+  expect speeds(text.replace(",", each(",", ";"))) == [400]
+}
+
+test "a quotation mark that opens after a space has to close" {
+  expect complaint("{spt_headings}\n30, sand, gray, dense, \"wet, shelly, 42, 400")
+    == "Line 2: A quotation mark is out of place."
+}
+
+test "a row that an unquoted remark has made too long is refused, if that could shift its speed" {
+  row = "30, sand, gray, dense, wet, shelly, 42,{each(" 400", " ", "")}"
+  expect complaint("{spt_headings}\n{row}") == "Line 2: This row has more cells than the headings."
+  expect speeds(row) == [none]
+  expect speeds("Base,Soil,Color,Firmness,Vs,Remark\n30,sand,gray,dense,400,wet, shelly") == [400]
+}
