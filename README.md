@@ -172,7 +172,8 @@ A *model* here is a second version of a calculation, written for the tests.
 - **A pasted row** is skipped as a heading only above the first layer, and only if it has no digit for a base, and no known soil, color or firmness. A paste gives all of its layers, or changes nothing.
 - **A heading refuses the paste,** by its line, if its first cell has one of these whole words, in either case: top, thickness, elevation, ft, feet, cm, mm, kot, kotu, kalınlık, kalınlığı. Anything but a letter ends a word. The letters i, ı, I and İ count as one, and so do g and ğ. Under any other heading, or under none, the first column is taken as the base in meters.
 - **Pasted speeds** come from the first column after the fourth that's headed exactly "Vs" or "Vs (m/s)", in either case, in any row of headings. They're taken as m/s, whatever unit a second heading row gives. Spaces round a cell don't count. A blank or missing cell is no speed, and a bad one refuses the paste by its line. The column's CSV has such a column last, so when it's pasted as a log, its estimated speeds become the layers' own.
-- **A pasted remark,** which is any other cell after the fourth, is ignored, along with any quotation marks inside an unquoted one, as in `3" cobbles`. A cell that begins with a quotation mark has to end with one, and a line break in a cell is refused.
+- **A pasted remark,** which is any other cell after the fourth, is ignored, along with any quotation marks inside an unquoted one, as in `3" cobbles`. A cell that begins with a quotation mark has to end with one, and spaces before the first or after the last don't count. Only straight marks quote a cell, and a line break in a cell is refused.
+- **A pasted row that's too long** refuses the paste, when speeds are read from the sixth column or a later one, since a comma in an unquoted remark may have shifted its speed. That's a layer's row with more cells than the widest row of headings, counting blank cells. **A shifted row that isn't too long still passes,** and can get another column's number as its speed.
 - **A long name** loses its middle in the drawing and the saved SVG. It takes 16 characters, or 7 on a phone, shared evenly around the "…", with the odd one going to its end. Names that differ only in the part that goes still look alike, and one of very wide letters, such as W, can run past the edge. The Log tabs and the layer pickers keep its last four characters, and as much of its start as fits.
 - **A layer that's added inside another** has only the speed that's typed with it, and the lower part keeps the old one.
 - **Removing a layer** keeps the other bases as they were, so the layer below grows upward.

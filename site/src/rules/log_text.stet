@@ -7,13 +7,16 @@ import ./entries { Mistake }
 import ./meters
 import ./soil { Color, Firmness, Material, Soil }
 
+// What the rows of headings have said. The width is that of the widest, in cells.
+data Headings { speed_cell: Size? = none, width: Size = 0 }
+
 // Reads a row for each layer, with its base, soil, color and firmness. Later cells are ignored,
 // unless a heading says that one is the speed. A heading can also refuse the first column.
 pub fn read_log(text: Str) -> Log {
-  var log = Log(), speed_cell: Size? = none
+  var log = Log(), headings = Headings {}
   for index, line in text.lines() {
     if line.is_blank() { continue }
-    add_row(edit log, edit speed_cell, line) catch mistake {
+    add_row(edit log, edit headings, line) catch mistake {
       fail Mistake { message: "Line {index + 1}: {mistake.message}" }
     }
   }
@@ -22,18 +25,25 @@ pub fn read_log(text: Str) -> Log {
   log
 }
 
-fn add_row(edit log: Log, edit speed_cell: Size?, line: Str) {
+fn add_row(edit log: Log, edit headings: Headings, line: Str) {
   cells = cells_of(line)
   [base, soil, color, firmness, ..] = cells[..]
     else fail Mistake { message: "A layer needs a base, a soil, a color and a firmness." }
 
   if log.size() == 0 and is_heading(base, soil, color, firmness) {
+    headings.width = max(headings.width, cells.size)
     if cells[4..].find_where(names_speed) is some(late) {
-      speed_cell = min(4 + late, speed_cell else cells.size)
+      headings.speed_cell = min(4 + late, headings.speed_cell else cells.size)
     }
 
     if not names_another_measure(base) { return }
     fail Mistake { message: "The first column has to be each layer's base, as a depth in meters." }
+  }
+
+  // If a remark can come before the speed, an extra cell may have put another number in its place.
+  speed_cell = headings.speed_cell
+  if speed_cell is some(at) and at > 4 and cells.size > headings.width {
+    fail Mistake { message: "This row has more cells than the headings." }
   }
 
   material = Material {
@@ -79,27 +89,51 @@ fn names_another_measure(heading: Str) -> Bool {
 // A comma separates cells only if nothing else does, since it may be a decimal mark.
 fn cells_of(line: Str) -> List<Text> {
   separator: csv.Separator = if line.has('\t') { '\t' } else if line.has(';') { ';' } else { ',' }
-  rows = csv.rows(with_inch_marks(line, Char(separator)), separator) catch _ {
+  rows = csv.rows(as_strict_csv(line, Char(separator)), separator) catch _ {
     fail Mistake { message: "A quotation mark is out of place." }
   }
 
   rows.first() else []
 }
 
-// Takes a quotation mark inside an unquoted cell after the fourth for inches, as in `3" cobbles`.
-// It isn't dropped, since `17"0` would then pass for a speed.
-// csv.repair would allow them in the first four too, and take a line break in a cell for a new row.
-fn with_inch_marks(line: Str, separator: Char) -> Text {
-  var kept = "", cell = 1, is_cell_start = true, is_quoted_cell = false, is_in_quotes = false
-  for letter in line.chars {
-    if is_cell_start { is_quoted_cell = letter == '"' }
-    if letter == '"' and is_quoted_cell { is_in_quotes = not is_in_quotes }
-    kept.push_char(if letter != '"' or is_quoted_cell or cell <= 4 { letter } else { '\u{2033}' })
-    is_cell_start = letter == separator and not is_in_quotes
-    if is_cell_start { cell += 1 }
+// Drops the spaces round a quoted cell, and takes a quotation mark inside an unquoted cell after
+// the fourth for inches, as in `3" cobbles`. That isn't dropped, since `17"0` would pass for a
+// speed. csv.repair would allow them in the first four too, and take a line break in a cell for a
+// new row.
+fn as_strict_csv(line: Str, separator: Char) -> Text {
+  var cells = List<Text>()
+  for index, cell in written_cells(line, separator) {
+    if is_quoted(cell) {
+      cells.push(without_spaces(cell))
+    } else {
+      cells.push(if index < 4 { cell } else { cell.replace(`"`, "\u{2033}") })
+    }
   }
 
-  kept
+  cells.join("{separator}")
+}
+
+// The cells as they were written, with their spaces and quotation marks.
+fn written_cells(line: Str, separator: Char) -> List<Text> {
+  var cells: List<Text> = [""], is_in_quotes = false
+  for letter in line.chars {
+    if letter == separator and not is_in_quotes {
+      cells.push("")
+    } else {
+      edit cell = cells[cells.size - 1]
+      cell.push_char(letter)
+      if letter == '"' and is_quoted(cell) { is_in_quotes = not is_in_quotes }
+    }
+  }
+
+  cells
+}
+
+fn is_quoted(cell: Str) -> Bool { without_spaces(cell).starts_with(`"`) }
+
+// A line break stays, so that it's refused.
+fn without_spaces(cell: Str) -> Str {
+  unicode.trim_where(cell, letter => letter.is_space() and letter != '\r')
 }
 
 fn soil_named(word: Str) -> Soil? { Soil.all.first_where(it => is_named(it.label, word)) }

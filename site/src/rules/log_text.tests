@@ -139,6 +139,7 @@ const sound_remarks: List<Text> = [
 // Each has a line break, or goes on after its closing quotation mark.
 const broken_remarks: List<Text> = [
   `"wet" sand`,
+  ` "wet" sand`,
   "\"wet\nsand\"",
   "\"3\"\"\n3|clay|gray|soft|4\"",
   "3\" stones\r3|clay|gray|soft",
@@ -227,4 +228,21 @@ test "a row that an unquoted remark has made too long is refused, if that could 
   expect complaint("{spt_headings}\n{row}") == "Line 2: This row has more cells than the headings."
   expect speeds(row) == [none]
   expect speeds("Base,Soil,Color,Firmness,Vs,Remark\n30,sand,gray,dense,400,wet, shelly") == [400]
+}
+
+test "a row may be as long as the widest row of headings, counting its blank cells" {
+  headings = each("Base,,,,,Vs,", "Base,,,,,Vs\n(m),,,,,,", "Log,,,,,,\nBase,,,,,Vs\n(m),,,")
+  expect speeds("{headings}\n2,fill,brown,loose,wet,170,40") == [170]
+  expect complaint("{headings}\n2,fill,brown,loose,wet,170,40,")
+    == "Line {headings.lines().size + 1}: This row has more cells than the headings."
+}
+
+test "a shifted row that isn't too long can't be told from a good one" {
+  expect speeds("{spt_headings}\n30, sand, gray, dense, wet, shelly, 42") == [42]
+}
+
+test "spaces don't count round any quoted cell, in a heading too" {
+  heading = ` "Base, in meters" , Soil, Color, Firmness, "Remarks, if any" , "Vs" `
+  row = ` "2,5" , "fill" , "brown" , "loose" , "wet" , "170" `
+  expect read_log("{heading}\n{row}") == hole([layer(2_50, :fill, :brown, :soft, 170)]).log
 }
