@@ -246,3 +246,14 @@ test "spaces don't count round any quoted cell, in a heading too" {
   row = ` "2,5" , "fill" , "brown" , "loose" , "wet" , "170" `
   expect read_log("{heading}\n{row}") == hole([layer(2_50, :fill, :brown, :soft, 170)]).log
 }
+
+test "a semicolon in a remark doesn't refuse a comma-separated log" {
+  remark = each("wet; shells", `"wet; shells"`, "wet; shells; roots; smelly")
+  expect read_log("2,fill,brown,loose,dry\n9,clay,gray,soft,{remark}")
+    == hole([layer(2_00, :fill, :brown, :soft), layer(9_00, :clay, :gray, :soft)]).log
+}
+
+test "commas in a remark don't make a row comma-separated" {
+  row = "1,5;fill;brown;loose;brick, ash, glass, tile".replace(";", each(";", "\t"))
+  expect read_log(row) == hole([layer(1_50, :fill, :brown, :soft)]).log
+}
