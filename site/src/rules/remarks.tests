@@ -21,6 +21,9 @@ table Gap  | text: Str {
 // A bar stands for the row's separator. The number would pass for a speed.
 table Piece | text: Str {
   separator | "|"
+  comma     | ","
+  semicolon | ";"
+  tab       | "\t"
   number    | "42"
   word      | "wet"
   space     | " "
@@ -79,4 +82,19 @@ test "a full row gives its own speed or is refused, however its remarks are spli
 
 fn unquoted_remark(is_split: Bool) -> Text {
   if is_split { "42|42" } else { "42" }
+}
+
+test "a remark or its heading needs no quotes round a mark that doesn't separate its row" (
+  layer: Layer,
+  separator: Separator,
+  pieces: List<Piece>,
+  has_decimal_comma: Bool,
+) {
+  remark = pieces
+    .filter(piece => piece is not :separator | :tab and piece.text != separator.text)
+    .map(piece => piece.text)
+    .join("")
+  var text = "{headings(1, 1).replace("Remark", remark)}\n{row(layer, [remark], [remark])}"
+  if has_decimal_comma and separator != :comma { text = text.replace(".", ",") }
+  expect read_log(text.replace("|", separator.text)) == hole([layer]).log
 }
