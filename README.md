@@ -169,6 +169,7 @@ A *model* here is a second version of a calculation, written for the tests.
 - **Pins go** only when you release or cut them, remove one of their layers, replace a whole log or open another section, or when Undo or Redo returns to a section that didn't have them. Tabs share one section, so a pin that goes in one goes in all. A save that can't be read is reported, and gives way to an example.
 - **A repeated pin or cut** in a file or the browser's save counts once.
 - **A typed correction** is read when you press Enter or leave its field. If it's refused, the reason stays under the tabs until you type another or dismiss it.
+- **A pasted row's cells** are separated by tabs, if it has one outside quotation marks. Otherwise they're separated by semicolons, if it has one of those before its fourth comma, and else by commas. So in a comma-separated row, semicolons after the fourth cell are just text. If the last row has semicolons between its cells, so has any heading that they split into four or more.
 - **A pasted row** is skipped as a heading only above the first layer, and only if it has no digit for a base, and no known soil, color or firmness. A paste gives all of its layers, or changes nothing.
 - **A heading refuses the paste,** by its line, if its first cell has one of these whole words, in either case: top, thickness, elevation, ft, feet, cm, mm, kot, kotu, kalınlık, kalınlığı. Anything but a letter ends a word. The letters i, ı, I and İ count as one, and so do g and ğ. Under any other heading, or under none, the first column is taken as the base in meters.
 - **Pasted speeds** come from the first column after the fourth that's headed exactly "Vs" or "Vs (m/s)", in either case, in any row of headings. They're taken as m/s, whatever unit a second heading row gives. Spaces round a cell don't count. A blank or missing cell is no speed, and a bad one refuses the paste by its line. The column's CSV has such a column last, so when it's pasted as a log, its estimated speeds become the layers' own.

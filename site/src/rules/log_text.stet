@@ -13,10 +13,13 @@ data Headings { speed_cell: Size? = none, width: Size = 0 }
 // Reads a row for each layer, with its base, soil, color and firmness. Later cells are ignored,
 // unless a heading says that one is the speed. A heading can also refuse the first column.
 pub fn read_log(text: Str) -> Log {
+  lines = text.lines()
+  layers_separator = separator_of(lines.last_where(line => not line.is_blank()) else "")
   var log = Log(), headings = Headings {}
-  for index, line in text.lines() {
+  for index, line in lines {
     if line.is_blank() { continue }
-    add_row(edit log, edit headings, line) catch mistake {
+    separator = separator_of(line, layers_separator)
+    add_row(edit log, edit headings, line, separator) catch mistake {
       fail Mistake { message: "Line {index + 1}: {mistake.message}" }
     }
   }
@@ -25,8 +28,8 @@ pub fn read_log(text: Str) -> Log {
   log
 }
 
-fn add_row(edit log: Log, edit headings: Headings, line: Str) {
-  cells = cells_of(line)
+fn add_row(edit log: Log, edit headings: Headings, line: Str, separator: csv.Separator) {
+  cells = cells_of(line, separator)
   [base, soil, color, firmness, ..] = cells[..]
     else fail Mistake { message: "A layer needs a base, a soil, a color and a firmness." }
 
@@ -67,11 +70,13 @@ fn add_row(edit log: Log, edit headings: Headings, line: Str) {
 
 // A heading has no part of a layer in it, so a first layer that's merely mistyped isn't skipped.
 fn is_heading(base: Str, soil: Str, color: Str, firmness: Str) -> Bool {
-  not base.bytes.any(byte => byte.is_digit())
+  not has_digit(base)
     and soil_named(soil) is none
     and color_named(color) is none
     and firmness_named(firmness) is none
 }
+
+fn has_digit(cell: Str) -> Bool { cell.bytes.any(byte => byte.is_digit()) }
 
 fn names_speed(heading: Str) -> Bool { heading.trim().lower_ascii() is "vs" | "vs (m/s)" }
 
@@ -86,9 +91,26 @@ fn names_another_measure(heading: Str) -> Bool {
   })
 }
 
-// A comma separates cells only if nothing else does, since it may be a decimal mark.
-fn cells_of(line: Str) -> List<Text> {
-  separator: csv.Separator = if line.has('\t') { '\t' } else if line.has(';') { ';' } else { ',' }
+// A comma may be a decimal mark, so it separates cells only if no semicolon comes in the first
+// four. A heading could have four cells either way, and then goes by the layers under it.
+fn separator_of(line: Str, layers_separator: csv.Separator = ',') -> csv.Separator {
+  by_commas = written_cells(line, ',')
+  has_early_semicolon = by_commas.first_items(4).any(cell => has_outside_quotes(cell, ';'))
+  heads_semicolons =
+    layers_separator == ';' and not has_digit(by_commas[0]) and written_cells(line, ';').size >= 4
+  mark: csv.Separator = if has_early_semicolon or heads_semicolons { ';' } else { ',' }
+  has_tab = written_cells(line, Char(mark)).any(cell => has_outside_quotes(cell, '\t'))
+  if has_tab { '\t' } else { mark }
+}
+
+fn has_outside_quotes(cell: Str, mark: csv.Separator) -> Bool {
+  if not is_quoted(cell) { return cell.has(mark) }
+
+  // Every second part is inside the quotation marks.
+  cell.split('"').list().chunks(2).any(parts => parts[0].has(mark))
+}
+
+fn cells_of(line: Str, separator: csv.Separator) -> List<Text> {
   rows = csv.rows(as_strict_csv(line, Char(separator)), separator) catch _ {
     fail Mistake { message: "A quotation mark is out of place." }
   }

@@ -257,3 +257,20 @@ test "commas in a remark don't make a row comma-separated" {
   row = "1,5;fill;brown;loose;brick, ash, glass, tile".replace(";", each(";", "\t"))
   expect read_log(row) == hole([layer(1_50, :fill, :brown, :soft)]).log
 }
+
+test "a heading that has four cells by commas and by semicolons goes by the layers under it" {
+  heading = "Depth, to base, of layer, from ground, m;Soil;Color;Firmness;Vs"
+  expect speeds("{heading}\n2;fill;brown;loose;170\n\n") == [170]
+  expect speeds("{heading}\n2,fill,brown,loose,170") == [none]
+  expect speeds("{heading}\n2;fill;brown;loose;170".replace(";", "\t")) == [170]
+}
+
+test "each row has its own separator" {
+  rows = [
+    "Base,Soil,Color,Firmness,Remark; if any,Vs",
+    "2,fill,brown,loose,wet; shells; roots; smelly,170",
+    "\"5,5\"\t\"sand\"\tgray\tdense\t\"a, b; c\"\t\"300\"",
+    `"9,5";"clay";gray;soft;"a, b, c, d; e";"150"`,
+  ]
+  expect speeds(rows.join("\n")) == [170, 300, 150]
+}
