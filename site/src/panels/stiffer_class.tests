@@ -1,0 +1,73 @@
+// The note on a class that's stiffer than at both holes, in the Column tab and the Vs30 CSV.
+import test_tabs { BrowserTab }
+import ../pages { open_with, save, shaking_at }
+import ../rules/borehole { Depth, Layer }
+import ../rules/helpers { a_to_b, bedrock, layer, soft_clay }
+import ../rules/survey { Survey }
+
+with test_tabs
+
+const note = "Stiffer class than both holes"
+
+fn gravel(base_cm: Depth) -> Layer { layer(base_cm, :gravel, :gray, :stiff, 420) }
+
+fn sand(base_cm: Depth) -> Layer { layer(base_cm, :sand, :yellow, :stiff, 320) }
+
+fn sand_beside_rock(depth_cm: Depth) -> Survey {
+  a_to_b(
+    [soft_clay(4_00, 140), gravel(6_00), sand(depth_cm)],
+    [soft_clay(10_00, 140), bedrock(depth_cm, 1000)],
+  )
+}
+
+// The holes are 100 m apart, so a row's index is its distance in meters.
+fn csv_rows(tab: BrowserTab) -> List<Text> {
+  (_, text) = save(tab, "Vs30 along the section, as CSV")
+  text.lines()[1..].map(line => "{line}")
+}
+
+fn noted_meters(tab: BrowserTab) -> List<Int> {
+  rows = csv_rows(tab)
+  from_to(0, 100).filter(meter => rows[meter].contains(note))
+}
+
+fn from_to(first: Size, last: Size) -> List<Int> {
+  List.filled_by(last - first + 1, it => first + it)
+}
+
+test "ZC between two ZD holes has the note" {
+  tab = open_with(sand_beside_rock(30_00))
+  expect shaking_at(tab, 0) == ["277 m/s", "ZD"] and shaking_at(tab, 100_00) == ["328 m/s", "ZD"]
+  expect shaking_at(tab, 70_00) == ["373 m/s", note, "ZC"]
+  expect csv_rows(tab)[70] == "70.00,373,ZC,{note}" and noted_meters(tab) == from_to(67, 77)
+}
+
+test "the note follows any other" {
+  tab = open_with(sand_beside_rock(25_00))
+  expect shaking_at(tab, 70_00) == ["373 m/s", "Assumed below 25.00 m", note, "ZC"]
+  expect csv_rows(tab)[70] == "70.00,373,ZC,Assumed below 25.00 m. {note}"
+}
+
+test "joining a slab to the bedrock brings the note" {
+  deep: List<Layer> = [soft_clay(28_00, 150), bedrock(34_00, 800)]
+  slab: List<Layer> = [soft_clay(2_00, 150), layer(2_50, :limestone, :white, :hard, 900)]
+  tab = open_with(a_to_b(slab + deep, deep))
+  expect noted_meters(tab) == []
+  tab.click("Join the first rock")
+  expect shaking_at(tab, 0)[1] == "ZE" and shaking_at(tab, 100_00)[1] == "ZE"
+  expect shaking_at(tab, 80_00) == ["187 m/s", note, "ZD"] and noted_meters(tab) == from_to(50, 84)
+}
+
+test "a class that's softer than at both holes has no note" {
+  peat = layer(17_00, :peat, :black, :very_soft, 70)
+  rock = bedrock(30_00, 1000)
+  tab = open_with(a_to_b([gravel(15_00), peat, rock], [sand(10_00), rock]))
+  expect shaking_at(tab, 0)[1] == "ZC" and shaking_at(tab, 100_00)[1] == "ZC"
+  expect shaking_at(tab, 30_00) == ["291 m/s", "ZD"] and noted_meters(tab) == []
+}
+
+test "no point has the note if a hole's class isn't known" {
+  tab = open_with(a_to_b([soft_clay(10_00, 150)], [soft_clay(10_00, 150), bedrock(30_00, 1000)]))
+  expect shaking_at(tab, 0) == ["Not known", "Ends at 10.00 m", "Not known"]
+  expect not shaking_at(tab, 70_00).has(note) and noted_meters(tab) == []
+}
