@@ -73,6 +73,16 @@ fn nearer(survey: Survey, offset_cm: Int) -> Side {
   if offset_cm > survey.distance_cm - offset_cm { :right } else { :left }
 }
 
+const stiffer_note = "Stiffer class than both holes"
+
+// The classes' names sort from the stiffest to the softest.
+fn is_stiffer(speed: Int?, survey: Survey, section: Section) -> Bool {
+  speed is not none and [0, Int(survey.distance_cm)].all(hole_cm => {
+    (at_hole, _) = figure(parts_at(survey, section, hole_cm, nearer(survey, hole_cm)))
+    at_hole is not none and class_name(speed) < class_name(at_hole)
+  })
+}
+
 // Returns all that the tab was expected to show.
 fn check_tab(tab: BrowserTab, survey: Survey, offset_cm: Int) -> List<Text> {
   (section, near) = (Section(survey), nearer(survey, offset_cm))
@@ -85,6 +95,7 @@ fn check_tab(tab: BrowserTab, survey: Survey, offset_cm: Int) -> List<Text> {
     lines.push("By {survey.hole(near.other()).name}'s descriptions: {with_unit(other)}")
   }
 
+  if is_stiffer(speed, survey, section) { lines.push(stiffer_note) }
   lines.push(class_name(speed))
   expect shaking_at(tab, offset_cm) == lines
 
@@ -120,7 +131,10 @@ fn check_strip_and_csv(tab: BrowserTab, survey: Survey) {
   var lines = List<Text>(), runs = List<(Text, Text, Text)>()
   for step in 0..=100 {
     offset_cm = rounded(F64(survey.distance_cm * step) / 100.0)
-    (speed, note) = figure(parts_at(survey, section, offset_cm, nearer(survey, offset_cm)))
+    (speed, caveat) = figure(parts_at(survey, section, offset_cm, nearer(survey, offset_cm)))
+    var notes: List<Text> = if caveat == "" { [] } else { [caveat] }
+    if is_stiffer(speed, survey, section) { notes.push(stiffer_note) }
+    note = notes.join(". ")
     (at, name) = (meters.show(offset_cm), class_name(speed))
     lines.push(if speed is some(known) { "{at},{known},{name},{note}" } else { "{at},,,{note}" })
     if runs.last()?.0 == name { runs[runs.size - 1].2 = at } else { runs.push((name, at, at)) }
@@ -168,19 +182,23 @@ fn random_survey(edit rng: Rng) -> Survey {
   survey
 }
 
+// Returns all that the tab was expected to show, at five points.
+fn check_survey(tab: BrowserTab, survey: Survey, edit rng: Rng) -> List<Text> {
+  tab.store(:local, "survey", json.encode(survey))
+  end = survey.distance_cm
+  offsets = [0, rng.below(end), end / 2, end / 2 + 1, end]
+  seen = offsets.flat_map(offset_cm => check_tab(tab, survey, offset_cm))
+  check_strip_and_csv(tab, survey)
+  seen
+}
+
 test "the tab, the strip and the CSV all give the model's speeds, classes and notes" {
   set_time_limit(120s)
   var rng = random.new(1), seen = List<Text>()
   tab = open_with(a_to_b([], []))
   for _ in 0..60 {
     survey = random_survey(edit rng)
-    tab.store(:local, "survey", json.encode(survey))
-    end = survey.distance_cm
-    for offset_cm in [0, rng.below(end), end / 2, end / 2 + 1, end] {
-      seen.extend(check_tab(tab, survey, offset_cm))
-    }
-
-    check_strip_and_csv(tab, survey)
+    seen.extend(check_survey(tab, survey, edit rng))
   }
 
   for words in [
@@ -188,4 +206,27 @@ test "the tab, the strip and the CSV all give the model's speeds, classes and no
   ] {
     expect seen.count(line => line.contains(words)) >= 3
   }
+}
+
+const class_speeds = [100, 300, 600, 1400, 4000]
+
+// Where each hole is slow in a different bed, the ground between them is faster than at either.
+fn two_bed_log(edit rng: Rng) -> List<Layer> {
+  (upper, lower) = (class_speeds[rng.below(5)], class_speeds[rng.below(5)])
+  soil = [Soil.marl, :limestone][rng.below(2)]
+  base_cm = [19_00, 25_00, 30_00][rng.below(3)]
+  [layer(10_00, :clay, speed: upper), layer(base_cm, soil, speed: lower)]
+}
+
+test "the tab and the CSV say that a class is stiffer than both holes' just where the model does" {
+  set_time_limit(120s)
+  var rng = random.new(1), seen = List<Text>()
+  tab = open_with(a_to_b([], []))
+  for _ in 0..40 {
+    left = two_bed_log(edit rng)
+    survey = a_to_b(left, two_bed_log(edit rng))
+    seen.extend(check_survey(tab, survey, edit rng))
+  }
+
+  expect seen.count(line => line == stiffer_note) >= 10
 }
