@@ -21,6 +21,7 @@ pub live survey = @saved.value
 // There's no button to suggest again. Every change makes a new suggestion, round the pins and cuts.
 pub live section = Section(@survey)
 pub live stations = profile.of(@survey, @section)
+pub live vs30_at_holes = profile.at_holes(@survey, @section)
 
 pub live is_unreadable = @saved.is_unreadable
 pub live can_undo = @history.can_undo()

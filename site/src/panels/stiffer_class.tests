@@ -2,7 +2,7 @@
 import test_tabs { BrowserTab }
 import ../pages { open_with, save, shaking_at }
 import ../rules/borehole { Depth, Layer }
-import ../rules/helpers { a_to_b, bedrock, layer, soft_clay }
+import ../rules/helpers { a_to_b, bedrock, layer, link, soft_clay }
 import ../rules/survey { Survey }
 
 with test_tabs
@@ -70,4 +70,17 @@ test "no point has the note if a hole's class isn't known" {
   tab = open_with(a_to_b([soft_clay(10_00, 150)], [soft_clay(10_00, 150), bedrock(30_00, 1000)]))
   expect shaking_at(tab, 0) == ["Not known", "Ends at 10.00 m", "Not known"]
   expect not shaking_at(tab, 70_00).has(note) and noted_meters(tab) == []
+}
+
+// Both holes are ZE. Halfway, both beds have 550 m/s, and the column is 15 m deep.
+test "the note follows the farther hole's answer, which isn't in the CSV" {
+  var survey = a_to_b(
+    [soft_clay(5_00, 1000), layer(8_00, :limestone, :white, :hard, 100)],
+    [soft_clay(20_00, 100), layer(22_00, :marl, :white, :hard, 1000)],
+  )
+  survey.pin(link(1, 1))
+  tab = open_with(survey)
+  expect shaking_at(tab, 50_00)
+    == ["550 m/s", "Assumed below 15.00 m", "By B's descriptions: Not known", note, "ZC"]
+  expect csv_rows(tab)[50] == "50.00,550,ZC,Assumed below 15.00 m. {note}"
 }

@@ -208,11 +208,10 @@ test "the tab, the strip and the CSV all give the model's speeds, classes and no
   }
 }
 
-const class_speeds = [100, 300, 600, 1400, 4000]
-
 // Where each hole is slow in a different bed, the ground between them is faster than at either.
-fn two_bed_log(edit rng: Rng) -> List<Layer> {
-  (upper, lower) = (class_speeds[rng.below(5)], class_speeds[rng.below(5)])
+fn two_bed_log(is_slow_on_top: Bool, edit rng: Rng) -> List<Layer> {
+  (slow, fast) = ([100, 300, 600][rng.below(3)], [600, 1400, 4000][rng.below(3)])
+  (upper, lower) = if is_slow_on_top { (slow, fast) } else { (fast, slow) }
   soil = [Soil.marl, :limestone][rng.below(2)]
   base_cm = [19_00, 25_00, 30_00][rng.below(3)]
   [layer(10_00, :clay, speed: upper), layer(base_cm, soil, speed: lower)]
@@ -223,8 +222,8 @@ test "the tab and the CSV say that a class is stiffer than both holes' just wher
   var rng = random.new(1), seen = List<Text>()
   tab = open_with(a_to_b([], []))
   for _ in 0..40 {
-    left = two_bed_log(edit rng)
-    survey = a_to_b(left, two_bed_log(edit rng))
+    left = two_bed_log(true, edit rng)
+    survey = a_to_b(left, two_bed_log(false, edit rng))
     seen.extend(check_survey(tab, survey, edit rng))
   }
 

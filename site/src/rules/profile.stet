@@ -5,7 +5,7 @@ import ./entries
 import ./meters
 import ./section { Section }
 import ./survey { Survey }
-import ./vs30 { Vs30 }
+import ./vs30 { AtHoles, Vs30 }
 
 const steps = 100
 
@@ -24,15 +24,23 @@ pub fn of(survey: Survey, section: Section) -> List<Station> {
   })
 }
 
-pub fn write(stations: [Station]) -> Text {
+pub fn at_holes(survey: Survey, section: Section) -> AtHoles {
+  AtHoles {
+    left: vs30.of(column.at(survey, section, 0)),
+    right: vs30.of(column.at(survey, section, section.distance_cm)),
+  }
+}
+
+pub fn write(stations: [Station], holes: AtHoles) -> Text {
   var out = csv.Writer.for_programs(',')
   out.write_row(["Distance (m)", "Vs30 (m/s)", "Class", "Note"])
   for station in stations {
+    notes = [station.vs30.note(), station.vs30.class_note(holes)]
     out.write_row([
       meters.show(station.offset_cm),
       entries.show_speed(station.vs30.speed()),
       station.vs30.site_class()?.label else "",
-      station.vs30.note() else "",
+      notes.filter_map(note => note).join(". "),
     ])
   }
 

@@ -15,6 +15,7 @@ pub type Vs30 =
   | no_speed(top_cm: Int)
   | too_shallow(depth_cm: Int)
 
+// From the stiffest to the softest.
 pub table SiteClass | label: Str {
   za                | "ZA"
   zb                | "ZB"
@@ -96,4 +97,20 @@ pub fn Vs30.note(self) -> Text? {
     :no_speed(top_cm) => "No speed at {meters.show(top_cm)} m"
     :too_shallow(depth_cm) => "Ends at {meters.show(depth_cm)} m"
   }
+}
+
+pub data AtHoles { left: Vs30, right: Vs30 }
+
+// A stiffer class than either hole found errs on the unsafe side.
+pub fn Vs30.class_note(self, holes: AtHoles) -> Text? {
+  // There's a note just when a boundary between classes has this speed above it, and neither hole's.
+  claim (result is not none) == match (@speed(), holes.left.speed(), holes.right.speed()) {
+    (some(here), some(left), some(right)) =>
+      any limit in [179, 360, 760, 1500] { left <= limit and right <= limit and here > limit }
+    else => false
+  }
+
+  (left, right) = (try holes.left.site_class(), try holes.right.site_class())
+  if Int(try @site_class()) >= min(Int(left), Int(right)) { return none }
+  "Stiffer class than both holes"
 }
