@@ -2,7 +2,7 @@
 import test_tabs { BrowserTab }
 import ../pages { open_with, save, shaking_at }
 import ../rules/borehole { Depth, Layer }
-import ../rules/helpers { a_to_b, bedrock, layer, link, soft_clay }
+import ../rules/helpers { a_to_b, bedrock, layer, link, slab_over_bedrock, soft_clay }
 import ../rules/survey { Survey }
 
 with test_tabs
@@ -49,9 +49,7 @@ test "the note follows any other" {
 }
 
 test "joining a slab to the bedrock brings the note" {
-  deep: List<Layer> = [soft_clay(28_00, 150), bedrock(34_00, 800)]
-  slab: List<Layer> = [soft_clay(2_00, 150), layer(2_50, :limestone, :white, :hard, 900)]
-  tab = open_with(a_to_b(slab + deep, deep))
+  tab = open_with(slab_over_bedrock())
   expect noted_meters(tab) == []
   tab.click("Join the first rock")
   expect shaking_at(tab, 0)[1] == "ZE" and shaking_at(tab, 100_00)[1] == "ZE"

@@ -50,6 +50,13 @@ pub fn buried_valley() -> Survey {
   a_to_b([soft_clay(4_00, 200), bedrock(10_00, 800)], [soft_clay(28_00, 200), bedrock(34_00, 800)])
 }
 
+// Both holes have the same clay over rock, but A's has a slab of limestone in it.
+pub fn slab_over_bedrock() -> Survey {
+  deep: List<Layer> = [soft_clay(28_00, 150), bedrock(34_00, 800)]
+  slab: List<Layer> = [soft_clay(2_00, 150), layer(2_50, :limestone, :white, :hard, 900)]
+  a_to_b(slab + deep, deep)
+}
+
 pub fn joining_first_rock(take survey: Survey) -> Survey {
   survey.settings.always_join = :first_rock
   survey
