@@ -24,6 +24,12 @@ They don't ask if the section is exactly an example, the two empty holes, the on
 
 The page can't tell whether a download reached the disk, so one that you cancel in the browser still counts as saved.
 
+## If the browser's data is cleared
+
+An open tab keeps its section, with Undo and Redo, and says "This browser no longer keeps this section. Save it to a file, or change it to keep it again." It stores nothing until the next change, Undo or Redo. That stores the whole section, and the message goes, unless the browser refuses to store it. Saving a file leaves the message, and a reload before any change gives the example.
+
+A section that another tab stores still takes over, and the message goes then too. If nothing had been stored, there's no message.
+
 ## Joining the first rock
 
 Across a buried valley, the bedrock can be so much deeper in one hole that it isn't connected. Tick "Join the first rock", under "Tune the suggestions", and the suggestion connects the shallowest rock layer of one hole to the shallowest of the other, however low their match. Rock is what "Depth to first rock" counts. **The first rock may be a slab or a boulder, and the page can't tell.**

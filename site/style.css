@@ -25,6 +25,9 @@ html { background: light-dark(#f3eee3, #161412) }
 
 .top-bar h1 { font-size: 1.5rem; margin: 0 }
 
+/* It comes unasked, so it has to be in view however far the page is scrolled. */
+.no-longer-kept { position: sticky; top: 8px; z-index: 3; margin-bottom: 12px }
+
 .sheet, .side-panel {
   background: var(--paper);
   border: 1px solid var(--border);

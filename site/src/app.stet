@@ -5,6 +5,7 @@ import ./commands
 import ./drawing/drawing { Drawing }
 import ./files
 import ./help { Help }
+import ./kept_survey
 import ./panels/decide
 import ./panels/inspector { Inspector }
 import ./panels/layer_table
@@ -60,9 +61,14 @@ view Page() {
       </hgroup>
       <Toolbar/>
     </header>
-    if workspace.is_unreadable {
+    if kept_survey.is_unreadable {
       <p class="alert warning" role="alert">
         "The section that was kept in this browser couldn't be read, so this is an example."
+      </p>
+    }
+    if kept_survey.is_no_longer_kept {
+      <p class="alert warning no-longer-kept" role="alert">
+        "This browser no longer keeps this section. Save it to a file, or change it to keep it again."
       </p>
     }
     <main>

@@ -3,7 +3,7 @@ import json
 import random
 import test_tabs { BrowserTab, css, open_tab, role, wait }
 import ./examples { Example }
-import ./pages { open_with, save }
+import ./pages { move_to, open_with, save, verdict }
 import ./rules/helpers { joining_first_rock, link, slab_over_bedrock }
 import ./rules/survey { Survey }
 
@@ -145,4 +145,60 @@ test "two tabs keep their sections and histories, whenever the data is cleared" 
     model.take_step(Step.all[rng.below(Step.all.size)], turn / 10 % 2)
     model.check()
   }
+}
+
+test "a section that another tab stores takes over, even the one that's open or the example" {
+  tab = pinned_and_cleared()
+  (_, same) = save(tab, "Logs and pins, to open again")
+  text = each(same, json.encode(Example.shore.survey()), json.encode(slab_over_bedrock()))
+  tab.store(:local, "survey", text)
+  expect tab.texts(role(:alert)) == [] and tab.is_disabled("Undo")
+  expect save(tab, "Logs and pins, to open again").1 == text
+}
+
+test "a tab that was hidden through the clearing keeps its section too" {
+  tab = open_with(slab_over_bedrock())
+  tab.hide()
+  clear_data(tab)
+  tab.show()
+  expect tab.texts(role(:alert)) == [message] and tab.count(css(".layer")) == 6
+}
+
+test "looking round, or an entry that's refused, stores nothing" {
+  tab = pinned_and_cleared()
+  expect verdict(tab).ends_with("Pinned")
+  move_to(tab, 80_00)
+  tab.click("Log A")
+  tab.type("Speed of layer 1", "fast")
+  tab.click("Connections")
+  tab.hide()
+  tab.show()
+  wait(1m)
+  expect tab.is_visible(message) and tab.stored_keys(:local) == []
+}
+
+test "the message stays until a change has really been stored" {
+  tab = pinned_and_cleared()
+  tab.set_storage_full(true)
+  tab.click("Undo")
+  expect tab.is_visible(message) and tab.count(css(".pin-mark")) == 0
+  tab.set_storage_full(false)
+  tab.click("Redo")
+  expect not tab.is_visible(message) and tab.stored(:local, "survey") is not none
+}
+
+test "a tab whose last change couldn't be stored keeps that too" {
+  tab = open_with(slab_over_bedrock())
+  tab.set_storage_full(true)
+  tab.click("Join the first rock")
+  clear_data(tab)
+  expect tab.is_visible(message) and tab.is_checked("Join the first rock")
+}
+
+test "the message is in view at the foot of a phone's page" {
+  tab = open_with(slab_over_bedrock())
+  tab.resize(360, 740)
+  tab.click("Join the first rock")
+  clear_data(tab)
+  expect tab.bounding_box(css("h1")).y < 0.0 and tab.bounding_box(role(:alert)).y >= 0.0
 }

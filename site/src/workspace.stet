@@ -1,7 +1,6 @@
 // The survey that's open, which is saved in the browser, and what's worked out from it.
-import storage
 import extra/undo
-import ./examples { Example }
+import ./kept_survey
 import ./rules/borehole { Log }
 import ./rules/decisions { Link, Side }
 import ./rules/pin_loss { PinLoss, loses_at_most }
@@ -10,20 +9,18 @@ import ./rules/section { Section }
 import ./rules/survey { Settings, Survey }
 import ./selection
 
-live saved = storage.slot("survey", Example.shore.survey(), on.outside_change: start_afresh())
 var history = undo.History<Survey>.new(max_steps: 200)
 
 // Whether a slider is being moved, and its step is already in the history.
 var is_sliding = false
 
-pub live survey = @saved.value
+pub live survey = kept_survey.value
 
 // There's no button to suggest again. Every change makes a new suggestion, round the pins and cuts.
 pub live section = Section(@survey)
 pub live stations = profile.of(@survey, @section)
 pub live vs30_at_holes = profile.at_holes(@survey, @section)
 
-pub live is_unreadable = @saved.is_unreadable
 pub live can_undo = @history.can_undo()
 pub live can_redo = @history.can_redo()
 
@@ -89,13 +86,13 @@ fn save(was: Survey, next: Survey, loss: PinLoss) {
   // Layers are chosen by their positions, which shift when one is added or removed.
   if layer_counts(next) != layer_counts(was) { selection.clear() }
   stop_sliding()
-  @saved.set(next)
+  kept_survey.set(next)
 }
 
 fn layer_counts(of: Survey) -> (Size, Size) { (of.left.log.size(), of.right.log.size()) }
 
 // Another tab has changed the survey, and an Undo here would erase its work.
-fn start_afresh() {
+pub fn start_afresh() {
   @history.clear()
   stop_sliding()
   selection.clear()
