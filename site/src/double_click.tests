@@ -99,3 +99,24 @@ test "a double click on the box for the first rock, or beside it, changes nothin
     }
   }
 }
+
+fn percents(tab: BrowserTab) -> List<Text> { tab.texts(css(".slider .number")) }
+
+fn point_along(tab: BrowserTab, target: Str, share: F64) {
+  box = tab.bounding_box(target)
+  tab.point_at(target, share * box.width, box.height / 2.0)
+}
+
+test "a double click on the least match leaves the weight of position alone" {
+  (example, share, least) = each(
+    (Example.valley, 0.3, "29%"),
+    (Example.all[0], 0.01, "0%"),
+    (Example.all[1], 0.01, "0%"),
+    (Example.all[2], 0.01, "0%"),
+  )
+  tab = open_with(example.survey())
+  tab.resize(1440, 900)
+  point_along(tab, "Least match to suggest", share)
+  tab.double_click("Least match to suggest")
+  expect percents(tab) == [least, "60%", "70%"] and tab.value("Weight of position") == "60"
+}
