@@ -1,17 +1,20 @@
 // A click changes the section, and so what's under the pointer for the second half of a double one.
 import json
-import test_tabs { BrowserTab, css }
+import test_tabs { BrowserTab, css, wait }
 import ./examples { Example }
 import ./pages { click_layer, inspector_button, open_with }
 import ./rules/helpers { buried_valley, layer, link, survey_of }
-import ./rules/survey { Landmark, Survey }
+import ./rules/survey { Landmark, Settings, Survey }
 
 with test_tabs
 
+fn stored(tab: BrowserTab) -> Survey {
+  json.try_decode<Survey>(tab.stored(:local, "survey") else "") else panic("nothing is stored")
+}
+
 // A pin is known here by the bases of its two layers, which stay when another layer is removed.
 fn saved_pins(tab: BrowserTab) -> List<(Int, Int)> {
-  now = json.try_decode<Survey>(tab.stored(:local, "survey") else "")
-    else panic("nothing is stored")
+  now = stored(tab)
   now.decisions.pins.map(pin => (now.left.log.base(pin.left), now.right.log.base(pin.right)))
 }
 
@@ -119,4 +122,48 @@ test "a double click on the least match leaves the weight of position alone" {
   point_along(tab, "Least match to suggest", share)
   tab.double_click("Least match to suggest")
   expect percents(tab) == [least, "60%", "70%"] and tab.value("Weight of position") == "60"
+}
+
+// Presses one point of the window, whatever comes under it, and returns what's then stored.
+fn after_presses(tab: BrowserTab, target: Str, share: F64, count: Size, is_finger: Bool) -> Survey {
+  point_along(tab, target, share)
+  box = tab.bounding_box(target)
+  for _ in 0..count {
+    page = tab.bounding_box(css("html"))
+    (x, y) = (box.x + share * box.width - page.x, box.y + box.height / 2.0 - page.y)
+    if is_finger {
+      tab.finger_down(css("html"), x, y)
+      tab.finger_up()
+    } else {
+      tab.pointer_down()
+      tab.pointer_up()
+    }
+  }
+
+  now = stored(tab)
+  while tab.is_enabled("Undo") { tab.click("Undo") }
+  wait(1s)
+  now
+}
+
+test "two quick presses on a slider do just what one does, and two near one don't move it" {
+  set_time_limit(120s)
+  var survey = Example.all[each(0..Example.all.size)].survey()
+  survey.pin(link(0, 0))
+  (width, is_finger) = each((1440, false), (1440, true), (390, true))
+  tab = open_with(survey)
+  tab.resize(width, 900)
+  for slider in ["Least match to suggest", "Weight of position", "Reach of tapering layers"] {
+    for share in [0.02, 0.3, 0.75, 0.98] {
+      once = after_presses(tab, slider, share, 1, is_finger)
+      twice = after_presses(tab, slider, share, 2, is_finger)
+      expect once.settings != survey.settings
+      expect twice.settings == once.settings and twice.decisions == survey.decisions
+    }
+  }
+
+  for (control, share) in [(".first-rock label", 0.9), (".connections tr:last-child .cut", 0.1)] {
+    twice = after_presses(tab, css(control), share, 2, is_finger)
+    expect Settings { ..twice.settings, always_join: none } == survey.settings
+  }
 }
