@@ -85,7 +85,9 @@ view Figures(column: Column) {
       if guesses.other_vs30(survey, section, column) is some(other) {
         <dd class="guess">{by_descriptions(other.side, words.vs30_figure(other.figure))}</dd>
       }
-      if average.class_note(workspace.vs30_at_holes) is some(note) { <dd class="caveat">{note}</dd> }
+      if average.class_note(workspace.vs30_at_holes) is some(note) {
+        <dd class="caveat">{note}</dd>
+      }
     </div>
     <div class="site-class">
       <dt>"Site class (by Vs30 alone)"</dt>

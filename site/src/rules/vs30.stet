@@ -103,10 +103,12 @@ pub data AtHoles { left: Vs30, right: Vs30 }
 
 // A stiffer class than either hole found errs on the unsafe side.
 pub fn Vs30.class_note(self, holes: AtHoles) -> Text? {
-  // There's a note just when a boundary between classes has this speed above it, and neither hole's.
+  // There's a note just when a boundary between classes has this speed above it, and neither
+  // hole's.
   claim (result is not none) == match (@speed(), holes.left.speed(), holes.right.speed()) {
-    (some(here), some(left), some(right)) =>
-      any limit in [179, 360, 760, 1500] { left <= limit and right <= limit and here > limit }
+    (some(here), some(left), some(right)) => any limit in [179, 360, 760, 1500] {
+      left <= limit and right <= limit and here > limit
+    }
     else => false
   }
 
