@@ -176,6 +176,7 @@ A *model* here is a second version of a calculation, written for the tests.
 - **The column** describes a bed as the nearer hole did, and as the left one did at the midpoint. The page estimates no shaking.
 - **Pins go** only when you release or cut them, remove one of their layers, replace a whole log or open another section, or when Undo or Redo returns to a section that didn't have them. Tabs share one section, so a pin that goes in one goes in all. A save that can't be read is reported, and gives way to an example.
 - **A repeated pin or cut** in a file or the browser's save counts once.
+- **A double click or tap on a slider** changes that slider alone, even if its first half brings another control under the pointer. One that begins elsewhere moves no slider. Presses in one place count as one double click until there's a pause of half a second.
 - **A typed correction** is read when you press Enter or leave its field. If it's refused, the reason stays under the tabs until you type another or dismiss it.
 - **A pasted row's cells** are separated by tabs, if it has one outside quotation marks. Otherwise they're separated by semicolons, if it has one of those before its fourth comma, and else by commas. So in a comma-separated row, semicolons after the fourth cell are just text. If the last row has semicolons between its cells, so has any heading that they split into four or more.
 - **A pasted row** is skipped as a heading only above the first layer, and only if it has no digit for a base, and no known soil, color or firmness. A paste gives all of its layers, or changes nothing.

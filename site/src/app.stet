@@ -1,4 +1,5 @@
 // Joins the layers of two boreholes into a cross section.
+import browser
 import widgets/toasts
 import widgets/tooltips
 import ./commands
@@ -12,6 +13,7 @@ import ./panels/layer_table
 import ./panels/paste_dialog
 import ./panels/settings
 import ./panels/side_panel { SidePanel }
+import ./slider_presses
 import ./toolbar { Toolbar }
 import ./workspace
 
@@ -53,7 +55,7 @@ claim never uses workspace.save except [
 claim never uses Storage.set except [workspace.save]
 
 view Page() {
-  <div class="app" on.keydown={commands.press(event)}>
+  <div class="app" on.keydown={commands.press(event)} on.mount={slider_presses.guard(element)} on.pointerdown={slider_presses.note(event)}>
     <header class="top-bar">
       <hgroup>
         <h1>"Layers Between Two Boreholes"</h1>

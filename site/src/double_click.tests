@@ -167,3 +167,58 @@ test "two quick presses on a slider do just what one does, and two near one don'
     expect Settings { ..twice.settings, always_join: none } == survey.settings
   }
 }
+
+// The click has brought the weight's slider under the pointer.
+fn after_click_on_least_match() -> BrowserTab {
+  tab = open_with(Example.valley.survey())
+  tab.resize(1440, 900)
+  point_along(tab, "Least match to suggest", 0.3)
+  tab.pointer_down()
+  tab.pointer_up()
+  tab
+}
+
+test "a later press in the same place, or a quick one elsewhere, still sets the next slider" {
+  tab = after_click_on_least_match()
+  is_later = each(false, true)
+  if is_later { wait(600ms) } else { point_along(tab, "Weight of position", 0.5) }
+  tab.pointer_down()
+  tab.pointer_up()
+  expect percents(tab) == ["29%", if is_later { "29%" } else { "50%" }, "70%"]
+}
+
+test "a drag, a key, a dialog and a notice all work straight after a click on a slider" {
+  tab = after_click_on_least_match()
+  match each("drag", "key", "dialog", "notice") {
+    "drag" => {
+      point_along(tab, "Least match to suggest", 0.3)
+      tab.pointer_down()
+      point_along(tab, "Least match to suggest", 0.5)
+      tab.pointer_up()
+      expect percents(tab) == ["50%", "60%", "70%"]
+    }
+    "key" => {
+      tab.press_in("Join the first rock", "space")
+      expect tab.is_checked("Join the first rock")
+    }
+    "dialog" => {
+      tab.press_in("How it works", "enter")
+      tab.click("Close")
+      expect tab.count(css("dialog")) == 0
+    }
+    else => {
+      tab.set_storage_full(true)
+      tab.click("Weight of position")
+      tab.click("Dismiss")
+      expect not tab.is_visible("Dismiss")
+    }
+  }
+}
+
+test "a double click on a slider sets no other as the message about cleared data goes" {
+  tab = open_with(Example.valley.survey())
+  tab.resize(1440, 900)
+  tab.store(:local, "survey", none)
+  tab.double_click("Least match to suggest")
+  expect percents(tab) == ["50%", "60%", "70%"]
+}
