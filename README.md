@@ -12,13 +12,13 @@ It's written in Stet, whose pages are experimental. It has been tried only in Ch
 ## Using it
 
 1. **Enter the holes** in their Log tabs, a layer at a time or pasted from a spreadsheet. A layer may have a shear-wave speed. New gives you empty holes or one of three examples, whose logs and speeds are invented.
-2. **Review the suggestions.** Click a bed to see how it scored, and pin or cut it. To make a connection of your own, click a layer in each hole and pin the pair. Every change makes a new suggestion, and can be undone.
+2. **Review the suggestions.** Click a bed to see how it scored, and pin or cut it. To make a connection of your own, click a layer in each hole and pin the pair. Every change makes a new suggestion, and can be undone. Undo keeps 200 steps.
 3. **Drag the dark handle,** or type a distance in the Column tab, for the column at that point, with its Vs30 and site class.
-4. **Save** the drawing as SVG, the column or Vs30 along the section as CSV, or the whole section to open again.
+4. **Save** the drawing as SVG, the column or Vs30 along the section as CSV, or the whole section to open again. A drawing saved from a narrow window names no soils.
 
 ## New and Open
 
-The browser keeps one section, and forgets Undo on a reload or a change in another tab. So New and Open ask first, offering Cancel, Replace, and Save and replace, which downloads the section's file. Escape cancels, and canceling changes nothing. Undo brings back a section that was replaced.
+The browser keeps one section, and forgets Undo on a reload or a change in another tab. So New and Open ask first, offering Cancel, Replace, and Save and replace, which downloads the section's file. Escape cancels, and canceling changes nothing. Undo brings back a section that was replaced, within its 200 steps.
 
 They don't ask if the section is exactly an example, the two empty holes, the one being opened, or the one that this tab last saved to or opened from a file since loading. Names, speeds and settings count, so an example that was kept from before it had speeds is asked about. The order in which pins and cuts were made doesn't count. Saving SVG or CSV isn't saving the section, and a damaged file is refused without asking.
 
@@ -136,6 +136,7 @@ The rules in these tables are proved for any logs, pins, cuts and settings. They
 | Vs30 is 30 m over the travel time, rounded halves up, with a shallow column's lowest bed carried on to 30 m. It lies between the slowest and fastest of the beds that it uses. | vs30.stet, speeds.stet, column.stet |
 | Vs30 is never given if a bed in the top 30 m has no speed. A layer with no speed doesn't prevent it, if its bed has one from the other hole. | vs30.stet, speeds.stet |
 | The notes "No speed", "Assumed below" and "Ends at", and their depths, follow the table under "Speeds, Vs30 and the site class". Each speed gets the class that its range gives. | vs30.stet |
+| Given the Vs30 of a point and of the two holes, there's a note on a stiffer class just when all three are known, and a boundary between classes has the point above it and neither hole. Finding the holes' figures, and showing the note, are only tested. | vs30.stet |
 | The strip and its CSV are made from 101 evenly spaced points, each at the nearest centimeter, and each with the Vs30 of the column there. | profile.stet |
 
 ### Keeping your work
@@ -157,13 +158,16 @@ A *model* here is a second version of a calculation, written for the tests.
 - The depths between the holes, within the bounds above, and how a layer that splits is shared out. No proof says how far a tapering layer can be seen from its hole, or keeps it near its logged depth and thickness on the way.
 - The column's figure for soft or loose soil. The proof about its note takes that figure as right.
 - That the Column tab shows the notes that apply. It's compared with a model that shares only the section's beds with it.
-- That the Column tab, the strip and the CSV agree on Vs30, its class and its notes, the farther hole's included. Each is compared with a model that shares only the section's beds with it, as are the rows' speeds and "speed from A".
+- That the Column tab, the strip and the CSV agree on Vs30, its class and its notes, including the farther hole's and "Stiffer class than both holes". Each is compared with a model that shares only the section's beds with it, as are the rows' speeds and "speed from A".
 - That no speed changes a score, a connection, a depth or an older figure.
 - The rest of the rule for layers below the stop: their exact tops, that only the base lies under them, and that nothing has a sudden step.
 - Which soils count as rock, and the exact order and depths of the layers under the exception.
 - All that's drawn, listed or saved as SVG or CSV, which page tests read back and compare with answers worked out by hand.
 - That the drawing and the column agree at every point, to within the 2 cm that rounding the ground and the depths can add up to.
 - Typed and pasted entries, files, Undo, and a second tab.
+- That no quoted remark changes a pasted layer, on rows written from generated layers and remarks.
+- That clearing the browser's data takes nothing from an open tab. Two tabs are compared with a model, through random changes and clearings.
+- That a double click or tap on a slider changes nothing else. It's tried along the three settings' sliders, in each example.
 
 ## What the brief left open
 
@@ -171,7 +175,7 @@ A *model* here is a second version of a calculation, written for the tests.
 - **Scores** are a rule of thumb that no geologist has calibrated (likeness.stet). Position is judged both level and parallel to the ground, and the better one counts.
 - **The best suggestion** keeps the pins, the cuts and any join of the first rock, and has the most points. A connection earns its score less the least match, plus one. One that shares a layer with the connection above also costs half of what a perfect one earns, rounded down, plus one.
 - **Tapering.** An unmatched layer reaches 70% of the way across, which a slider changes, unless the base cuts it off sooner. The beds next to it take up its room, so one of those can be thicker between the holes than it was logged. A longer reach lessens that.
-- **Overlapping wedges.** Each hole's layers keep their order. Where tapering layers from both holes overlap, soil goes over rock, then soft over firm, then shallow over deep, and in a tie the left hole's goes on top.
+- **Overlapping wedges.** Each hole's layers keep their order. Where tapering layers from both holes overlap, soil goes over rock, then soft over firm, then shallow over deep, and in a tie the left hole's goes on top. So swapping the holes can change a figure where wedges tie, Vs30 and its class included.
 - **The bottom.** The section's base is dotted, since it's only where the drilling stopped. If the shorter hole ends in unconnected soil, its tapering layers lie over the layers below the stop, and can push those deeper than logged. Beside an empty hole, every layer is below the stop.
 - **The column** describes a bed as the nearer hole did, and as the left one did at the midpoint. The page estimates no shaking.
 - **Pins go** only when you release or cut them, remove one of their layers, replace a whole log or open another section, or when Undo or Redo returns to a section that didn't have them. Tabs share one section, so a pin that goes in one goes in all. A save that can't be read is reported, and gives way to an example.
@@ -191,7 +195,7 @@ A *model* here is a second version of a calculation, written for the tests.
 
 ## The code
 
-In site/src, rules/ has the plain functions and their claims, rules/lemmas/ the steps of the longer proofs, drawing/ the SVG, and panels/ the controls. The state is in workspace.stet, selection.stet and probe.stet.
+In site/src, rules/ has the plain functions and their claims, rules/lemmas/ the steps of the longer proofs, drawing/ the SVG, and panels/ the controls. The state is in workspace.stet, kept_survey.stet, selection.stet and probe.stet.
 
 The tables, tabs, menus, dialogs, toasts, tooltips, shortcuts, file button and undo history are Stet's own parts. These were left out:
 

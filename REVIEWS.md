@@ -1,5 +1,7 @@
 # Reviews
 
+The bugs in both reviews of 2027-01-09 are fixed. The owner said yes to questions 7 and 9, which are done, and settled the others: the page stays as it is.
+
 ## 2027-01-09, of 85cff57
 
 Two bugs, both in pasting a log. I found none in "Join the first rock".
