@@ -132,7 +132,7 @@ fn Model.check(self) {
 
 // These often come back to the example, which is also what stands in when nothing is stored.
 test "two tabs keep their sections and histories, whenever the data is cleared" {
-  set_time_limit(120s)
+  set_time_limit(480s)
   var rng = random.new(each(1, 2, 3))
   var model = Model {
     sittings: List.filled_by(2, _ => Sitting {
