@@ -55,7 +55,12 @@ claim never uses workspace.save except [
 claim never uses Storage.set except [workspace.save]
 
 view Page() {
-  <div class="app" on.keydown={commands.press(event)} on.mount={slider_presses.guard(element)} on.pointerdown={slider_presses.note(event)}>
+  <div
+    class="app"
+    on.keydown={commands.press(event)}
+    on.mount={slider_presses.guard(element)}
+    on.pointerdown={slider_presses.note(event)}
+  >
     <header class="top-bar">
       <hgroup>
         <h1>"Layers Between Two Boreholes"</h1>
