@@ -58,6 +58,8 @@ The first of these that applies puts its note under Vs30, at a hole too:
 | The column ends above 30 m, but is at least 20 m deep or its last row is rock | Its lowest bed is carried on to 30 m | "Assumed below 20.00 m" |
 | Any other column ends above 30 m, even an empty one | Not known | "Ends at 10.00 m" |
 
+**Vs30 has no note when it rests on a borrowed speed,** though the row says "speed from A". **Even a centimeter of a tapering layer is carried on to 30 m,** if it's the column's lowest bed, so Vs30 and the class can jump where that layer begins.
+
 **"Stiffer class than both holes"** goes under Vs30, after any other note, wherever the class is known at the point and at both holes, and the point's is nearer to ZA than each of theirs. Such a class errs on the unsafe side. The note is in the Vs30 CSV too, where it follows any other after a period and a space. It isn't in the strip, the SVG or the column's CSV.
 
 Once any layer has a speed, **a strip** under the drawing and in the SVG shows the class at 101 evenly spaced points, each at the nearest centimeter. Its color changes halfway between two points, so a class that lies wholly between two isn't seen. The drawing grows to hold it. Save always offers those points as CSV, with the notes above, and with unknown figures empty.
