@@ -4,7 +4,7 @@ import ./examples { Example }
 import ./pages { lens_survey, open, open_with, save }
 import ./rules/decisions { Link, Side }
 import ./rules/helpers {
-  a_to_b, basin_survey, marsh_survey, soft_clay, uneven_survey, valley_survey,
+  a_to_b, basin_survey, marsh_survey, plain_survey, soft_clay, uneven_survey, valley_survey,
 }
 
 with test_tabs
@@ -65,6 +65,16 @@ test "the saved drawing stands by itself" {
   (_, text) = save(open_with(lens_survey()), "Drawing, as SVG")
   expect text.contains(`xmlns="http://www.w3.org/2000/svg"`)
   expect text.contains("<pattern") and text.contains(">Graywacke<")
+}
+
+test "a drawing that's saved from a window of 640 pixels or less names no soils and no scale" {
+  (width, has_labels) = each((641, true), (640, false))
+  tab = open_with(plain_survey())
+  tab.resize(width, 832)
+  (name, text) = save(tab, "Drawing, as SVG")
+  expect name == "A to B section.svg"
+  expect text.contains("Graywacke") == has_labels and text.contains("Vertical scale") == has_labels
+  expect text.contains(">10.00<") and text.contains(`class="strip"`)
 }
 
 // A word processor's line break is this character, which XML doesn't allow.

@@ -78,3 +78,11 @@ pub fn stretch_titles(tab: BrowserTab) -> List<Text> {
     tab.attribute(css(".stretch:nth-of-type({index + 2})"), "aria-label") else ""
   })
 }
+
+// The chosen layer of each of the holes, as its position in the log or a blank.
+pub fn chosen_layers(tab: BrowserTab) -> List<Text> {
+  [
+    tab.value(css(".pickers > :first-child select")),
+    tab.value(css(".pickers > :last-child select")),
+  ]
+}

@@ -3,8 +3,11 @@ import json
 import random { Rng }
 import test_tabs { BrowserTab, css, open_tab, wait }
 import ./examples { Example }
-import ./pages { click_layer, inspector_button, lens_survey, open, open_with, save, verdict }
-import ./rules/helpers { basin_survey }
+import ./pages {
+  chosen_layers, click_layer, inspector_button, lens_survey, move_to, open, open_with, save,
+  verdict,
+}
+import ./rules/helpers { basin_survey, plain_survey }
 import ./rules/survey { Survey }
 
 with test_tabs
@@ -33,6 +36,23 @@ test "New asks before it replaces a pin, which Cancel keeps and Save and replace
   file = tab.downloads()[0]
   open(tab, file.name, file.text())
   expect not is_asking(tab) and tab.count(css(".pin-mark")) == 1
+}
+
+test "New says what replaces the section, lets go of the chosen layer and puts the point back" {
+  undo_brings = "Undo brings back the section that you had."
+  tab = open_with(plain_survey())
+  move_to(tab, 10_00)
+  click_layer(tab, "left", 1)
+  expect chosen_layers(tab) == ["0", ""] and tab.texts(css(".probe .handle")) == ["10.00 m"]
+  start(tab, "Example: Golden Horn shore")
+  expect tab.has_text(css("dialog"), "the example “Golden Horn shore”")
+  tab.click("Replace")
+  expect tab.is_visible("This example's logs are invented. {undo_brings}")
+  expect chosen_layers(tab) == ["", ""] and tab.texts(css(".probe .handle")) == ["50.00 m"]
+
+  start(tab, "Two empty holes")
+  expect not is_asking(tab) and tab.is_visible("Started with two empty holes. {undo_brings}")
+  expect tab.attribute("Log BH-1", "aria-selected") == "true" and tab.value("Name") == "BH-1"
 }
 
 test "Cancel and Escape leave the chosen layers, the point and the open tab as they were" {

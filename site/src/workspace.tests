@@ -2,6 +2,7 @@ import json
 import random { Rng }
 import test_tabs { BrowserTab, css, open_tab }
 import ./pages { click_layer, inspector_button, lens_survey, open_with, verdict }
+import ./rules/helpers { plain_survey }
 
 with test_tabs
 
@@ -100,4 +101,22 @@ test "a second press on Pin releases that pin, and no other" {
   tab.click(inspector_button("pin"))
   expect verdict(tab) == "88% match, Suggested"
   expect stored(tab).decisions.pins == [Link { left: 0, right: 0 }]
+}
+
+// The tick is the oldest of 201 steps.
+test "Undo keeps 200 steps" {
+  set_time_limit(120s)
+  tab = open_with(plain_survey())
+  tab.click("Join the first rock")
+  for _ in 0..100 {
+    for key in ["left", "right"] { tab.press_in("Least match to suggest", key) }
+  }
+
+  for _ in 0..200 {
+    expect tab.is_enabled("Undo")
+    tab.click("Undo")
+  }
+
+  expect tab.is_disabled("Undo") and tab.value("Least match to suggest") == "55"
+  expect tab.is_checked("Join the first rock")
 }

@@ -1,7 +1,8 @@
 import test_tabs { css, open_tab }
-import ../pages { click_layer, inspector_button, lens_survey, open_with, verdict }
+import ../pages { chosen_layers, click_layer, inspector_button, lens_survey, open_with, verdict }
 import ../rules/helpers {
-  a_to_b, bedrock, buried_valley, joining_first_rock, layer, link, soft_clay, survey_of,
+  a_to_b, bedrock, buried_valley, joining_first_rock, layer, link, plain_survey, soft_clay,
+  survey_of,
 }
 
 with test_tabs
@@ -12,6 +13,27 @@ test "a bed explains its score when it's clicked" {
   tab.click(css(".bed:nth-of-type(2) .outline"))
   expect verdict(tab) == "88% match, Suggested"
   expect tab.texts(css(".scores dd")) == ["88", "100", "100", "100"]
+}
+
+test "a click chooses a layer, and a second one lets it go" {
+  tab = open_with(plain_survey())
+  click_layer(tab, "left", 1)
+  expect tab.texts(css(".advice")) == ["Now choose a layer in B to compare it with."]
+  expect chosen_layers(tab) == ["0", ""] and tab.count(css(".chosen")) == 1
+  click_layer(tab, "left", 1)
+  expect chosen_layers(tab) == ["", ""] and tab.count(css(".chosen")) == 0
+}
+
+test "a click on a cut's cross chooses its layers, and one on the blank paper lets them go" {
+  tab = open_with(plain_survey())
+  tab.click(css(".connections tbody tr:first-child .cut"))
+  expect chosen_layers(tab) == ["", ""]
+  tab.click(css(".cut-mark > g"))
+  expect verdict(tab) == "100% match, Cut" and chosen_layers(tab) == ["0", "0"]
+  tab.point_at(css(".paper"), 100.0, 10.0)
+  tab.pointer_down()
+  tab.pointer_up()
+  expect verdict(tab) == "" and chosen_layers(tab) == ["", ""]
 }
 
 test "a cut leaves a layer tapering, until it's taken back" {

@@ -2,7 +2,7 @@ import test_tabs { BrowserTab, css, role }
 import ../examples
 import ../pages { click_layer, inspector_button, lens_survey, open_with, shaking_at, verdict }
 import ../rules/decisions { Link }
-import ../rules/helpers { basin_survey }
+import ../rules/helpers { a_to_b, basin_survey, bedrock, link, soft_clay }
 
 with test_tabs
 
@@ -89,6 +89,19 @@ test "a removal says what else it changed, and can be undone" {
   expect depths(tab) == ["2.00", "4.00", "9.00"] and tab.count(css(".pin-mark")) == 0
   tab.click("Undo")
   expect depths(tab) == ["2.00", "4.00", "6.00", "9.00"] and tab.count(css(".pin-mark")) == 1
+}
+
+test "removing a last layer that splits counts both of its pins, and Undo brings them back" {
+  clay = soft_clay(4_00)
+  var survey = a_to_b([clay, bedrock(10_00)], [clay, bedrock(7_00), bedrock(10_00)])
+  for right in [1, 2] { survey.pin(link(1, right)) }
+  tab = open_with(survey)
+  tab.click("Log A")
+  tab.click("Remove layer 2")
+  expect tab.is_visible("Removed the graywacke and its 2 pins.")
+    and tab.count(css(".pin-mark")) == 0
+  tab.click("Undo")
+  expect tab.count(css(".pin-mark")) == 2
 }
 
 test "the last layer can be removed while it's chosen" {

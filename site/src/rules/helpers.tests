@@ -40,6 +40,11 @@ pub fn a_to_b(left: [Layer], right: [Layer]) -> Survey {
   Survey(a, b, 100_00)
 }
 
+// Clay over rock, with speeds. The clay is a little deeper in B.
+pub fn plain_survey() -> Survey {
+  a_to_b([soft_clay(4_00, 200), bedrock(10_00, 800)], [soft_clay(6_00, 200), bedrock(10_00, 800)])
+}
+
 // Clay over rock, with speeds. The clay is deeper and slower in B.
 pub fn basin_survey() -> Survey {
   a_to_b([soft_clay(6_00, 200), bedrock(40_00, 800)], [soft_clay(26_00, 120), bedrock(40_00, 800)])
