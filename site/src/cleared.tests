@@ -4,7 +4,7 @@ import random
 import test_tabs { BrowserTab, css, open_tab, role, wait }
 import ./examples { Example }
 import ./pages { move_to, open_with, save, verdict }
-import ./rules/helpers { joining_first_rock, link, slab_over_bedrock }
+import ./rules/helpers { joining_first_rock, link, slab_over_graywacke }
 import ./rules/survey { Survey }
 
 with test_tabs
@@ -17,7 +17,7 @@ fn clear_data(tab: BrowserTab) {
 }
 
 fn pinned_and_cleared() -> BrowserTab {
-  tab = open_with(joining_first_rock(slab_over_bedrock()))
+  tab = open_with(joining_first_rock(slab_over_graywacke()))
   tab.type("Layer in A", "3")
   tab.type("Layer in B", "1")
   tab.click(css(".inspector .pin"))
@@ -28,7 +28,7 @@ fn pinned_and_cleared() -> BrowserTab {
 test "an open tab keeps its logs and its pin, to save or to change" {
   tab = pinned_and_cleared()
   expect tab.count(css(".layer")) == 6 and tab.count(css(".pin-mark")) == 1
-  var pinned = joining_first_rock(slab_over_bedrock())
+  var pinned = joining_first_rock(slab_over_graywacke())
   pinned.pin(link(3, 1))
   expect save(tab, "Logs and pins, to open again").1 == json.encode(pinned)
   expect tab.texts(role(:alert)) == [message] and tab.stored_keys(:local) == []
@@ -150,14 +150,14 @@ test "two tabs keep their sections and histories, whenever the data is cleared" 
 test "a section that another tab stores takes over, even the one that's open or the example" {
   tab = pinned_and_cleared()
   (_, same) = save(tab, "Logs and pins, to open again")
-  text = each(same, json.encode(Example.shore.survey()), json.encode(slab_over_bedrock()))
+  text = each(same, json.encode(Example.shore.survey()), json.encode(slab_over_graywacke()))
   tab.store(:local, "survey", text)
   expect tab.texts(role(:alert)) == [] and tab.is_disabled("Undo")
   expect save(tab, "Logs and pins, to open again").1 == text
 }
 
 test "a tab that was hidden through the clearing keeps its section too" {
-  tab = open_with(slab_over_bedrock())
+  tab = open_with(slab_over_graywacke())
   tab.hide()
   clear_data(tab)
   tab.show()
@@ -188,7 +188,7 @@ test "the message stays until a change has really been stored" {
 }
 
 test "a tab whose last change couldn't be stored keeps that too" {
-  tab = open_with(slab_over_bedrock())
+  tab = open_with(slab_over_graywacke())
   tab.set_storage_full(true)
   tab.click("Join the first rock")
   clear_data(tab)
@@ -196,7 +196,7 @@ test "a tab whose last change couldn't be stored keeps that too" {
 }
 
 test "the message is in view at the foot of a phone's page" {
-  tab = open_with(slab_over_bedrock())
+  tab = open_with(slab_over_graywacke())
   tab.resize(360, 740)
   tab.click("Join the first rock")
   clear_data(tab)

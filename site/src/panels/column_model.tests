@@ -6,7 +6,7 @@ import test_tabs { css }
 import ../pages { open_with }
 import ../rules/borehole { Layer }
 import ../rules/decisions { Side }
-import ../rules/helpers { layer, link, survey_of }
+import ../rules/helpers { a_to_b, layer, survey_of, with_random_pins }
 import ../rules/meters
 import ../rules/section { Section }
 import ../rules/soil { Firmness, Material, Soil }
@@ -102,16 +102,9 @@ fn random_log(edit rng: Rng) -> List<Layer> {
 fn random_survey(edit rng: Rng) -> Survey {
   left = random_log(edit rng)
   right = random_log(edit rng)
-  var survey = survey_of(left, right)
-  survey.rename(:left, "A")
-  survey.rename(:right, "B")
-  if left.is_empty() or right.is_empty() { return survey }
-  for _ in 0..rng.below(4) {
-    pin = link(rng.below(left.size), rng.below(right.size))
-    if survey.decisions.pin_crossed_by(pin) is none { survey.pin(pin) }
-  }
-
-  survey
+  var survey = a_to_b(left, right)
+  survey.distance_cm = 60_00
+  with_random_pins(survey, edit rng)
 }
 
 // A page is slow to open, so one page is given many surveys.

@@ -2,27 +2,14 @@
 import test_tabs { BrowserTab, css }
 import ../pages { open_with, rows }
 import ../rules/borehole { Depth, Layer }
-import ../rules/helpers { hole, layer, link }
+import ../rules/helpers { a_to_b, graywacke, layer, limestone, link, peat, soft_clay, weathered }
 import ../rules/survey { Survey }
 
 with test_tabs
 
-fn between(left: [Layer], right: [Layer]) -> Survey {
-  var survey = Survey(hole(left), hole(right), 100_00)
-  survey.rename(:left, "A")
-  survey.rename(:right, "B")
-  survey
-}
-
 fn fill(base_cm: Depth) -> Layer { layer(base_cm, :fill, :brown, :soft) }
 
 fn green_clay(base_cm: Depth) -> Layer { layer(base_cm, :clay, :green, :stiff) }
-
-fn peat(base_cm: Depth) -> Layer { layer(base_cm, :peat, :black, :very_soft) }
-
-fn limestone(base_cm: Depth) -> Layer { layer(base_cm, :limestone, :white, :hard) }
-
-fn graywacke(base_cm: Depth) -> Layer { layer(base_cm, :graywacke, :dark_gray, :hard) }
 
 fn open_column(survey: Survey) -> BrowserTab {
   tab = open_with(survey)
@@ -41,7 +28,7 @@ fn notes(tab: BrowserTab) -> List<Text> { tab.texts(css(".guess")) }
 
 test "a first rock that tapers says where it was logged" {
   tab = open_column(
-    between(
+    a_to_b(
       [fill(2_00), green_clay(30_00)],
       [fill(2_00), layer(20_00, :sand, :yellow, :stiff), limestone(22_00), green_clay(30_00)],
     )
@@ -56,12 +43,12 @@ test "a first rock that tapers says where it was logged" {
 
 test "a tapering layer that has swollen says how thick it was logged" {
   tab = open_column(
-    between(
+    a_to_b(
       [
         fill(2_00),
         layer(14_00, :clay, :blue_gray, :soft),
         layer(22_00, :sand, :yellow),
-        layer(26_00, :weathered_rock, :brown, :stiff),
+        weathered(26_00),
         graywacke(40_00),
       ],
       [fill(2_00), layer(9_50, :clay, :blue_gray, :soft), peat(10_00)],
@@ -77,7 +64,7 @@ test "a tapering layer that has swollen says how thick it was logged" {
 }
 
 test "a connected bed has swollen only if it's far thicker than both holes found it" {
-  var survey = between(
+  var survey = a_to_b(
     [fill(2_00), peat(2_30), layer(12_00, :gravel, :gray, :stiff), graywacke(20_00)],
     [fill(11_00), peat(11_30), graywacke(20_00)],
   )
@@ -93,7 +80,7 @@ test "a connected bed has swollen only if it's far thicker than both holes found
 
 test "rock that's joined to soil has the other hole's answer on each side of the midpoint" {
   tab = open_column(
-    between(
+    a_to_b(
       [green_clay(5_00), limestone(20_00)],
       [green_clay(5_00), layer(20_00, :marl, :white, :hard)],
     )
@@ -107,10 +94,7 @@ test "rock that's joined to soil has the other hole's answer on each side of the
 }
 
 test "each branch of a split counts by itself in the other hole's soft soil" {
-  var survey = between(
-    [layer(10_00, :clay, :gray, :soft)],
-    [layer(4_00, :clay, :gray, :soft), layer(10_00, :clay, :gray, :firm)],
-  )
+  var survey = a_to_b([soft_clay(10_00)], [soft_clay(4_00), layer(10_00, :clay, :gray, :firm)])
   survey.pin(link(0, 0))
   survey.pin(link(0, 1))
   tab = open_column(survey)
@@ -123,7 +107,7 @@ test "each branch of a split counts by itself in the other hole's soft soil" {
 }
 
 test "both notes on the rock show together, and all fit a phone with the longest names" {
-  var survey = between(
+  var survey = a_to_b(
     [
       layer(5_00, :marl, :white, :soft), graywacke(5_10), green_clay(5_30), fill(15_00),
       peat(20_00),

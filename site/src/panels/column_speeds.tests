@@ -2,7 +2,8 @@
 import test_tabs { BrowserTab, css, role }
 import ../pages { lengths, move_to, open_with, rows, save, shaking_at, stretch_titles }
 import ../rules/helpers {
-  a_to_b, basin_survey, bedrock, layer, link, marsh_survey, soft_clay, split_survey,
+  a_to_b, basin_survey, graywacke, layer, limestone, link, marsh_survey, mirrored, soft_clay,
+  split_survey, tied_wedges,
 }
 
 with test_tabs
@@ -109,37 +110,29 @@ test "a column of soil is carried on to 30 m only from 20 m" {
 
 test "even a centimeter of a tapering rock is carried on to 30 m" {
   clay = soft_clay(20_00, 150)
-  tab = open_with(a_to_b([clay], [clay, bedrock(20_50, 1500)]))
+  tab = open_with(a_to_b([clay], [clay, graywacke(20_50, 1500)]))
   expect shaking_at(tab, 30_00) == ["150 m/s", "Assumed below 20.00 m", "ZE"]
   expect shaking_at(tab, 31_00) == ["214 m/s", "Assumed below 20.01 m", "ZD"]
 }
 
-// The gravel and the sand tie, so whichever is in the left hole lies on top.
 test "swapping the holes can change the soft soil, Vs30 and the class" {
-  rock = bedrock(30_00, 1000)
-  with_peat = [
-    layer(15_00, :gravel, :gray, :stiff, 420),
-    layer(17_00, :peat, :black, :very_soft, 70),
-    rock,
-  ]
-  with_sand = [layer(10_00, :sand, :yellow, :stiff, 320), rock]
-  tab = open_with(a_to_b(with_peat, with_sand))
+  tab = open_with(tied_wedges())
   expect shaking_at(tab, 30_00) == ["291 m/s", "ZD"] and lengths(tab)[1] == "4.40 m"
 
-  swapped = open_with(a_to_b(with_sand, with_peat))
+  swapped = open_with(mirrored(tied_wedges()))
   expect shaking_at(swapped, 70_00) == ["446 m/s", "ZC"] and lengths(swapped)[1] == "1.40 m"
   expect stretch_titles(swapped) == ["ZC from 0.00 to 100.00 m"]
 }
 
 test "an empty column ends at the ground" {
-  expect shaking_at(open_with(a_to_b([], [bedrock(30_00, 800)])), 0)
+  expect shaking_at(open_with(a_to_b([], [graywacke(30_00, 800)])), 0)
     == ["Not known", "Ends at 0.00 m", "Not known"]
 }
 
 test "a shallow column that only one hole ends in rock has the other hole's answer too" {
   tab = open_with(
     a_to_b(
-      [soft_clay(5_00, 200), layer(15_00, :limestone, :white, :hard, 800)],
+      [soft_clay(5_00, 200), limestone(15_00, 800)],
       [soft_clay(5_00, 200), layer(15_00, :marl, :white, :hard, 800)],
     )
   )

@@ -1,8 +1,8 @@
 import test_tabs { css, open_tab }
 import ../pages { chosen_layers, click_layer, inspector_button, lens_survey, open_with, verdict }
 import ../rules/helpers {
-  a_to_b, bedrock, buried_valley, joining_first_rock, layer, link, plain_survey, soft_clay,
-  survey_of,
+  a_to_b, buried_valley, graywacke, joining_first_rock, layer, limestone, link, plain_survey,
+  soft_clay, survey_of,
 }
 
 with test_tabs
@@ -161,8 +161,7 @@ test "first rocks that are pinned or cut, and other poor matches, aren't said to
 }
 
 test "first rocks that are corrected to match are an ordinary suggestion" {
-  limestone = layer(10_00, :limestone, :white, :hard)
-  survey = a_to_b([soft_clay(4_00), limestone], [soft_clay(6_00), bedrock(10_00)])
+  survey = a_to_b([soft_clay(4_00), limestone(10_00)], [soft_clay(6_00), graywacke(10_00)])
   tab = open_with(joining_first_rock(survey))
   tab.click(css(".bed:nth-of-type(3) .outline"))
   expect verdict(tab) == "0% match, Suggested, Joined as the first rock"

@@ -2,7 +2,7 @@ import test_tabs { BrowserTab, css, role }
 import ../examples
 import ../pages { click_layer, inspector_button, lens_survey, open_with, shaking_at, verdict }
 import ../rules/decisions { Link }
-import ../rules/helpers { a_to_b, basin_survey, bedrock, link, soft_clay }
+import ../rules/helpers { a_to_b, basin_survey, graywacke, link, soft_clay }
 
 with test_tabs
 
@@ -93,7 +93,7 @@ test "a removal says what else it changed, and can be undone" {
 
 test "removing a last layer that splits counts both of its pins, and Undo brings them back" {
   clay = soft_clay(4_00)
-  var survey = a_to_b([clay, bedrock(10_00)], [clay, bedrock(7_00), bedrock(10_00)])
+  var survey = a_to_b([clay, graywacke(10_00)], [clay, graywacke(7_00), graywacke(10_00)])
   for right in [1, 2] { survey.pin(link(1, right)) }
   tab = open_with(survey)
   tab.click("Log A")

@@ -3,7 +3,7 @@ import test_tabs { BrowserTab, css, open_tab }
 import ../examples { Example }
 import ../pages { lengths, move_to, open, open_with, rows, save, shaking_at }
 import ../rules/helpers {
-  a_to_b, bedrock, buried_valley, joining_first_rock, layer, link, soft_clay, weathered,
+  a_to_b, buried_valley, graywacke, joining_first_rock, limestone, link, soft_clay, weathered,
 }
 
 with test_tabs
@@ -59,8 +59,8 @@ test "the box joins two wedges of one rock across a buried valley, and makes no 
 test "only the shallowest rocks are joined" {
   tab = open_with(
     a_to_b(
-      [soft_clay(4_00), weathered(6_00), bedrock(10_00)],
-      [soft_clay(28_00), weathered(30_00), bedrock(34_00)],
+      [soft_clay(4_00), weathered(6_00), graywacke(10_00)],
+      [soft_clay(28_00), weathered(30_00), graywacke(34_00)],
     )
   )
 
@@ -75,8 +75,7 @@ test "only the shallowest rocks are joined" {
 }
 
 test "rocks that have nothing in common are joined, and a correction changes their match" {
-  limestone = layer(10_00, :limestone, :white, :hard)
-  tab = open_with(a_to_b([soft_clay(4_00), limestone], [soft_clay(6_00), bedrock(10_00)]))
+  tab = open_with(a_to_b([soft_clay(4_00), limestone(10_00)], [soft_clay(6_00), graywacke(10_00)]))
   toggle_box(tab)
   expect beds(tab) == [clays, "Limestone | Graywacke | 0%"] and rock_halfway(tab) == ["5.00 m"]
   tab.click("Log A")
@@ -90,7 +89,10 @@ test "rocks that have nothing in common are joined, and a correction changes the
 
 test "the join moves when the first rock is removed" {
   tab = open_with(
-    a_to_b([soft_clay(2_00), weathered(4_00), bedrock(10_00)], [soft_clay(28_00), bedrock(34_00)])
+    a_to_b(
+      [soft_clay(2_00), weathered(4_00), graywacke(10_00)],
+      [soft_clay(28_00), graywacke(34_00)],
+    )
   )
 
   toggle_box(tab)
@@ -128,7 +130,7 @@ test "a cut parts the first rocks until it's taken back, and the line says so" {
 }
 
 test "a pin that the join would cross is kept, and the line names it" {
-  var survey = a_to_b([bedrock(2_00), soft_clay(10_00)], [soft_clay(10_00), bedrock(12_00)])
+  var survey = a_to_b([graywacke(2_00), soft_clay(10_00)], [soft_clay(10_00), graywacke(12_00)])
   survey.pin(link(1, 0))
   tab = open_with(survey)
   toggle_box(tab)

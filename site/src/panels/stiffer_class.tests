@@ -1,22 +1,24 @@
 // The note on a class that's stiffer than at both holes, in the Column tab and the Vs30 CSV.
 import test_tabs { BrowserTab }
 import ../pages { open_with, save, shaking_at }
-import ../rules/borehole { Depth, Layer }
-import ../rules/helpers { a_to_b, bedrock, layer, link, slab_over_bedrock, soft_clay }
+import ../rules/borehole { Depth }
+import ../rules/helpers {
+  a_to_b, graywacke, layer, limestone, link, slab_over_graywacke, soft_clay, tied_wedges,
+}
 import ../rules/survey { Survey }
 
 with test_tabs
 
 const note = "Stiffer class than both holes"
 
-fn gravel(base_cm: Depth) -> Layer { layer(base_cm, :gravel, :gray, :stiff, 420) }
-
-fn sand(base_cm: Depth) -> Layer { layer(base_cm, :sand, :yellow, :stiff, 320) }
-
 fn sand_beside_rock(depth_cm: Depth) -> Survey {
   a_to_b(
-    [soft_clay(4_00, 140), gravel(6_00), sand(depth_cm)],
-    [soft_clay(10_00, 140), bedrock(depth_cm, 1000)],
+    [
+      soft_clay(4_00, 140),
+      layer(6_00, :gravel, :gray, :stiff, 420),
+      layer(depth_cm, :sand, :yellow, :stiff, 320),
+    ],
+    [soft_clay(10_00, 140), graywacke(depth_cm, 1000)],
   )
 }
 
@@ -48,8 +50,8 @@ test "the note follows any other" {
   expect csv_rows(tab)[70] == "70.00,373,ZC,Assumed below 25.00 m. {note}"
 }
 
-test "joining a slab to the bedrock brings the note" {
-  tab = open_with(slab_over_bedrock())
+test "joining a slab to the graywacke brings the note" {
+  tab = open_with(slab_over_graywacke())
   expect noted_meters(tab) == []
   tab.click("Join the first rock")
   expect shaking_at(tab, 0)[1] == "ZE" and shaking_at(tab, 100_00)[1] == "ZE"
@@ -57,15 +59,13 @@ test "joining a slab to the bedrock brings the note" {
 }
 
 test "a class that's softer than at both holes has no note" {
-  peat = layer(17_00, :peat, :black, :very_soft, 70)
-  rock = bedrock(30_00, 1000)
-  tab = open_with(a_to_b([gravel(15_00), peat, rock], [sand(10_00), rock]))
+  tab = open_with(tied_wedges())
   expect shaking_at(tab, 0)[1] == "ZC" and shaking_at(tab, 100_00)[1] == "ZC"
   expect shaking_at(tab, 30_00) == ["291 m/s", "ZD"] and noted_meters(tab) == []
 }
 
 test "no point has the note if a hole's class isn't known" {
-  tab = open_with(a_to_b([soft_clay(10_00, 150)], [soft_clay(10_00, 150), bedrock(30_00, 1000)]))
+  tab = open_with(a_to_b([soft_clay(10_00, 150)], [soft_clay(10_00, 150), graywacke(30_00, 1000)]))
   expect shaking_at(tab, 0) == ["Not known", "Ends at 10.00 m", "Not known"]
   expect not shaking_at(tab, 70_00).has(note) and noted_meters(tab) == []
 }
@@ -73,7 +73,7 @@ test "no point has the note if a hole's class isn't known" {
 // Both holes are ZE. Halfway, both beds have 550 m/s, and the column is 15 m deep.
 test "the note follows the farther hole's answer, which isn't in the CSV" {
   var survey = a_to_b(
-    [soft_clay(5_00, 1000), layer(8_00, :limestone, :white, :hard, 100)],
+    [soft_clay(5_00, 1000), limestone(8_00, 100)],
     [soft_clay(20_00, 100), layer(22_00, :marl, :white, :hard, 1000)],
   )
   survey.pin(link(1, 1))

@@ -6,7 +6,7 @@ import test_tabs { BrowserTab, css, wait }
 import ../pages { open_with, save, shaking_at, stretch_titles }
 import ../rules/borehole { Layer }
 import ../rules/decisions { Side }
-import ../rules/helpers { a_to_b, layer, link }
+import ../rules/helpers { a_to_b, layer, with_random_pins }
 import ../rules/meters
 import ../rules/section { Section }
 import ../rules/soil { Soil }
@@ -173,13 +173,7 @@ fn random_survey(edit rng: Rng) -> Survey {
   right = random_log(edit rng)
   var survey = a_to_b(left, right)
   survey.distance_cm = [1_00, 1_25, 77_77, 20_000_00][rng.below(4)]
-  if left.is_empty() or right.is_empty() { return survey }
-  for _ in 0..rng.below(4) {
-    pin = link(rng.below(left.size), rng.below(right.size))
-    if survey.decisions.pin_crossed_by(pin) is none { survey.pin(pin) }
-  }
-
-  survey
+  with_random_pins(survey, edit rng)
 }
 
 // Returns all that the tab was expected to show, at five points.

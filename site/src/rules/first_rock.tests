@@ -1,8 +1,8 @@
 import ./column
 import ./guesses
 import ./helpers {
-  Site, Sketch, a_to_b, bedrock, buried_valley, joining_first_rock, layer, link, mirrored,
-  soft_clay, weathered,
+  Site, Sketch, a_to_b, buried_valley, graywacke, joining_first_rock, layer, limestone, link,
+  mirrored, soft_clay, weathered,
 }
 import ./section { Section }
 import ./suggest { connections }
@@ -15,27 +15,24 @@ test "the first rocks are connected however low their match, but only when that'
 }
 
 test "the join takes the place of a better connection that it crosses" {
-  survey = a_to_b(
-    [layer(2_00, :limestone, :white, :hard), soft_clay(10_00)],
-    [soft_clay(10_00), bedrock(12_00)],
-  )
+  survey = a_to_b([limestone(2_00), soft_clay(10_00)], [soft_clay(10_00), graywacke(12_00)])
   expect connections(survey) == [link(1, 0)]
   expect connections(joining_first_rock(survey)) == [link(0, 1)]
 }
 
 test "a joined layer can still split, and deeper rock is suggested as usual" {
   var survey =
-    joining_first_rock(a_to_b([bedrock(10_00)], [layer(2_00, :limestone), bedrock(10_00)]))
+    joining_first_rock(a_to_b([graywacke(10_00)], [layer(2_00, :limestone), graywacke(10_00)]))
   expect connections(survey) == [link(0, 0), link(0, 1)]
   survey = joining_first_rock(
-    a_to_b([weathered(2_00), bedrock(10_00)], [layer(2_00, :limestone), bedrock(10_00)])
+    a_to_b([weathered(2_00), graywacke(10_00)], [layer(2_00, :limestone), graywacke(10_00)])
   )
   expect connections(survey) == [link(0, 0), link(1, 1)]
 }
 
 test "marl isn't rock, and an empty hole has none" {
   rockless = [soft_clay(4_00), layer(10_00, :marl)][..each(0, 2)].list()
-  survey = a_to_b(rockless, [bedrock(10_00)])
+  survey = a_to_b(rockless, [graywacke(10_00)])
   expect join(joining_first_rock(survey)) == :refused(:no_rock_in(:left))
   expect join(joining_first_rock(mirrored(survey))) == :refused(:no_rock_in(:right))
   expect join(joining_first_rock(a_to_b(rockless, rockless))) == :refused(:no_rock_in_either)
@@ -43,7 +40,10 @@ test "marl isn't rock, and an empty hole has none" {
 
 test "a cut outranks the join, and no deeper rock is joined in its place" {
   var survey = joining_first_rock(
-    a_to_b([soft_clay(4_00), weathered(6_00), bedrock(10_00)], [soft_clay(28_00), bedrock(34_00)])
+    a_to_b(
+      [soft_clay(4_00), weathered(6_00), graywacke(10_00)],
+      [soft_clay(28_00), graywacke(34_00)],
+    )
   )
   survey.cut(link(1, 1))
   expect join(survey) == :refused(:cut) and connections(survey) == [link(0, 0)]
@@ -51,7 +51,10 @@ test "a cut outranks the join, and no deeper rock is joined in its place" {
 
 test "a pin outranks the join if it crosses it, but not if it shares a layer with it" {
   var survey = joining_first_rock(
-    a_to_b([soft_clay(4_00), weathered(6_00), bedrock(10_00)], [soft_clay(28_00), bedrock(34_00)])
+    a_to_b(
+      [soft_clay(4_00), weathered(6_00), graywacke(10_00)],
+      [soft_clay(28_00), graywacke(34_00)],
+    )
   )
   survey.pin(link(1, 0))
   expect connections(survey) == [link(0, 0), link(1, 0), link(1, 1)]

@@ -1,4 +1,5 @@
 // Short ways for tests to make surveys.
+import random { Rng }
 import ./borehole { Borehole, Depth, Height, Layer, Log, Speed }
 import ./decisions { Link }
 import ./soil { Color, Firmness, Material, Soil }
@@ -18,8 +19,16 @@ pub fn soft_clay(base_cm: Depth, speed: Speed? = none) -> Layer {
   layer(base_cm, :clay, :gray, :soft, speed)
 }
 
-pub fn bedrock(base_cm: Depth, speed: Speed? = none) -> Layer {
+pub fn graywacke(base_cm: Depth, speed: Speed? = none) -> Layer {
   layer(base_cm, :graywacke, :dark_gray, :hard, speed)
+}
+
+pub fn limestone(base_cm: Depth, speed: Speed? = none) -> Layer {
+  layer(base_cm, :limestone, :white, :hard, speed)
+}
+
+pub fn peat(base_cm: Depth, speed: Speed? = none) -> Layer {
+  layer(base_cm, :peat, :black, :very_soft, speed)
 }
 
 pub fn weathered(base_cm: Depth) -> Layer { layer(base_cm, :weathered_rock, :brown, :stiff) }
@@ -42,24 +51,42 @@ pub fn a_to_b(left: [Layer], right: [Layer]) -> Survey {
 
 // Clay over rock, with speeds. The clay is a little deeper in B.
 pub fn plain_survey() -> Survey {
-  a_to_b([soft_clay(4_00, 200), bedrock(10_00, 800)], [soft_clay(6_00, 200), bedrock(10_00, 800)])
+  a_to_b(
+    [soft_clay(4_00, 200), graywacke(10_00, 800)],
+    [soft_clay(6_00, 200), graywacke(10_00, 800)],
+  )
 }
 
 // Clay over rock, with speeds. The clay is deeper and slower in B.
 pub fn basin_survey() -> Survey {
-  a_to_b([soft_clay(6_00, 200), bedrock(40_00, 800)], [soft_clay(26_00, 120), bedrock(40_00, 800)])
+  a_to_b(
+    [soft_clay(6_00, 200), graywacke(40_00, 800)],
+    [soft_clay(26_00, 120), graywacke(40_00, 800)],
+  )
 }
 
 // The rock is so much deeper in B that it matches A's by only 40%.
 pub fn buried_valley() -> Survey {
-  a_to_b([soft_clay(4_00, 200), bedrock(10_00, 800)], [soft_clay(28_00, 200), bedrock(34_00, 800)])
+  a_to_b(
+    [soft_clay(4_00, 200), graywacke(10_00, 800)],
+    [soft_clay(28_00, 200), graywacke(34_00, 800)],
+  )
 }
 
 // Both holes have the same clay over rock, but A's has a slab of limestone in it.
-pub fn slab_over_bedrock() -> Survey {
-  deep: List<Layer> = [soft_clay(28_00, 150), bedrock(34_00, 800)]
-  slab: List<Layer> = [soft_clay(2_00, 150), layer(2_50, :limestone, :white, :hard, 900)]
+pub fn slab_over_graywacke() -> Survey {
+  deep: List<Layer> = [soft_clay(28_00, 150), graywacke(34_00, 800)]
+  slab: List<Layer> = [soft_clay(2_00, 150), limestone(2_50, 900)]
   a_to_b(slab + deep, deep)
+}
+
+// Both holes are ZC. A's gravel and B's sand tie, so the left hole's wedge lies on top.
+pub fn tied_wedges() -> Survey {
+  rock = graywacke(30_00, 1000)
+  a_to_b(
+    [layer(15_00, :gravel, :gray, :stiff, 420), peat(17_00, 70), rock],
+    [layer(10_00, :sand, :yellow, :stiff, 320), rock],
+  )
 }
 
 pub fn joining_first_rock(take survey: Survey) -> Survey {
@@ -70,8 +97,8 @@ pub fn joining_first_rock(take survey: Survey) -> Survey {
 // Only A has speeds, and only B has peat.
 pub fn marsh_survey() -> Survey {
   a_to_b(
-    [soft_clay(10_00, 150), bedrock(30_00, 900)],
-    [layer(4_00, :peat, :black, :very_soft), soft_clay(14_00), bedrock(30_00)],
+    [soft_clay(10_00, 150), graywacke(30_00, 900)],
+    [peat(4_00), soft_clay(14_00), graywacke(30_00)],
   )
 }
 
@@ -94,8 +121,8 @@ pub fn uneven_survey(clay_base_cm: Depth = 10_00, under_clay: [Layer] = []) -> S
       fill,
       layer(14_00, :clay, :blue_gray, :soft),
       layer(22_00, :sand, :yellow),
-      layer(26_00, :weathered_rock, :brown, :stiff),
-      layer(40_00, :graywacke, :dark_gray, :hard),
+      weathered(26_00),
+      graywacke(40_00),
     ],
     surface_cm: 5_00,
   )
@@ -108,7 +135,7 @@ pub fn uneven_survey(clay_base_cm: Depth = 10_00, under_clay: [Layer] = []) -> S
 // A 10 m hole that ended in rock, on the left of one that found 30 m of soil and then the layers in
 // `under_gravel`.
 pub fn valley_survey(under_gravel: [Layer] = []) -> Survey {
-  edge = [layer(4_00, :weathered_rock, :brown, :stiff), layer(10_00, :graywacke, :dark_gray, :hard)]
+  edge = [weathered(4_00), graywacke(10_00)]
   valley = [
     layer(14_00, :clay, :blue_gray, :soft),
     layer(22_00, :sand, :yellow),
@@ -119,10 +146,7 @@ pub fn valley_survey(under_gravel: [Layer] = []) -> Survey {
 
 // A 10 m hole that ended in limestone, on the left of one that went through it into clay.
 pub fn slab_survey() -> Survey {
-  under_fill(
-    [layer(10_00, :limestone, :white, :hard)],
-    [layer(14_00, :limestone, :white, :hard), layer(30_00, :clay, :green, :stiff)],
-  )
+  under_fill([limestone(10_00)], [limestone(14_00), layer(30_00, :clay, :green, :stiff)])
 }
 
 // Two holes, 100 m apart, that each begin with the same 2 m of fill.
@@ -136,6 +160,21 @@ fn under_fill(left: [Layer], right: [Layer]) -> Survey {
 
 // The same holes, each on the other side.
 pub fn mirrored(survey: Survey) -> Survey { Survey(survey.right, survey.left, survey.distance_cm) }
+
+pub fn pin_unless_crossing(edit survey: Survey, pin: Link) {
+  if survey.decisions.pin_crossed_by(pin) is none { survey.pin(pin) }
+}
+
+// Up to three pins, between any of the layers.
+pub fn with_random_pins(take survey: Survey, edit rng: Rng) -> Survey {
+  (left, right) = (survey.left.log.size(), survey.right.log.size())
+  if left == 0 or right == 0 { return survey }
+  for _ in 0..rng.below(4) {
+    pin_unless_crossing(edit survey, link(rng.below(left), rng.below(right)))
+  }
+
+  survey
+}
 
 // A generated survey, with few enough kinds of layer that many of them match.
 pub data Sketch {
@@ -156,8 +195,7 @@ pub fn Sketch.survey(self, most_layers: Size = 20) -> Survey {
   if left.is_empty() or right.is_empty() { return survey }
   for (a, b) in @cuts { survey.cut(link(Int(a) % left.size, Int(b) % right.size)) }
   for (a, b) in @pins {
-    pin = link(Int(a) % left.size, Int(b) % right.size)
-    if survey.decisions.pin_crossed_by(pin) is none { survey.pin(pin) }
+    pin_unless_crossing(edit survey, link(Int(a) % left.size, Int(b) % right.size))
   }
 
   survey

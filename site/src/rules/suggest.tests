@@ -1,6 +1,6 @@
 import random { Rng }
 import ./borehole { Layer, max_layers }
-import ./helpers { Sketch, joining_first_rock, layer, link, survey_of }
+import ./helpers { Sketch, joining_first_rock, layer, link, pin_unless_crossing, survey_of }
 import ./soil { Color, Firmness, Soil }
 import ./survey { Settings }
 
@@ -201,7 +201,10 @@ fn random_survey(left: Size, right: Size, edit rng: Rng) -> Survey {
 
   for _ in 0..rng.below(8) {
     index = rng.below(left)
-    survey.pin(link(index, min(index * right / left + rng.below(3), right - 1))) catch _ {}
+    pin_unless_crossing(
+      edit survey,
+      link(index, min(index * right / left + rng.below(3), right - 1)),
+    )
   }
 
   survey
