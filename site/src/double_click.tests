@@ -1,31 +1,20 @@
 // A click changes the section, and so what's under the pointer for the second half of a double one.
-import json
 import test_tabs { BrowserTab, css, wait }
 import ./examples { Example }
-import ./pages { click_layer, inspector_button, open_with }
+import ./pages { click_layer, inspector_button, open_with, stored, stored_pins }
 import ./rules/helpers { buried_valley, layer, link, survey_of }
 import ./rules/survey { Landmark, Settings, Survey }
 
 with test_tabs
 
-fn stored(tab: BrowserTab) -> Survey {
-  json.try_decode<Survey>(tab.stored(:local, "survey") else "") else panic("nothing is stored")
-}
-
-// A pin is known here by the bases of its two layers, which stay when another layer is removed.
-fn saved_pins(tab: BrowserTab) -> List<(Int, Int)> {
-  now = stored(tab)
-  now.decisions.pins.map(pin => (now.left.log.base(pin.left), now.right.log.base(pin.right)))
-}
-
 // The pins that outlast one click, but not a double click. Both are undone.
 fn lost_by_second_click(tab: BrowserTab, button: Str) -> List<(Int, Int)> {
-  before = saved_pins(tab)
+  before = stored_pins(tab)
   tab.click(button)
-  kept = saved_pins(tab).filter(pin => before.has(pin))
+  kept = stored_pins(tab).filter(pin => before.has(pin))
   tab.click("Undo")
   tab.double_click(button)
-  left = saved_pins(tab)
+  left = stored_pins(tab)
   while tab.is_enabled("Undo") { tab.click("Undo") }
   kept.filter(pin => not left.has(pin))
 }
@@ -96,7 +85,7 @@ test "a double click on the box for the first rock, or beside it, changes nothin
         tab.pointer_up()
       }
 
-      expect saved_pins(tab) == [(4_00, 28_00)] and tab.value("Reach of tapering layers") == "70"
+      expect stored_pins(tab) == [(4_00, 28_00)] and tab.value("Reach of tapering layers") == "70"
       expect tab.value("Weight of position") == "60"
       while tab.is_enabled("Undo") { tab.click("Undo") }
     }

@@ -1,7 +1,7 @@
 import json
 import test_tabs { css, open_tab }
 import ./examples { Example }
-import ./pages { lens_survey, open, open_with, save }
+import ./pages { choose_new, lens_survey, move_to, open, open_with, save, store, vs30_rows }
 import ./rules/decisions { Link, Side }
 import ./rules/helpers {
   a_to_b, basin_survey, marsh_survey, plain_survey, soft_clay, uneven_survey, valley_survey,
@@ -29,8 +29,7 @@ test "a file that isn't a section changes nothing" {
 
 test "the column is saved as it's shown" {
   tab = open_with(lens_survey())
-  tab.click("Column")
-  tab.type("Point, in centimeters", "8000")
+  move_to(tab, 80_00)
   (name, text) = save(tab, "Column, as CSV")
   expect name == "A to B column at 80.00 m.csv"
   expect text.lines()[1..]
@@ -39,8 +38,7 @@ test "the column is saved as it's shown" {
 
 test "the saved files have the rock that only one hole met at its logged depth" {
   tab = open_with(uneven_survey())
-  tab.click("Column")
-  tab.type("Point, in centimeters", "1800")
+  move_to(tab, 18_00)
   (_, column) = save(tab, "Column, as CSV")
   expect column.lines()[4] == "26.00,Weathered rock,Brown,Stiff,22.00,4.00,-21.00,"
   (_, drawing) = save(tab, "Drawing, as SVG")
@@ -49,8 +47,7 @@ test "the saved files have the rock that only one hole met at its logged depth" 
 
 test "the saved files have the soil over the rock that the shorter hole ended in" {
   tab = open_with(valley_survey())
-  tab.click("Column")
-  tab.type("Point, in centimeters", "5000")
+  move_to(tab, 50_00)
   (_, column) = save(tab, "Column, as CSV")
   expect column.lines()[4..] == [
     "13.00,Gravel,Gray,Dense,9.00,4.00,-8.00,",
@@ -97,7 +94,7 @@ test "the saved drawing has only characters that XML allows, whatever the holes 
       survey.rename(side, codes.map(code => "{Char(code)}").join(""))
     }
 
-    tab.store(:local, "survey", json.encode(survey))
+    store(tab, survey)
     (_, text) = save(tab, "Drawing, as SVG")
     for letter in text.chars {
       expect not odd.has(Int(letter)) or letter is '\t' | '\n' | '\r'
@@ -107,8 +104,7 @@ test "the saved drawing has only characters that XML allows, whatever the holes 
 
 test "starting again can be undone" {
   tab = open_with(lens_survey())
-  tab.click("New")
-  tab.click("Two empty holes")
+  choose_new(tab, "Two empty holes")
   tab.click("Replace")
   expect tab.count(css(".bed")) == 0 and tab.value("Name") == "BH-1"
   tab.click("Undo")
@@ -118,8 +114,7 @@ test "starting again can be undone" {
 test "every example has beds that connect and beds that taper" {
   tab = open_with(examples.blank())
   for example in Example.all {
-    tab.click("New")
-    tab.click("Example: {example.label}")
+    choose_new(tab, "Example: {example.label}")
     expect tab.is_visible("Log {example.survey().left.name}")
     expect 0 < tab.count(css(".wedge")) < tab.count(css(".bed"))
   }
@@ -167,9 +162,12 @@ test "a pin and a cut that are written twice count once, in a file or the browse
 }
 
 fn saved_profile(survey: Survey) -> List<Text> {
-  (name, text) = save(open_with(survey), "Vs30 along the section, as CSV")
-  expect name == "A to B Vs30.csv" and text.lines()[0] == "Distance (m),Vs30 (m/s),Class,Note"
-  text.lines()[1..].map(line => line)
+  tab = open_with(survey)
+  lines = vs30_rows(tab)
+  file = tab.downloads()[0]
+  expect file.name == "A to B Vs30.csv"
+  expect file.text().lines()[0] == "Distance (m),Vs30 (m/s),Class,Note"
+  lines
 }
 
 test "Vs30 is saved for 101 points from hole to hole" {

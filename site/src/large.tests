@@ -1,5 +1,5 @@
 import test_tabs { css }
-import ./pages { open_with, save, shaking_at, stretch_titles }
+import ./pages { move_to, open_with, shaking_at, stretch_titles, vs30_rows }
 import ./rules/borehole { Layer, max_layers }
 import ./rules/helpers { layer, survey_of }
 
@@ -20,8 +20,7 @@ test "a full log below the stop of another keeps its depths" {
   short = List.filled_by(max_layers, index => layer((index + 1) * 20, :clay))
   tab = open_with(survey_of(deep, short))
   expect tab.count(css(".wedge")) == 2 * max_layers
-  tab.click("Column")
-  tab.type("Point, in centimeters", "1800")
+  move_to(tab, 18_00)
   expect tab.texts(css(".column td")).last_items(4) == ["1400.00", "1406.00", "6.00", ""]
 }
 
@@ -31,8 +30,7 @@ test "a full log of soil rests on a full log of rock that ended far above it" {
   short = List.filled_by(max_layers, index => layer((index + 1) * 20, :graywacke))
   tab = open_with(survey_of(deep, short))
   expect tab.count(css(".wedge")) == 2 * max_layers
-  tab.click("Column")
-  tab.type("Point, in centimeters", "3000")
+  move_to(tab, 30_00)
 
   // Halfway between the tips, the soil has half of the 1,406 m that it has where the rock ends.
   expect tab.texts(css(".figures dd"))[2] == "703.00 m"
@@ -46,8 +44,8 @@ test "two full logs with a speed for every layer have their Vs30" {
   tab = open_with(survey_of(clays, rocks))
   expect shaking_at(tab, 30_00) == ["3900 m/s", "ZA"] and tab.count(css(".column tbody tr")) == 200
   expect stretch_titles(tab) == ["ZA from 0.00 to 60.00 m"]
-  (_, text) = save(tab, "Vs30 along the section, as CSV")
-  expect text.lines()[1] == "0.00,3850,ZA," and text.lines()[101] == "60.00,3950,ZA,"
+  lines = vs30_rows(tab)
+  expect lines[0] == "0.00,3850,ZA," and lines[100] == "60.00,3950,ZA,"
 }
 
 fn clay_with_rock_at(rock: Size) -> List<Layer> {

@@ -1,6 +1,7 @@
 // What the page tests share.
 import json
 import test_tabs { BrowserTab, css, open_blank_tab }
+import ./rules/decisions { Link }
 import ./rules/helpers { hole, layer }
 import ./rules/survey { Survey }
 
@@ -25,10 +26,31 @@ pub fn lens_survey() -> Survey {
 pub fn open_with(survey: Survey) -> BrowserTab {
   tab = open_blank_tab()
   tab.resize(1524, 832)
-  tab.store(:local, "survey", json.encode(survey))
+  store(tab, survey)
   tab.visit("/")
   tab
 }
+
+// An open page takes this for another tab's change.
+pub fn store(tab: BrowserTab, survey: Survey) { tab.store(:local, "survey", json.encode(survey)) }
+
+pub fn stored(tab: BrowserTab) -> Survey {
+  json.try_decode<Survey>(tab.stored(:local, "survey") else "") else panic("nothing is stored")
+}
+
+// A link is known here by the bases of its two layers, which stay as other layers come and go.
+pub type Bases = (Int, Int)
+
+pub fn bases_of(survey: Survey, link: Link) -> Bases {
+  (survey.left.log.base(link.left), survey.right.log.base(link.right))
+}
+
+pub fn stored_pins(tab: BrowserTab) -> List<Bases> {
+  now = stored(tab)
+  now.decisions.pins.map(pin => bases_of(now, pin))
+}
+
+pub fn number(text: Str?) -> F64 { text?.to_float() else panic("that isn't a number") }
 
 // Layers are counted from 1 here, as a person would.
 pub fn click_layer(tab: BrowserTab, side: Literal, number: Int) {
@@ -53,9 +75,36 @@ pub fn save(tab: BrowserTab, item: Str) -> (Text, Text) {
   (file.name, file.text())
 }
 
+// The rows of the Vs30 CSV, under its heading. Between holes that are 100 m apart, a row's index is
+// its distance in meters.
+pub fn vs30_rows(tab: BrowserTab) -> List<Text> {
+  (_, text) = save(tab, "Vs30 along the section, as CSV")
+  text.lines()[1..].map(line => line)
+}
+
 pub fn open(tab: BrowserTab, name: Str, text: Str) {
   tab.add_file(name, "application/json", text.bytes)
   tab.type(css("input[type=file]"), name)
+}
+
+pub fn choose_new(tab: BrowserTab, item: Str) {
+  tab.click("New")
+  tab.click(item)
+}
+
+pub fn open_paste_dialog(tab: BrowserTab, hole_name: Str) {
+  tab.click("Log {hole_name}")
+  tab.click("Paste from a spreadsheet")
+}
+
+pub fn submit_paste(tab: BrowserTab, text: Str) {
+  tab.type(css("#pasted-log"), text)
+  tab.click("Replace the log")
+}
+
+pub fn paste_log(tab: BrowserTab, hole_name: Str, text: Str) {
+  open_paste_dialog(tab, hole_name)
+  submit_paste(tab, text)
 }
 
 pub fn move_to(tab: BrowserTab, offset_cm: Int) {

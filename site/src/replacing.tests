@@ -4,18 +4,13 @@ import random { Rng }
 import test_tabs { BrowserTab, css, open_tab, wait }
 import ./examples { Example }
 import ./pages {
-  chosen_layers, click_layer, inspector_button, lens_survey, move_to, open, open_with, save,
-  verdict,
+  choose_new, chosen_layers, click_layer, inspector_button, lens_survey, move_to, open, open_with,
+  save, stored, verdict,
 }
 import ./rules/helpers { basin_survey, plain_survey }
 import ./rules/survey { Survey }
 
 with test_tabs
-
-fn start(tab: BrowserTab, item: Str) {
-  tab.click("New")
-  tab.click(item)
-}
 
 fn is_asking(tab: BrowserTab) -> Bool { tab.count(css("dialog")) > 0 }
 
@@ -24,13 +19,13 @@ test "New asks before it replaces a pin, which Cancel keeps and Save and replace
   click_layer(tab, "left", 1)
   click_layer(tab, "right", 1)
   tab.click(inspector_button("pin"))
-  start(tab, "Two empty holes")
+  choose_new(tab, "Two empty holes")
   expect tab.texts(css("dialog button")) == ["Cancel", "Replace", "Save and replace"]
   tab.click("Cancel")
   tab.reload()
   expect tab.count(css(".pin-mark")) == 1
 
-  start(tab, "Two empty holes")
+  choose_new(tab, "Two empty holes")
   tab.click("Save and replace")
   expect tab.count(css(".layer")) == 0 and tab.value("Name") == "BH-1"
   file = tab.downloads()[0]
@@ -44,13 +39,13 @@ test "New says what replaces the section, lets go of the chosen layer and puts t
   move_to(tab, 10_00)
   click_layer(tab, "left", 1)
   expect chosen_layers(tab) == ["0", ""] and tab.texts(css(".probe .handle")) == ["10.00 m"]
-  start(tab, "Example: Golden Horn shore")
+  choose_new(tab, "Example: Golden Horn shore")
   expect tab.has_text(css("dialog"), "the example “Golden Horn shore”")
   tab.click("Replace")
   expect tab.is_visible("This example's logs are invented. {undo_brings}")
   expect chosen_layers(tab) == ["", ""] and tab.texts(css(".probe .handle")) == ["50.00 m"]
 
-  start(tab, "Two empty holes")
+  choose_new(tab, "Two empty holes")
   expect not is_asking(tab) and tab.is_visible("Started with two empty holes. {undo_brings}")
   expect tab.attribute("Log BH-1", "aria-selected") == "true" and tab.value("Name") == "BH-1"
 }
@@ -58,8 +53,7 @@ test "New says what replaces the section, lets go of the chosen layer and puts t
 test "Cancel and Escape leave the chosen layers, the point and the open tab as they were" {
   (is_file, is_escape) = (each(false, true), each(false, true))
   tab = open_with(lens_survey())
-  tab.click("Column")
-  tab.type("Point, in centimeters", "1200")
+  move_to(tab, 12_00)
   click_layer(tab, "left", 1)
   click_layer(tab, "right", 1)
   tab.click(inspector_button("pin"))
@@ -67,7 +61,7 @@ test "Cancel and Escape leave the chosen layers, the point and the open tab as t
   if is_file {
     open(tab, "old.json", json.encode(lens_survey()))
   } else {
-    start(tab, "Two empty holes")
+    choose_new(tab, "Two empty holes")
   }
 
   expect is_asking(tab) and tab.is_focused("Cancel")
@@ -88,12 +82,12 @@ test "a saved drawing isn't saved work, but a file is, in whatever order its pin
   first = css(".connections tbody tr:first-child .pin")
   for pin in [first, css(".connections tbody tr:last-child .pin")] { tab.click(pin) }
   _ = save(tab, "Drawing, as SVG")
-  start(tab, "Two empty holes")
+  choose_new(tab, "Two empty holes")
   expect is_asking(tab)
   tab.press("escape")
   _ = save(tab, "Logs and pins, to open again")
   for _ in 0..2 { tab.click(first) }
-  start(tab, "Two empty holes")
+  choose_new(tab, "Two empty holes")
   expect not is_asking(tab) and tab.count(css(".layer")) == 0
 }
 
@@ -102,7 +96,7 @@ test "a speed that's changed after the section was saved is work to lose" {
   _ = save(tab, "Logs and pins, to open again")
   tab.click("Log A")
   tab.type("Speed of layer 1", "201")
-  start(tab, "Two empty holes")
+  choose_new(tab, "Two empty holes")
   expect is_asking(tab)
   tab.click("Replace")
   file = tab.downloads()[0]
@@ -113,7 +107,7 @@ test "a speed that's changed after the section was saved is work to lose" {
 test "Save and replace saves what another tab did while the question was open" {
   tab = open_with(lens_survey())
   other = open_tab("/")
-  start(tab, "Two empty holes")
+  choose_new(tab, "Two empty holes")
   other.click(css(".connections tbody tr:first-child .pin"))
   latest = stored(other)
   tab.click("Save and replace")
@@ -133,10 +127,6 @@ type Step =
 
 // A tab, with the section that it last saved to a file or opened from one.
 type Sitting { tab: BrowserTab, filed: Survey? = none }
-
-fn stored(tab: BrowserTab) -> Survey {
-  json.try_decode<Survey>(tab.stored(:local, "survey") else "") else panic("nothing is stored")
-}
 
 fn starts() -> List<(Text, Survey)> {
   var all = Example.all.map(example => ("Example: {example.label}", example.survey()))
@@ -199,7 +189,7 @@ fn Sitting.take_step(edit self, step: Step, edit on_disk: List<Survey>, edit rng
     }
     :start_new => {
       (item, next) = starts()[rng.below(4)]
-      start(@tab, item)
+      choose_new(@tab, item)
       _ = @answer(was, next, edit rng)
     }
     :open_file => {

@@ -1,13 +1,12 @@
-import json
 import random { Rng }
 import test_tabs { BrowserTab, css, open_tab }
-import ./pages { click_layer, inspector_button, lens_survey, open_with, verdict }
+import ./pages {
+  Bases, bases_of, click_layer, inspector_button, lens_survey, open_with, stored, stored_pins,
+  verdict,
+}
 import ./rules/helpers { plain_survey }
 
 with test_tabs
-
-// A pin is known here by the bases of its two layers, which stay as other layers come and go.
-type Bases = (Int, Int)
 
 type Step =
   | press_pin
@@ -18,14 +17,6 @@ type Step =
   | set_surface
   | slide
   | reload
-
-fn stored(tab: BrowserTab) -> Survey {
-  json.try_decode<Survey>(tab.stored(:local, "survey") else "") else panic("nothing is stored")
-}
-
-fn bases_of(of: Survey, link: Link) -> Bases {
-  (of.left.log.base(link.left), of.right.log.base(link.right))
-}
 
 // Chooses a layer in each hole, and returns their bases.
 fn choose(tab: BrowserTab, edit rng: Rng) -> Bases {
@@ -85,8 +76,7 @@ test "two tabs that take turns keep just the pins that a plain list does" {
   for turn in 0..60 {
     step = if turn % 2 == 0 { Step.press_pin } else { Step.all[rng.below(Step.all.size)] }
     take_step(tabs[rng.below(2)], step, edit pins, edit rng)
-    now = stored(tabs[0])
-    expect now.decisions.pins.map(pin => bases_of(now, pin)).sorted() == pins.sorted()
+    expect stored_pins(tabs[0]).sorted() == pins.sorted()
     expect tabs.all(tab => tab.count(css(".pin-mark")) == pins.size)
   }
 }

@@ -1,7 +1,7 @@
 // Whether the drawing's words and numbers can be read, and say what's so.
 import json
 import test_tabs { BrowserTab, css }
-import ../pages { open_with }
+import ../pages { number, open_with, store }
 import ../rules/borehole { Borehole }
 import ../rules/helpers { hole, layer, survey_of }
 import ../rules/soil { Color, Firmness, Soil }
@@ -52,7 +52,7 @@ test "no label is cut off or runs into another, at any height, depth, distance o
       (153_00, 1_50, :gravel, :firm),
     ] {
       logged = striped(surface_cm, thickness_cm, soil, firmness)
-      tab.store(:local, "survey", json.encode(Survey(logged, logged, distance_cm)))
+      store(tab, Survey(logged, logged, distance_cm))
       expect is_whole(tab, css("#section text"))
       expect are_apart(tab, css(".height-tick, .offset-tick, .depth"), css("#section text"))
     }
@@ -68,8 +68,6 @@ fn open_deep(depth_cm: Int, distance_cm: Int) -> BrowserTab {
 test "deep holes that are close together have a vertical scale that isn't zero" {
   expect open_deep(90_00, 3_00).is_visible("Vertical scale ×0.031")
 }
-
-fn number(text: Str?) -> F64 { text?.to_float() else panic("that isn't a number") }
 
 test "the vertical scale is within 5% of what's drawn" {
   (depth_cm, distance_cm) = (each(1, 7_00, 65_00, 2000_00), each(1_00, 10_00, 300_00, 20_000_00))

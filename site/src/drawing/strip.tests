@@ -1,13 +1,8 @@
-import json
-import test_tabs { BrowserTab, css }
-import ../pages { open, open_with, save, stretch_titles }
+import test_tabs { css }
+import ../pages { number, open, open_with, save, store, stretch_titles }
 import ../rules/helpers { a_to_b, basin_survey, marsh_survey, soft_clay }
 
 with test_tabs
-
-fn number(tab: BrowserTab, target: Str, name: Str) -> F64 {
-  tab.attribute(target, name)?.to_float() else panic("that isn't a number")
-}
 
 // The beds run from 226 to 756, so a meter along is 5.3 units.
 test "the strip has each point's class, changes halfway between two, and lines up with the beds" {
@@ -19,8 +14,9 @@ test "the strip has each point's class, changes halfway between two, and lines u
     and tab.attribute(css("#paint-0"), "x2") == "756"
   for index, (left, right) in [(226.0, 350.55), (350.55, 642.05), (642.05, 756.0)] {
     patch = css(".stretch:nth-of-type({index + 2}) rect")
-    x = number(tab, patch, "x")
-    expect (x - left).abs() < 0.01 and (x + number(tab, patch, "width") - right).abs() < 0.01
+    x = number(tab.attribute(patch, "x"))
+    expect (x - left).abs() < 0.01
+      and (x + number(tab.attribute(patch, "width")) - right).abs() < 0.01
     expect tab.attribute(patch, "fill")
       == tab.attribute(css(".key rect:nth-of-type({index + 3})"), "fill")
   }
@@ -95,7 +91,7 @@ test "the strip's words are whole, apart and large enough to read, on a phone to
   tab = open_with(basin_survey())
   tab.resize(width, height)
   for survey in [basin_survey(), marsh_survey()] {
-    tab.store(:local, "survey", json.encode(survey))
+    store(tab, survey)
     (paper, all) = (tab.bounding_box(css("#section")), tab.bounding_boxes(css("#section text")))
     for box in tab.bounding_boxes(css(".strip text")) {
       expect paper.x <= box.x and box.x + box.width <= paper.x + paper.width

@@ -1,9 +1,8 @@
 // Compares the Column tab, notes and all, with a model that goes down a centimeter at a time. The
 // model shares only the section's beds with the page.
-import json
 import random { Rng }
 import test_tabs { css }
-import ../pages { open_with }
+import ../pages { move_to, open_with, store }
 import ../rules/borehole { Layer }
 import ../rules/decisions { Side }
 import ../rules/helpers { a_to_b, layer, survey_of, with_random_pins }
@@ -112,10 +111,9 @@ test "each note shows just when its rule says so, beside the same figures" {
   set_time_limit(120s)
   var rng = random.new(1), seen = List<Text>()
   tab = open_with(survey_of([], []))
-  tab.click("Column")
   for _ in 0..60 {
     survey = random_survey(edit rng)
-    tab.store(:local, "survey", json.encode(survey))
+    store(tab, survey)
     for offset_cm in [
       0,
       1,
@@ -126,7 +124,7 @@ test "each note shows just when its rule says so, beside the same figures" {
       59_99,
       60_00,
     ] {
-      tab.type("Point, in centimeters", "{offset_cm}")
+      move_to(tab, offset_cm)
       shown = tab.texts(css(".figures > :nth-child(-n+3) dd, .column .layer-name"))[1..].list()
       expect shown == expected(survey, offset_cm)
       seen.extend(shown)

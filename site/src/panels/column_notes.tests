@@ -1,23 +1,14 @@
 // The notes that say when something in the column is a guess.
 import test_tabs { BrowserTab, css }
-import ../pages { open_with, rows }
+import ../pages { move_to, open_with, rows }
 import ../rules/borehole { Depth, Layer }
 import ../rules/helpers { a_to_b, graywacke, layer, limestone, link, peat, soft_clay, weathered }
-import ../rules/survey { Survey }
 
 with test_tabs
 
 fn fill(base_cm: Depth) -> Layer { layer(base_cm, :fill, :brown, :soft) }
 
 fn green_clay(base_cm: Depth) -> Layer { layer(base_cm, :clay, :green, :stiff) }
-
-fn open_column(survey: Survey) -> BrowserTab {
-  tab = open_with(survey)
-  tab.click("Column")
-  tab
-}
-
-fn move_to(tab: BrowserTab, offset_cm: Int) { tab.type("Point, in centimeters", "{offset_cm}") }
 
 // Each of these is a figure, and then its notes.
 fn soft_soil(tab: BrowserTab) -> List<Text> { tab.texts(css(".figures > :nth-child(2) dd")) }
@@ -27,7 +18,7 @@ fn rock(tab: BrowserTab) -> List<Text> { tab.texts(css(".figures > :nth-child(3)
 fn notes(tab: BrowserTab) -> List<Text> { tab.texts(css(".guess")) }
 
 test "a first rock that tapers says where it was logged" {
-  tab = open_column(
+  tab = open_with(
     a_to_b(
       [fill(2_00), green_clay(30_00)],
       [fill(2_00), layer(20_00, :sand, :yellow, :stiff), limestone(22_00), green_clay(30_00)],
@@ -42,7 +33,7 @@ test "a first rock that tapers says where it was logged" {
 }
 
 test "a tapering layer that has swollen says how thick it was logged" {
-  tab = open_column(
+  tab = open_with(
     a_to_b(
       [
         fill(2_00),
@@ -70,7 +61,7 @@ test "a connected bed has swollen only if it's far thicker than both holes found
   )
   survey.distance_cm = 80_00
   survey.pin(link(1, 1))
-  tab = open_column(survey)
+  tab = open_with(survey)
   move_to(tab, 56_00)
   expect rows(tab, "column", 4)[..2] == [
     "Loose brown fill as in B | 0.00 | 8.30 | 8.30",
@@ -79,7 +70,7 @@ test "a connected bed has swollen only if it's far thicker than both holes found
 }
 
 test "rock that's joined to soil has the other hole's answer on each side of the midpoint" {
-  tab = open_column(
+  tab = open_with(
     a_to_b(
       [green_clay(5_00), limestone(20_00)],
       [green_clay(5_00), layer(20_00, :marl, :white, :hard)],
@@ -97,7 +88,7 @@ test "each branch of a split counts by itself in the other hole's soft soil" {
   var survey = a_to_b([soft_clay(10_00)], [soft_clay(4_00), layer(10_00, :clay, :gray, :firm)])
   survey.pin(link(0, 0))
   survey.pin(link(0, 1))
-  tab = open_column(survey)
+  tab = open_with(survey)
   move_to(tab, 50_00)
   expect soft_soil(tab) == ["10.00 m", "By B's descriptions: 4.00 m"]
   move_to(tab, 50_01)
@@ -118,7 +109,7 @@ test "both notes on the rock show together, and all fit a phone with the longest
   (a, b) = ("W".repeat(40), "M".repeat(40))
   survey.rename(:left, a)
   survey.rename(:right, b)
-  tab = open_column(survey)
+  tab = open_with(survey)
   tab.resize(360, 740)
   move_to(tab, 50_00)
   expect notes(tab) == [

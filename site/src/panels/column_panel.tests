@@ -1,5 +1,5 @@
 import test_tabs { BrowserTab, css, role }
-import ../pages { click_layer, inspector_button, lengths, lens_survey, open_with, rows }
+import ../pages { click_layer, inspector_button, lengths, lens_survey, move_to, open_with, rows }
 import ../rules/helpers { slab_survey, uneven_survey, valley_survey }
 
 with test_tabs
@@ -24,8 +24,7 @@ test "the column at a typed point is the one worked out by hand" {
 
 test "past the lens, the clay is one layer again" {
   tab = open_with(lens_survey())
-  tab.click("Column")
-  tab.type("Point, in centimeters", "8000")
+  move_to(tab, 80_00)
   expect rows(tab, "column", 4) == [
     "Firm gray silty clay as in B | 0.00 | 6.80 | 6.80",
     "Hard gray graywacke as in B | 6.80 | 9.00 | 2.20",
@@ -35,25 +34,22 @@ test "past the lens, the clay is one layer again" {
 
 test "rock that only the deeper hole met is at its logged depth, or isn't reached" {
   tab = open_with(uneven_survey())
-  tab.click("Column")
-  tab.type("Point, in centimeters", "1800")
+  move_to(tab, 18_00)
   expect lengths(tab) == ["5.00 m", "14.00 m", "22.00 m", "Tapering from A, logged at 22.00 m"]
-  tab.type("Point, in centimeters", "3000")
+  move_to(tab, 30_00)
   expect lengths(tab) == ["5.00 m", "14.00 m", "Not reached"]
 }
 
 test "the rock that the shorter hole ended in is first met under the other's soil" {
   tab = open_with(valley_survey())
-  tab.click("Column")
-  tab.type("Point, in centimeters", "5000")
+  move_to(tab, 50_00)
   expect lengths(tab) == ["5.00 m", "6.20 m", "13.00 m", "Tapering from A, logged at 2.00 m"]
-  tab.type("Point, in centimeters", "7000")
+  move_to(tab, 70_00)
   expect lengths(tab) == ["5.00 m", "10.40 m", "Not reached"]
 }
 
 fn column_at(tab: BrowserTab, offset_cm: Int) -> List<Text> {
-  tab.click("Column")
-  tab.type("Point, in centimeters", "{offset_cm}")
+  move_to(tab, offset_cm)
   rows(tab, "column", 4)
 }
 
@@ -100,7 +96,7 @@ test "a point beyond the holes is refused" {
   tab.press("enter")
   expect tab.texts(role(:alert)) == ["The point has to be from 0 to 100 m."]
   expect tab.value("Meters from A") == "62.50"
-  tab.type("Point, in centimeters", "0")
+  move_to(tab, 0)
   expect tab.count(role(:alert)) == 0
 }
 

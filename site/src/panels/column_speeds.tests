@@ -1,6 +1,6 @@
 // The speeds, Vs30 and the site class in the Column tab.
 import test_tabs { BrowserTab, css, role }
-import ../pages { lengths, move_to, open_with, rows, save, shaking_at, stretch_titles }
+import ../pages { lengths, move_to, open_with, paste_log, rows, save, shaking_at, stretch_titles }
 import ../rules/helpers {
   a_to_b, basin_survey, graywacke, layer, limestone, link, marsh_survey, mirrored, soft_clay,
   split_survey, tied_wedges,
@@ -60,10 +60,7 @@ test "a column that's saved as CSV is pasted as a log, with its speeds" {
     "16.00,Clay,Gray,Soft,0.00,16.00,-16.00,160",
     "40.00,Graywacke,Dark gray,Hard,16.00,24.00,-40.00,800",
   ]
-  tab.click("Log A")
-  tab.click("Paste from a spreadsheet")
-  tab.type(css("#pasted-log"), text)
-  tab.click("Replace the log")
+  paste_log(tab, "A", text)
   move_to(tab, 0)
   expect rows(tab, "column", 5) == [
     "Soft gray clay as in A | 0.00 | 16.00 | 16.00 | 160",

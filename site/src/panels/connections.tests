@@ -1,5 +1,5 @@
 import test_tabs { BrowserTab, css }
-import ../pages { lens_survey, open_with, rows, verdict }
+import ../pages { lens_survey, move_to, open_with, rows, verdict }
 import ../rules/helpers { layer, link, survey_of, valley_survey }
 
 with test_tabs
@@ -32,8 +32,7 @@ test "a pinned branch of a layer of one centimeter is listed, drawn and in the c
   expect (tab.attribute(css("#paint-0 + .outline"), "points") else "").ends_with(
     "756.0,324.0 599.1,249.0 494.5,199.0 389.9,149.0 233.0,74.0"
   )
-  tab.click("Column")
-  tab.type("Point, in centimeters", "4500")
+  move_to(tab, 45_00)
   expect rows(tab, "column", 4)[0] == "Firm gray peat as in Hole | 0.00 | 0.75 | 0.75"
 }
 

@@ -1,6 +1,9 @@
 import test_tabs { BrowserTab, css, role }
 import ../examples
-import ../pages { click_layer, inspector_button, lens_survey, open_with, shaking_at, verdict }
+import ../pages {
+  click_layer, inspector_button, lens_survey, open_paste_dialog, open_with, paste_log, shaking_at,
+  submit_paste, verdict,
+}
 import ../rules/decisions { Link }
 import ../rules/helpers { a_to_b, basin_survey, graywacke, link, soft_clay }
 
@@ -125,15 +128,12 @@ test "a pasted log replaces the old one only once it can all be read" {
   var survey = lens_survey()
   survey.pin(Link { left: 0, right: 0 })
   tab = open_with(survey)
-  tab.click("Log A")
-  tab.click("Paste from a spreadsheet")
+  open_paste_dialog(tab, "A")
   expect tab.has_text(css("dialog"), "releases every pin and cut")
-  tab.type(css("#pasted-log"), "2.5\tfill\tbrown\tloose\n7\tclay\tpink\tsoft")
-  tab.click("Replace the log")
+  submit_paste(tab, "2.5\tfill\tbrown\tloose\n7\tclay\tpink\tsoft")
   expect tab.is_visible("Line 2: “pink” isn't a color that this page knows.")
   expect depths(tab) == ["2.00", "4.00", "6.00", "9.00"]
-  tab.type(css("#pasted-log"), "2.5\tfill\tbrown\tloose\n7\tclay\tgray\tsoft")
-  tab.click("Replace the log")
+  submit_paste(tab, "2.5\tfill\tbrown\tloose\n7\tclay\tgray\tsoft")
   expect tab.count(css("dialog")) == 0 and depths(tab) == ["2.50", "7.00"]
   expect tab.count(css(".pin-mark")) == 0
   tab.click("Undo")
@@ -155,10 +155,7 @@ test "a correction goes to the hole whose tab is open" {
 
 test "a pasted log and a new name go to the hole whose tab is open" {
   tab = open_with(lens_survey())
-  tab.click("Log B")
-  tab.click("Paste from a spreadsheet")
-  tab.type(css("#pasted-log"), "2.5,fill,brown,loose\n8,clay,gray,soft")
-  tab.click("Replace the log")
+  paste_log(tab, "B", "2.5,fill,brown,loose\n8,clay,gray,soft")
   enter(tab, "Name", "Quay")
   expect tab.texts(css(".hole-right .depth")) == ["2.50", "8.00"]
   expect depths(tab) == ["2.00", "4.00", "6.00", "9.00"]
@@ -177,10 +174,7 @@ fn paste_over_pinned_log(text: Str) -> BrowserTab {
   var survey = lens_survey()
   survey.pin(Link { left: 0, right: 0 })
   tab = open_with(survey)
-  tab.click("Log A")
-  tab.click("Paste from a spreadsheet")
-  tab.type(css("#pasted-log"), text)
-  tab.click("Replace the log")
+  paste_log(tab, "A", text)
   tab
 }
 

@@ -1,7 +1,7 @@
 // The box that joins the first rock.
 import test_tabs { BrowserTab, css, open_tab }
 import ../examples { Example }
-import ../pages { lengths, move_to, open, open_with, rows, save, shaking_at }
+import ../pages { choose_new, lengths, move_to, open, open_with, rows, save, shaking_at }
 import ../rules/helpers {
   a_to_b, buried_valley, graywacke, joining_first_rock, limestone, link, soft_clay, weathered,
 }
@@ -164,8 +164,7 @@ test "the box is asked about, undone and saved like the other settings" {
   tab = open_with(buried_valley())
   _ = save(tab, "Logs and pins, to open again")
   toggle_box(tab)
-  tab.click("New")
-  tab.click("Two empty holes")
+  choose_new(tab, "Two empty holes")
   tab.click("Cancel")
   tab.click("Undo")
   expect not tab.is_checked(box) and beds(tab) == parted and tab.is_disabled("Undo")
@@ -215,8 +214,7 @@ test "every example, and two empty holes, start unticked" {
   tab = open_tab("/")
   for item in Example.all.map(example => "Example: {example.label}") + ["Two empty holes"] {
     toggle_box(tab)
-    tab.click("New")
-    tab.click(item)
+    choose_new(tab, item)
     tab.click("Replace")
     tab.click("Connections")
     expect not tab.is_checked(box)

@@ -1,6 +1,6 @@
 // The note on a class that's stiffer than at both holes, in the Column tab and the Vs30 CSV.
 import test_tabs { BrowserTab }
-import ../pages { open_with, save, shaking_at }
+import ../pages { open_with, shaking_at, vs30_rows }
 import ../rules/borehole { Depth }
 import ../rules/helpers {
   a_to_b, graywacke, layer, limestone, link, slab_over_graywacke, soft_clay, tied_wedges,
@@ -22,14 +22,8 @@ fn sand_beside_rock(depth_cm: Depth) -> Survey {
   )
 }
 
-// The holes are 100 m apart, so a row's index is its distance in meters.
-fn csv_rows(tab: BrowserTab) -> List<Text> {
-  (_, text) = save(tab, "Vs30 along the section, as CSV")
-  text.lines()[1..].map(line => "{line}")
-}
-
 fn noted_meters(tab: BrowserTab) -> List<Int> {
-  rows = csv_rows(tab)
+  rows = vs30_rows(tab)
   from_to(0, 100).filter(meter => rows[meter].contains(note))
 }
 
@@ -41,13 +35,13 @@ test "ZC between two ZD holes has the note" {
   tab = open_with(sand_beside_rock(30_00))
   expect shaking_at(tab, 0) == ["277 m/s", "ZD"] and shaking_at(tab, 100_00) == ["328 m/s", "ZD"]
   expect shaking_at(tab, 70_00) == ["373 m/s", note, "ZC"]
-  expect csv_rows(tab)[70] == "70.00,373,ZC,{note}" and noted_meters(tab) == from_to(67, 77)
+  expect vs30_rows(tab)[70] == "70.00,373,ZC,{note}" and noted_meters(tab) == from_to(67, 77)
 }
 
 test "the note follows any other" {
   tab = open_with(sand_beside_rock(25_00))
   expect shaking_at(tab, 70_00) == ["373 m/s", "Assumed below 25.00 m", note, "ZC"]
-  expect csv_rows(tab)[70] == "70.00,373,ZC,Assumed below 25.00 m. {note}"
+  expect vs30_rows(tab)[70] == "70.00,373,ZC,Assumed below 25.00 m. {note}"
 }
 
 test "joining a slab to the graywacke brings the note" {
@@ -80,5 +74,5 @@ test "the note follows the farther hole's answer, which isn't in the CSV" {
   tab = open_with(survey)
   expect shaking_at(tab, 50_00)
     == ["550 m/s", "Assumed below 15.00 m", "By B's descriptions: Not known", note, "ZC"]
-  expect csv_rows(tab)[50] == "50.00,550,ZC,Assumed below 15.00 m. {note}"
+  expect vs30_rows(tab)[50] == "50.00,550,ZC,Assumed below 15.00 m. {note}"
 }

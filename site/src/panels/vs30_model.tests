@@ -1,9 +1,8 @@
 // Compares the speeds in the Column tab, the strip and its CSV with a model that works in floats.
 // The model shares only the section's beds with the page.
-import json
 import random { Rng }
 import test_tabs { BrowserTab, css, wait }
-import ../pages { open_with, save, shaking_at, stretch_titles }
+import ../pages { open_with, shaking_at, store, stretch_titles, vs30_rows }
 import ../rules/borehole { Layer }
 import ../rules/decisions { Side }
 import ../rules/helpers { a_to_b, layer, with_random_pins }
@@ -145,8 +144,7 @@ fn check_strip_and_csv(tab: BrowserTab, survey: Survey) {
 
   // A browser holds back downloads that come too fast.
   wait(1s)
-  (_, text) = save(tab, "Vs30 along the section, as CSV")
-  expect text.lines()[1..].join("\n") == lines.join("\n")
+  expect vs30_rows(tab) == lines
 }
 
 // The bases often fall on 20 m and 30 m, or a centimeter to either side.
@@ -178,7 +176,7 @@ fn random_survey(edit rng: Rng) -> Survey {
 
 // Returns all that the tab was expected to show, at five points.
 fn check_survey(tab: BrowserTab, survey: Survey, edit rng: Rng) -> List<Text> {
-  tab.store(:local, "survey", json.encode(survey))
+  store(tab, survey)
   end = survey.distance_cm
   offsets = [0, rng.below(end), end / 2, end / 2 + 1, end]
   seen = offsets.flat_map(offset_cm => check_tab(tab, survey, offset_cm))
