@@ -59,6 +59,11 @@ pub fn click_layer(tab: BrowserTab, side: Literal, number: Int) {
 
 pub fn inspector_button(name: Literal) -> Text { css(".inspector .{name}") }
 
+// Presses Pin or Cut in the list of beds, whose rows are counted from 1.
+pub fn decide(tab: BrowserTab, row: Int, button: Literal) {
+  tab.click(css(".connections tbody tr:nth-child({row}) .{button}"))
+}
+
 pub fn verdict(tab: BrowserTab) -> Text { tab.texts(css(".verdict > *")).join(", ") }
 
 // The first cells of each row of a table, with bars between them.

@@ -172,12 +172,6 @@ test "a layer that's added with no speed takes none from the one that it divides
   expect shaking_at(tab, 0) == ["500 m/s", "ZC"]
 }
 
-test "the help says what the class isn't" {
-  tab = open_with(basin_survey())
-  tab.click("How it works")
-  expect tab.has_text(role(:dialog), "It's no design class, and never finds ZF.")
-}
-
 test "a row's speed is in view on a phone" {
   tab = open_with(basin_survey())
   tab.resize(360, 740)

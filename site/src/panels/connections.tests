@@ -1,12 +1,8 @@
-import test_tabs { BrowserTab, css }
-import ../pages { lens_survey, move_to, open_with, rows, verdict }
+import test_tabs { css }
+import ../pages { decide, lens_survey, move_to, open_with, rows, verdict }
 import ../rules/helpers { layer, link, survey_of, valley_survey }
 
 with test_tabs
-
-fn decide(tab: BrowserTab, row: Int, button: Literal) {
-  tab.click(css(".connections tbody tr:nth-child({row}) .{button}"))
-}
 
 test "every layer is listed, as connected or as tapering out" {
   tab = open_with(lens_survey())
@@ -48,30 +44,6 @@ test "the deeper hole's soil is listed above the rock that the other ended in" {
   ]
 }
 
-test "a pin survives the strictest suggestion, and a cut the most eager" {
-  tab = open_with(lens_survey())
-  decide(tab, 1, "pin")
-  decide(tab, 4, "cut")
-  expect tab.texts(css(".tally")) == ["1 pin and 1 cut, which every suggestion keeps."]
-  tab.type("Least match to suggest", "100")
-  expect tab.count(css(".pin-mark")) == 1 and tab.count(css(".score-mark")) == 0
-  tab.type("Least match to suggest", "0")
-  expect tab.count(css(".pin-mark")) == 1 and not tab.texts(css(".score-mark")).has("100%")
-  tab.click("Release all")
-  expect tab.count(css(".pin-mark")) == 0 and tab.texts(css(".score-mark")).has("100%")
-}
-
-test "each movement of a slider is one step to undo" {
-  tab = open_with(lens_survey())
-  tab.type("Reach of tapering layers", "90")
-  expect (tab.attribute(css(".wedge .outline"), "points") else "").contains(" 703.0,")
-  tab.type("Weight of position", "10")
-  tab.click("Undo")
-  expect tab.value("Weight of position") == "60" and tab.value("Reach of tapering layers") == "90"
-  tab.click("Undo")
-  expect tab.value("Reach of tapering layers") == "70" and tab.is_disabled("Undo")
-}
-
 test "a cut keeps its place in the list, so a second press takes it back" {
   tab = open_with(lens_survey())
   for row in [1, 3, 4] {
@@ -80,30 +52,4 @@ test "a cut keeps its place in the list, so a second press takes it back" {
     decide(tab, row, "cut")
     expect tab.count(css(".cut-mark")) == 0
   }
-}
-
-test "a slider that's dragged through several values is undone at once" {
-  tab = open_with(lens_survey())
-  slider = "Least match to suggest"
-  width = tab.bounding_box(slider).width
-  tab.point_at(slider, 0.55 * width, 8.0)
-  tab.pointer_down()
-  for share in [0.7, 0.8, 1.0] { tab.point_at(slider, share * width, 8.0) }
-  expect tab.texts(css(".score-mark")) == ["100%"]
-  tab.pointer_up()
-  tab.click("Undo")
-  expect tab.value(slider) == "55" and tab.is_disabled("Undo")
-}
-
-test "the weight of position decides whether a bed that's far out of line is connected" {
-  tab = open_with(
-    survey_of(
-      [layer(100, :sand), layer(2000, :peat)],
-      [layer(1900, :graywacke), layer(2000, :sand)],
-    )
-  )
-
-  expect tab.count(css(".match")) == 0
-  tab.type("Weight of position", "30")
-  expect tab.texts(css(".match")) == ["70%"]
 }

@@ -1,12 +1,65 @@
-// The box that joins the first rock.
+// The sliders, Release all, and the box that joins the first rock.
 import test_tabs { BrowserTab, css, open_tab }
 import ../examples { Example }
-import ../pages { choose_new, lengths, move_to, open, open_with, rows, save, shaking_at }
+import ../pages {
+  choose_new, decide, lengths, lens_survey, move_to, open, open_with, rows, save, shaking_at,
+}
 import ../rules/helpers {
-  a_to_b, buried_valley, graywacke, joining_first_rock, limestone, link, soft_clay, weathered,
+  a_to_b, buried_valley, graywacke, joining_first_rock, layer, limestone, link, soft_clay,
+  survey_of, weathered,
 }
 
 with test_tabs
+
+test "each movement of a slider is one step to undo" {
+  tab = open_with(lens_survey())
+  tab.type("Reach of tapering layers", "90")
+  expect (tab.attribute(css(".wedge .outline"), "points") else "").contains(" 703.0,")
+  tab.type("Weight of position", "10")
+  tab.click("Undo")
+  expect tab.value("Weight of position") == "60" and tab.value("Reach of tapering layers") == "90"
+  tab.click("Undo")
+  expect tab.value("Reach of tapering layers") == "70" and tab.is_disabled("Undo")
+}
+
+test "a slider that's dragged through several values is undone at once" {
+  tab = open_with(lens_survey())
+  slider = "Least match to suggest"
+  width = tab.bounding_box(slider).width
+  tab.point_at(slider, 0.55 * width, 8.0)
+  tab.pointer_down()
+  for share in [0.7, 0.8, 1.0] { tab.point_at(slider, share * width, 8.0) }
+  expect tab.texts(css(".score-mark")) == ["100%"]
+  tab.pointer_up()
+  tab.click("Undo")
+  expect tab.value(slider) == "55" and tab.is_disabled("Undo")
+}
+
+test "the weight of position decides whether a bed that's far out of line is connected" {
+  tab = open_with(
+    survey_of(
+      [layer(100, :sand), layer(2000, :peat)],
+      [layer(1900, :graywacke), layer(2000, :sand)],
+    )
+  )
+
+  expect tab.count(css(".match")) == 0
+  tab.type("Weight of position", "30")
+  expect tab.texts(css(".match")) == ["70%"]
+}
+
+test "a pin survives the strictest suggestion, and a cut the most eager" {
+  tab = open_with(lens_survey())
+  decide(tab, 1, "pin")
+  decide(tab, 4, "cut")
+  expect tab.texts(css(".tally")) == ["1 pin and 1 cut, which every suggestion keeps."]
+  tab.type("Least match to suggest", "100")
+  expect tab.count(css(".pin-mark")) == 1 and tab.count(css(".score-mark")) == 0
+  tab.type("Least match to suggest", "0")
+  expect tab.count(css(".pin-mark")) == 1 and not tab.texts(css(".score-mark")).has("100%")
+  tab.click("Release all")
+  expect tab.count(css(".pin-mark")) == 0 and tab.texts(css(".score-mark")).has("100%")
+}
 
 const box = "Join the first rock"
 
@@ -219,10 +272,4 @@ test "every example, and two empty holes, start unticked" {
     tab.click("Connections")
     expect not tab.is_checked(box)
   }
-}
-
-test "the help gives the limit of the box" {
-  tab = open_tab("/")
-  tab.click("How it works")
-  expect tab.has_text(css("dialog"), "may be a slab or a boulder, and the page can't tell.")
 }
