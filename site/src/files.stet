@@ -6,7 +6,7 @@ import widgets/toasts
 import ./examples { Example }
 import ./panels/side_panel
 import ./probe
-import ./rules/log_text
+import ./rules/column_text
 import ./rules/meters
 import ./rules/profile
 import ./rules/survey { Survey }
@@ -112,7 +112,7 @@ pub fn save_survey() {
 
 pub fn save_column() {
   ending = "column at {meters.show(probe.offset_cm)} m.csv"
-  download(log_text.write_column(probe.ground), ending, "text/csv")
+  download(column_text.write(probe.ground), ending, "text/csv")
 }
 
 pub fn save_profile() {

@@ -1,7 +1,4 @@
-import ./column
 import ./helpers { hole, layer }
-import ./section { Section }
-import ./survey { Survey }
 
 test "rows are read with tabs, semicolons or commas between their cells" {
   expected =
@@ -34,14 +31,6 @@ test "a pasted log with too many layers, or an unclear cell, is refused and not 
   expect complaint(lines.join("\n")) == "Line 101: A log can have at most 100 layers."
   expect complaint("2,clay,gray,wet") == "Line 1: “wet” isn't a firmness that this page knows."
   expect complaint(`2,"clay,gray,soft`) == "Line 1: A quotation mark is out of place."
-}
-
-test "a column that's written out reads back as a log" (log: Log) {
-  if log.size() == 0 { return }
-  var logged = hole([])
-  logged.log = log
-  survey = Survey(logged, hole([]), 10_00)
-  expect read_log(write_column(column.at(survey, Section(survey), 0))) == log
 }
 
 test "a first layer with no depth and a soil that isn't known is not taken for a heading" {
@@ -273,4 +262,10 @@ test "each row has its own separator" {
     `"9,5";"clay";gray;soft;"a, b, c, d; e";"150"`,
   ]
   expect speeds(rows.join("\n")) == [170, 300, 150]
+}
+
+test "a later row may keep its file's byte order mark, and its carriage returns" {
+  (base, ending) = (each("2.5", `"2.5"`, `"2,5"`), each("", "\r", "\r\r"))
+  expect read_log("Base,Soil,Color,Firmness\n\u{feff}{base},fill,brown,\"loose\"{ending}")
+    == hole([layer(2_50, :fill, :brown, :soft)]).log
 }
