@@ -116,7 +116,7 @@ pub fn save_column() {
 }
 
 pub fn save_profile() {
-  download(profile.write(workspace.stations, workspace.vs30_at_holes), "Vs30.csv", "text/csv")
+  download(profile.write(workspace.stations), "Vs30.csv", "text/csv")
 }
 
 // The drawing keeps its colors in its own attributes, so it looks the same outside the page.

@@ -19,7 +19,6 @@ pub live survey = kept_survey.value
 // There's no button to suggest again. Every change makes a new suggestion, round the pins and cuts.
 pub live section = Section(@survey)
 pub live stations = profile.of(@survey, @section)
-pub live vs30_at_holes = profile.at_holes(@survey, @section)
 
 pub live can_undo = @history.can_undo()
 pub live can_redo = @history.can_redo()

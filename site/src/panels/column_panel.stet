@@ -6,7 +6,8 @@ import ../rules/decisions { Side }
 import ../rules/entries
 import ../rules/guesses
 import ../rules/meters
-import ../rules/vs30
+import ../rules/profile
+import ../rules/vs30 { Note, Vs30 }
 import ../words
 import ../workspace
 import ./parts { Swatch, one_page }
@@ -81,12 +82,8 @@ view Figures(column: Column) {
     <div class="vs30">
       <dt>"Vs30"</dt>
       <dd>{words.vs30_figure(average.speed())}</dd>
-      if average.note() is some(note) { <dd class="caveat">{note}</dd> }
-      if guesses.other_vs30(survey, section, column) is some(other) {
-        <dd class="guess">{by_descriptions(other.side, words.vs30_figure(other.figure))}</dd>
-      }
-      if average.class_note(workspace.vs30_at_holes) is some(note) {
-        <dd class="caveat">{note}</dd>
+      for note in vs30_notes(average, column) key note.text {
+        <dd class="{note.kind.name}">{note.text}</dd>
       }
     </div>
     <div class="site-class">
@@ -94,6 +91,16 @@ view Figures(column: Column) {
       <dd>{words.site_class(average.site_class())}</dd>
     </div>
   </dl>
+}
+
+fn vs30_notes(average: Vs30, column: Column) -> List<Note> {
+  survey = workspace.survey
+
+  // With no speeds there's no class to compare, and no strip that needs the stations worked out.
+  holes = if survey.has_speeds() { profile.at_holes(workspace.stations) } else { none }
+  guess = guesses.other_vs30(survey, workspace.section, column)
+    .map(other => by_descriptions(other.side, words.vs30_figure(other.figure)))
+  average.notes(holes, guess)
 }
 
 fn length(centimeters: Int) -> Text { "{meters.show(centimeters)} m" }

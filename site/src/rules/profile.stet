@@ -24,23 +24,20 @@ pub fn of(survey: Survey, section: Section) -> List<Station> {
   })
 }
 
-pub fn at_holes(survey: Survey, section: Section) -> AtHoles {
-  AtHoles {
-    left: vs30.of(column.at(survey, section, 0)),
-    right: vs30.of(column.at(survey, section, section.distance_cm)),
-  }
+pub fn at_holes(stations: [Station]) -> AtHoles {
+  AtHoles { left: stations[0].vs30, right: stations[steps].vs30 }
 }
 
-pub fn write(stations: [Station], holes: AtHoles) -> Text {
+pub fn write(stations: [Station]) -> Text {
+  holes = at_holes(stations)
   var out = csv.Writer.for_programs(',')
   out.write_row(["Distance (m)", "Vs30 (m/s)", "Class", "Note"])
   for station in stations {
-    notes = [station.vs30.note(), station.vs30.class_note(holes)]
     out.write_row([
       meters.show(station.offset_cm),
       entries.show_speed(station.vs30.speed()),
       station.vs30.site_class()?.label else "",
-      notes.filter_map(note => note).join(". "),
+      station.vs30.notes(holes, guess: none).map(note => note.text).join(". "),
     ])
   }
 

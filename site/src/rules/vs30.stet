@@ -90,7 +90,26 @@ pub fn Vs30.speed(self) -> Speed? {
 
 pub fn Vs30.site_class(self) -> SiteClass? { class_of(try @speed()) }
 
-pub fn Vs30.note(self) -> Text? {
+pub data AtHoles { left: Vs30, right: Vs30 }
+
+pub type NoteKind = caveat | guess
+
+pub data Note { kind: NoteKind, text: Text }
+
+// All that goes with the figure, in order. The guess is the answer by the farther hole's
+// descriptions, which only the Column tab gives.
+pub fn Vs30.notes(self, holes: AtHoles?, guess: Text?) -> List<Note> {
+  var notes = List<Note>()
+  if @missing_data_note() is some(text) { notes.push(Note { kind: :caveat, text }) }
+  if guess is some(text) { notes.push(Note { kind: :guess, text }) }
+  if holes is some(both) and @stiffer_class_note(both) is some(text) {
+    notes.push(Note { kind: :caveat, text })
+  }
+
+  notes
+}
+
+fn Vs30.missing_data_note(self) -> Text? {
   match self {
     :found(_) => none
     :assumed(_, below_cm) => "Assumed below {meters.show(below_cm)} m"
@@ -99,10 +118,8 @@ pub fn Vs30.note(self) -> Text? {
   }
 }
 
-pub data AtHoles { left: Vs30, right: Vs30 }
-
 // A stiffer class than either hole found errs on the unsafe side.
-pub fn Vs30.class_note(self, holes: AtHoles) -> Text? {
+pub fn Vs30.stiffer_class_note(self, holes: AtHoles) -> Text? {
   // There's a note just when a boundary between classes has this speed above it, and neither
   // hole's.
   claim (result is not none) == match (@speed(), holes.left.speed(), holes.right.speed()) {
