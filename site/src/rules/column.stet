@@ -47,7 +47,7 @@ pub fn at(survey: Survey, section: Section, offset_cm: Int) -> Column {
     section.distance_cm,
   )
 
-  nearer = if 2 * offset_cm <= section.distance_cm { Side.left } else { :right }
+  nearer = describing_hole(section, offset_cm)
   var rows = List<Row>()
   slices = section.slices_at(offset_cm)
   for bed, slice in slices {
@@ -71,6 +71,11 @@ pub fn at(survey: Survey, section: Section, offset_cm: Int) -> Column {
 
   beds = speeds.beds_of(survey, slices, offset_cm, section.distance_cm)
   Column { offset_cm, surface_cm: section.surface_at(offset_cm), rows, beds }
+}
+
+// A column goes by the nearer hole's descriptions, and at the midpoint by the left one's.
+pub fn describing_hole(section: Section, offset_cm: Int) -> Side {
+  if 2 * offset_cm <= section.distance_cm { :left } else { :right }
 }
 
 // The row for one bed, as the hole on `side` described it if the bed gets that far.

@@ -69,10 +69,7 @@ pub fn other_rock(survey: Survey, section: Section, ground: Column) -> OtherFigu
       or depth_cm == ground.depth_to_rock())
   claim if result is some(other) { other.side == far and other.figure == depth_cm }
 
-  side = farther_hole(section, ground)
-  figure = described_by(side, survey, section.slices_at(ground.offset_cm), ground).depth_to_rock()
-  if is_at_hole(survey, ground) or figure == ground.depth_to_rock() { return none }
-  OtherFigure { side, figure }
+  by_farther_hole(survey, section, ground, it => it.depth_to_rock())
 }
 
 // The thickness of soft soil by the farther hole's descriptions, if that differs.
@@ -85,10 +82,7 @@ pub fn other_soft_soil(survey: Survey, section: Section, ground: Column) -> Othe
       or soft_cm == ground.soft_thickness())
   claim if result is some(other) { other.side == far and other.figure == soft_cm }
 
-  side = farther_hole(section, ground)
-  figure = described_by(side, survey, section.slices_at(ground.offset_cm), ground).soft_thickness()
-  if is_at_hole(survey, ground) or figure == ground.soft_thickness() { return none }
-  OtherFigure { side, figure }
+  by_farther_hole(survey, section, ground, it => it.soft_thickness())
 }
 
 // Vs30 by the farther hole's descriptions, if that differs. They change no speed, but they can
@@ -96,18 +90,24 @@ pub fn other_soft_soil(survey: Survey, section: Section, ground: Column) -> Othe
 pub fn other_vs30(survey: Survey, section: Section, ground: Column) -> OtherFigure<Speed?>? {
   claim if ground.offset_cm == 0 or ground.offset_cm == survey.distance_cm { result is none }
 
-  side = farther_hole(section, ground)
-  figure = vs30.of(described_by(side, survey, section.slices_at(ground.offset_cm), ground)).speed()
-  if is_at_hole(survey, ground) or figure == vs30.of(ground).speed() { return none }
-  OtherFigure { side, figure }
+  by_farther_hole(survey, section, ground, it => vs30.of(it).speed())
+}
+
+// Works a figure out again by the farther hole's descriptions, and returns it if it differs.
+fn by_farther_hole<T: Equal + Owned>(
+  survey: Survey,
+  section: Section,
+  ground: Column,
+  figure_of: fn(Column) -> T,
+) -> OtherFigure<T>? {
+  if is_at_hole(survey, ground) { return none }
+  side = column.describing_hole(section, ground.offset_cm).other()
+  figure = figure_of(described_by(side, survey, section.slices_at(ground.offset_cm), ground))
+  if figure == figure_of(ground) { none } else { OtherFigure { side, figure } }
 }
 
 fn is_at_hole(survey: Survey, ground: Column) -> Bool {
   ground.offset_cm == 0 or ground.offset_cm == survey.distance_cm
-}
-
-fn farther_hole(section: Section, ground: Column) -> Side {
-  if 2 * ground.offset_cm <= section.distance_cm { :right } else { :left }
 }
 
 // This starts from the beds, since one row of `ground` may hold several branches of a split.
