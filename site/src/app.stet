@@ -3,6 +3,7 @@ import browser
 import widgets/toasts
 import widgets/tooltips
 import ./commands
+import ./double_click { SliderGuard }
 import ./drawing/drawing { Drawing }
 import ./files
 import ./help { Help }
@@ -13,7 +14,6 @@ import ./panels/layer_table
 import ./panels/paste_dialog
 import ./panels/settings
 import ./panels/side_panel { SidePanel }
-import ./slider_presses
 import ./toolbar { Toolbar }
 import ./workspace
 
@@ -55,12 +55,7 @@ claim never uses workspace.save except [
 claim never uses Storage.set except [workspace.save]
 
 view Page() {
-  <div
-    class="app"
-    on.keydown={commands.press(event)}
-    on.mount={slider_presses.guard(element)}
-    on.pointerdown={slider_presses.note(event)}
-  >
+  <SliderGuard class="app" on.keydown={commands.press(event)}>
     <header class="top-bar">
       <hgroup>
         <h1>"Layers Between Two Boreholes"</h1>
@@ -89,5 +84,5 @@ view Page() {
     <files.ReplaceDialog/>
     <toasts.ToastList/>
     <tooltips.Tooltips/>
-  </div>
+  </SliderGuard>
 }

@@ -1,4 +1,5 @@
 // The bar under the drawing, which compares the two chosen layers and lets them be pinned or cut.
+import ../double_click
 import ../rules/decisions { Link, Side }
 import ../rules/first_rock
 import ../rules/likeness
@@ -83,10 +84,10 @@ view Comparison(link: Link) {
 }
 
 view Obstacle(pin: Link) {
-  // The second half of a double click would release the next pin that's in the way.
+  // After one click, this same button may stand for the next pin that's in the way.
   <p class="obstacle" role="alert">
     "This would cross your pin from {words.link(workspace.survey, pin)}. "
-    <button class="link" on.click={if event.click_count < 2 { workspace.release(pin) }}>
+    <button class="link" on.click={if not double_click.is_repeat(event) { workspace.release(pin) }}>
       "Release that pin"
     </button>
   </p>

@@ -2,6 +2,7 @@
 import fields
 import icons { Icon }
 import extra/data_table
+import ../double_click
 import ../rules/borehole { Speed }
 import ../rules/decisions { Side }
 import ../rules/entries
@@ -104,11 +105,11 @@ view Cell(side: Side, entry: Entry, field: Str, on.base: Text) {
 }
 
 view RemoveButton(side: Side, index: Size) {
-  // The second half of a double click would land on the next layer's button.
+  // A row is known by its position, so after one click this same button is the next layer's.
   <button
     class="ghost icon"
     aria-label="Remove layer {index + 1}"
-    on.click={if event.click_count < 2 { remove_layer(side, index) }}
+    on.click={if not double_click.is_repeat(event) { remove_layer(side, index) }}
   >
     <Icon name={icons.x}/>
   </button>
