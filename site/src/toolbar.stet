@@ -5,6 +5,7 @@ import widgets/menus
 import ./examples { Example }
 import ./files
 import ./help
+import ./history
 import ./workspace
 
 pub view Toolbar() {
@@ -36,7 +37,7 @@ view HistoryButtons() {
     class="ghost icon"
     aria-label="Undo"
     data-tip="Undo"
-    disabled={not workspace.can_undo}
+    disabled={not history.can_undo}
     on.click={workspace.undo_change()}
   >
     <Icon name={icons.undo_2}/>
@@ -45,7 +46,7 @@ view HistoryButtons() {
     class="ghost icon"
     aria-label="Redo"
     data-tip="Redo"
-    disabled={not workspace.can_redo}
+    disabled={not history.can_redo}
     on.click={workspace.redo_change()}
   >
     <Icon name={icons.redo_2}/>

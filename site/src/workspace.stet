@@ -1,5 +1,5 @@
 // The survey that's open, which is saved in the browser, and what's worked out from it.
-import extra/undo
+import ./history
 import ./kept_survey
 import ./rules/borehole { Log }
 import ./rules/decisions { Link, Side }
@@ -9,19 +9,11 @@ import ./rules/section { Section }
 import ./rules/survey { Settings, Survey }
 import ./selection
 
-var history = undo.History<Survey>.new(max_steps: 200)
-
-// Whether a slider is being moved, and its step is already in the history.
-var is_sliding = false
-
 pub live survey = kept_survey.value
 
 // There's no button to suggest again. Every change makes a new suggestion, round the pins and cuts.
 pub live section = Section(@survey)
 pub live stations = profile.of(@survey, @section)
-
-pub live can_undo = @history.can_undo()
-pub live can_redo = @history.can_redo()
 
 // Makes a change as one step that can be undone. If it fails, nothing changes. It has to keep every
 // pin, so each of the changes that can lose one has its own function below.
@@ -52,30 +44,28 @@ fn change_losing<E>(loss: PinLoss, make_change: fn(edit Survey) fails E) fails E
   var next = copy was
   make_change(edit next)
   if next == was { return }
-  @history.record(was)
+  history.record(was)
   save(was, next, loss)
 }
 
 // The section follows a slider as it moves, but the whole movement is one step to undo.
 pub fn slide(settings: Settings) {
   was = @survey
-  if not @is_sliding { @history.record(was) }
+  if not history.is_sliding { history.record(was) }
   var next = copy was
   next.settings = settings
   save(was, next, :nothing)
-  @is_sliding = true
+  history.start_sliding()
 }
-
-pub fn stop_sliding() { @is_sliding = false }
 
 pub fn undo_change() {
   var next = copy @survey
-  if @history.undo(edit next) { save(@survey, next, :everything) }
+  if history.go_back(edit next) { save(@survey, next, :everything) }
 }
 
 pub fn redo_change() {
   var next = copy @survey
-  if @history.redo(edit next) { save(@survey, next, :everything) }
+  if history.go_forward(edit next) { save(@survey, next, :everything) }
 }
 
 // `was` is the survey that's open. It's passed in since a proof can't tell that two reads agree.
@@ -84,15 +74,8 @@ fn save(was: Survey, next: Survey, loss: PinLoss) {
 
   // Layers are chosen by their positions, which shift when one is added or removed.
   if layer_counts(next) != layer_counts(was) { selection.clear() }
-  stop_sliding()
+  history.stop_sliding()
   kept_survey.set(next)
 }
 
 fn layer_counts(of: Survey) -> (Size, Size) { (of.left.log.size(), of.right.log.size()) }
-
-// Another tab has changed the survey, and an Undo here would erase its work.
-pub fn start_afresh() {
-  @history.clear()
-  stop_sliding()
-  selection.clear()
-}

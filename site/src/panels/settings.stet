@@ -1,4 +1,5 @@
 // The controls that tune the suggestions.
+import ../history
 import ../rules/first_rock { Reason }
 import ../rules/survey { Landmark, Settings }
 import ../words
@@ -93,7 +94,7 @@ view Slider(label: Str, percent: Int, low: Int, high: Int, on.slide: Int) {
       max={high}
       value={percent}
       on.input={on.slide(value)}
-      on.change={workspace.stop_sliding()}
+      on.change={history.stop_sliding()}
     />
     <span class="number">"{percent}%"</span>
   </label>
