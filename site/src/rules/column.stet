@@ -1,9 +1,9 @@
 // The log that a borehole would be expected to have, if it were drilled between the two.
 import fields
-import ./bedrock
 import ./borehole { Log, Speed }
 import ./courses { Course }
 import ./decisions { Side }
+import ./rock_order
 import ./section { Section }
 import ./slices { Slice, depth_of, shows_log }
 import ./soil { Material }
@@ -26,9 +26,9 @@ pub data Column { offset_cm: Int, surface_cm: Int, rows: List<Row>, beds: List<B
 
 pub fn at(survey: Survey, section: Section, offset_cm: Int) -> Column {
   require section.fits(survey) and 0 <= offset_cm <= section.distance_cm
-  spec is_in_order = bedrock.lies_lowest(survey, section.courses())
+  spec is_in_order = rock_order.lies_lowest(survey, section.courses())
     and every course in section.courses() {
-      if course is :connects(link) { bedrock.joins_like_ground(survey, link) }
+      if course is :connects(link) { rock_order.joins_like_ground(survey, link) }
     }
 
   claim never panics
@@ -55,7 +55,7 @@ pub fn at(survey: Survey, section: Section, offset_cm: Int) -> Column {
     invariant every row in rows { is_as_logged(row, survey) }
     invariant if is_in_order { has_rock_last(rows) }
     invariant if is_in_order and rows.any(row => row.material.soil.is_rock()) {
-      bed > 0 and bedrock.is_rock(survey, section.courses()[bed - 1])
+      bed > 0 and rock_order.is_rock(survey, section.courses()[bed - 1])
     }
 
     if slice.thickness() == 0 { continue }
@@ -191,16 +191,16 @@ spec fn has_rock_last(rows: [Row]) -> Bool {
 // Nobody is shown soil under rock, unless a log has it or a connection joins rock to soil.
 pub proof fn soil_rests_on_rock(survey: Survey, offset_cm: Int) {
   require 0 <= offset_cm <= survey.distance_cm
-  require bedrock.is_expected_lowest(survey, suggest.connections(survey))
+  require rock_order.is_expected_lowest(survey, suggest.connections(survey))
   claim if Section.new(survey) returns section {
     if at(survey, section, offset_cm) returns column { has_rock_last(column.rows) }
   }
 
   // These are the two conditions under which `at` puts the rock last.
   if Section.new(survey) returns section {
-    prove bedrock.lies_lowest(survey, section.courses())
+    prove rock_order.lies_lowest(survey, section.courses())
     prove every course in section.courses() {
-      if course is :connects(link) { bedrock.joins_like_ground(survey, link) }
+      if course is :connects(link) { rock_order.joins_like_ground(survey, link) }
     }
   }
 }

@@ -1,7 +1,7 @@
 // Puts the connections, and the layers that have none, in one order from the ground down.
-import ./bedrock { has_rock_lowest }
 import ./borehole { Log }
 import ./decisions { Link, Side }
+import ./rock_order { has_rock_lowest }
 import ./stop
 import ./suggest { is_top_down }
 import ./survey { Survey }
@@ -83,7 +83,7 @@ pub fn in_order(survey: Survey, links: [Link]) -> List<Course> {
   claim has_each_once(result, links) and connects_top_down(result)
   claim tapers_once(result)
   claim never panics
-  claim if bedrock.is_expected_lowest(survey, links) { bedrock.lies_lowest(survey, result) }
+  claim if rock_order.is_expected_lowest(survey, links) { rock_order.lies_lowest(survey, result) }
 
   var courses = List<Course>(), next = Link { left: 0, right: 0 }
   for at, link in links {
@@ -92,7 +92,10 @@ pub fn in_order(survey: Survey, links: [Link]) -> List<Course> {
     invariant runs_through(courses, :left, 0, next.left)
     invariant runs_through(courses, :right, 0, next.right)
     invariant every course in courses { agrees_with(course, links) }
-    invariant if bedrock.is_expected_lowest(survey, links) { bedrock.lies_lowest(survey, courses) }
+    invariant if rock_order.is_expected_lowest(survey, links) {
+      rock_order.lies_lowest(survey, courses)
+    }
+
     invariant has_each_once(courses, links[..at]) and connects_top_down(courses)
     invariant tapers_once(courses)
     invariant if at > 0 { courses.last() == :connects(links[at - 1]) }
@@ -122,7 +125,7 @@ fn wedges_between(survey: Survey, first: Link, end: Link) -> List<Course> {
   claim every course in result { course is :tapers(_, _) }
   claim tapers_once(result)
   claim if has_rock_lowest(survey.left.log) and has_rock_lowest(survey.right.log) {
-    bedrock.lies_lowest(survey, result)
+    rock_order.lies_lowest(survey, result)
   }
 
   var wedges = List<Course>(), left = first.left, right = first.right
@@ -134,8 +137,8 @@ fn wedges_between(survey: Survey, first: Link, end: Link) -> List<Course> {
 
     // Once a wedge of rock has been placed, neither hole has any soil left.
     invariant if has_rock_lowest(survey.left.log) and has_rock_lowest(survey.right.log) {
-      bedrock.lies_lowest(survey, wedges)
-        and if wedges.any(wedge => bedrock.is_rock(survey, wedge)) {
+      rock_order.lies_lowest(survey, wedges)
+        and if wedges.any(wedge => rock_order.is_rock(survey, wedge)) {
           (left >= end.left or survey.left.log.material(left).soil.is_rock())
             and (right >= end.right or survey.right.log.material(right).soil.is_rock())
         }

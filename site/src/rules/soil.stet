@@ -1,7 +1,8 @@
 // The words that a layer is described in.
 import json { Json }
 
-pub type Family = surface | organic | sediment | carbonate | bedrock
+// Marl and limestone are carbonates. The clastic family is graywacke and what it weathers to.
+pub type Family = surface | organic | sediment | carbonate | clastic
 
 // The patterns that geologists draw soils and rocks with.
 pub type Hatch =
@@ -37,8 +38,8 @@ pub table Soil   | label: Str       | family: Family | grade: Int | hatch: Hatch
   gravel         | "Gravel"         | :sediment      | 155        | :pebbles
   marl           | "Marl"           | :carbonate     | 0          | :wavy_bricks
   limestone      | "Limestone"      | :carbonate     | 35         | :bricks
-  weathered_rock | "Weathered rock" | :bedrock       | 0          | :cracks
-  graywacke      | "Graywacke"      | :bedrock       | 35         | :strata
+  weathered_rock | "Weathered rock" | :clastic       | 0          | :cracks
+  graywacke      | "Graywacke"      | :clastic       | 35         | :strata
 }
 
 // Lightness, redness and yellowness are roughly CIELAB's axes, along which equal steps look equally

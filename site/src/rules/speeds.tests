@@ -50,7 +50,7 @@ fn with_speeds(take survey: Survey, given: [Speed?]) -> Survey {
   survey
 }
 
-test "no speed changes a score, a connection, a depth or an older figure" (
+test "no speed changes a score, a connection, a depth, the soft soil or the depth to rock" (
   site: Site,
   given: List<Speed?>,
   point: u16,

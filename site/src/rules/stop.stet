@@ -1,6 +1,6 @@
 // The layers of the deeper hole that lie under where the other one stopped. That hole says nothing
-// about them, so they mustn't rise toward its bottom. A hole that ended in bedrock didn't merely
-// stop, and has no such layers beside it.
+// about them, so they mustn't rise toward its bottom. A hole that ended in unconnected rock
+// didn't merely stop, and has no such layers beside it.
 import ./between { has_same_courses, is_wedge, lacks_wedges, stays_between }
 import ./decisions { Link, Side }
 import ./slices { Below, Slice, depth_of, is_stacked, stack_descends }
@@ -29,11 +29,11 @@ pub fn first_below(survey: Survey, links: [Link], side: Side) -> Size {
     (layer >= result)
       == (own.top(layer) >= survey.hole(side.other()).log.depth()
         and links.all(link => link.at(side) < layer)
-        and not ends_in_bedrock(survey, links, side.other()))
+        and not ends_in_unconnected_rock(survey, links, side.other()))
   }
 
   (log, stop_cm) = (survey.hole(side).log, survey.hole(side.other()).log.depth())
-  if ends_in_bedrock(survey, links, side.other()) { return log.size() }
+  if ends_in_unconnected_rock(survey, links, side.other()) { return log.size() }
   for layer in 0..log.size() {
     if log.top(layer) >= stop_cm and links.all(link => link.at(side) < layer) { return layer }
   }
@@ -41,8 +41,7 @@ pub fn first_below(survey: Survey, links: [Link], side: Side) -> Size {
   log.size()
 }
 
-// A hole's last layer is taken for bedrock if it's rock, and is connected to nothing.
-fn ends_in_bedrock(survey: Survey, links: [Link], side: Side) -> Bool {
+fn ends_in_unconnected_rock(survey: Survey, links: [Link], side: Side) -> Bool {
   log = survey.hole(side).log
   last = log.layers.last() else return false
   last.material.soil.is_rock() and not links.any(link => link.at(side) == log.size() - 1)
