@@ -91,11 +91,11 @@ pub fn Log.move_base(edit self, index: Size, base_cm: Depth) {
       and (if i > index { base_cm < before[i].base_cm })
   }
 
-  claim @layers.size == old @layers.size
-  claim if fails { identical(self, old self) } else { @layers[index].base_cm == base_cm }
-  claim @layers[index].material == before[index].material
-  claim @layers[index].speed == before[index].speed
-  claim every i in 0..@layers.size { i == index or @layers[i] == (old @layers)[i] }
+  claim if fails {
+    identical(self, old self)
+  } else {
+    @layers == before.with_item_at(index, Layer { ..before[index], base_cm })
+  }
 
   if base_cm <= @top(index) { fail LogRefusal.not_below(@top(index)) }
   if @layers.get(index + 1) is some(next) and base_cm >= next.base_cm {
@@ -107,9 +107,8 @@ pub fn Log.move_base(edit self, index: Size, base_cm: Depth) {
 
 pub fn Log.describe(edit self, index: Size, material: Material) {
   require index < @layers.size
-  claim @layers.size == old @layers.size and @layers[index].material == material
-  claim every i in 0..@layers.size { @base(i) == old @base(i) and @speed(i) == old @speed(i) }
-  claim every i in 0..@layers.size { i == index or @layers[i] == (old @layers)[i] }
+  spec before = old @layers
+  claim @layers == before.with_item_at(index, Layer { ..before[index], material })
 
   @layers[index].material = material
 }

@@ -138,7 +138,9 @@ pub fn Section.slices_at(self, offset_cm: Int) -> List<Slice> {
   claim stays_between(result, @at_left, @at_right)
   claim keeps_thickness(result, @at_left, @at_right)
 
-  // Beside a hole, a connected bed is no thinner than its straight boundaries make it.
+  // Beside a hole, a connected bed is no thinner than its straight boundaries make it. This is for
+  // `every_connection_is_seen`, by way of `shows_beside_its_hole`. That looks both 1 cm and 2 cm
+  // from a hole, since rounding can hide a thin bed at either, but not at both.
   claim every i in 0..result.size {
     if result[i].course is :connects(_) {
       (if offset_cm <= 2 {

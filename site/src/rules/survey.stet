@@ -77,7 +77,6 @@ pub fn Survey.pin(edit self, link: Link) {
   require @has_layers_of(link)
   claim fails == (old @decisions.pins).any(pin => pin.crosses(link))
   claim if fails { identical(self, old self) } else { @decisions.pins.has(link) }
-  claim every pin in old @decisions.pins { @decisions.pins.has(pin) }
   claim differs_only_on(self, old self, link)
 
   @decisions.pin(link)
@@ -86,7 +85,6 @@ pub fn Survey.pin(edit self, link: Link) {
 pub fn Survey.cut(edit self, link: Link) {
   require @has_layers_of(link)
   claim @decisions.cuts.has(link)
-  claim every pin in old @decisions.pins { pin == link or @decisions.pins.has(pin) }
   claim differs_only_on(self, old self, link)
 
   @decisions.cut(link)
@@ -94,7 +92,6 @@ pub fn Survey.cut(edit self, link: Link) {
 
 pub fn Survey.release(edit self, link: Link) {
   claim not @decisions.pins.has(link) and not @decisions.cuts.has(link)
-  claim every pin in old @decisions.pins { pin == link or @decisions.pins.has(pin) }
   claim differs_only_on(self, old self, link)
 
   @decisions.release(link)
@@ -207,7 +204,7 @@ spec fn differs_only_in_decisions(now: Survey, earlier: Survey) -> Bool {
     and now.settings == earlier.settings
 }
 
-// Nothing has changed but what's decided about one link.
+// Nothing has changed but what's decided about one link, so every other pin and cut is kept.
 spec fn differs_only_on(now: Survey, earlier: Survey, link: Link) -> Bool {
   differs_only_in_decisions(now, earlier) and every other: Link {
     if other != link {
