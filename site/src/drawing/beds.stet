@@ -1,5 +1,6 @@
 // The beds between the holes.
 import ../selection
+import ./colors { ink }
 import ./contacts
 import ./frame { Frame }
 import ./shapes { Shape }
@@ -29,11 +30,16 @@ pub view Bed(shape: Shape, index: Size, frame: Frame) {
   </g>
 }
 
+// Stet writes plain attributes before named ones. These have names so that a saved drawing stays
+// the same byte for byte, which is also why the dotted lines keep the class "seams".
+const line_cap = "round"
+const pointer_events = "none"
+
 pub view Contacts(shapes: [Shape]) {
   lines = contacts.of(shapes)
 
-  <g fill="none" stroke="#2b241c" stroke-linecap="round" pointer-events="none">
+  <g fill="none" stroke={ink} stroke-linecap={line_cap} pointer-events={pointer_events}>
     <path class="contacts" d={lines.real}/>
-    <path class="seams" d={lines.dashed} stroke-dasharray="2 5" stroke-opacity="0.7"/>
+    <path class="seams" d={lines.dotted} stroke-dasharray="2 5" stroke-opacity="0.7"/>
   </g>
 }

@@ -1,12 +1,12 @@
 // The lines between the beds.
 import ../rules/column { source_of }
 import ../rules/decisions { Side }
-import ./shapes { Shape, middle_rib }
+import ./shapes { Place, Shape }
 
-// Each is an SVG path. A line is dashed where the ground doesn't change across it: between two
+// Each is an SVG path. A line is dotted where the ground doesn't change across it: between two
 // branches that are one layer in the nearer hole, and along the bottom, where the drilling merely
 // stopped.
-pub data Lines { real: Text = "", dashed: Text = "" }
+pub data Lines { real: Text = "", dotted: Text = "" }
 
 pub fn of(shapes: [Shape]) -> Lines {
   var lines = Lines {}
@@ -19,7 +19,7 @@ pub fn of(shapes: [Shape]) -> Lines {
       }
 
       below: read Shape? = shapes[index + 1..].first_where(other => is_present(other, rib))
-      nearer = if rib <= middle_rib { Side.left } else { :right }
+      nearer = if rib <= Int(Place.middle) { Side.left } else { :right }
       is_real =
         below is some(next) and source_of(shape.course, nearer) != source_of(next.course, nearer)
 
@@ -29,7 +29,7 @@ pub fn of(shapes: [Shape]) -> Lines {
         if next.ribs[rib].height() > 0.0 { start = corner } else { end = corner }
       }
 
-      edit path = if is_real { lines.real } else { lines.dashed }
+      edit path = if is_real { lines.real } else { lines.dotted }
       path.add("M{start.text()} {end.text()}")
     }
   }

@@ -6,6 +6,7 @@ import ../selection
 import ../workspace
 import ./axes { Axes }
 import ./beds { Bed, Contacts }
+import ./colors { paper }
 import ./frame { Frame }
 import ./hatches { Patterns }
 import ./holes { Hole }
@@ -69,9 +70,9 @@ pub view Drawing() {
     <rect
       class="paper"
       role="presentation"
+      fill={paper}
       width={@frame.width}
       height={@frame.height}
-      fill="#fffdf7"
       on.click={selection.clear()}
     />
     <Axes frame={@frame}/>

@@ -1,10 +1,12 @@
-import test_tabs { css }
+import test_tabs { BrowserTab, css }
 import ../pages { lens_survey, open_with }
 import ../rules/helpers { layer, mirrored, survey_of, uneven_survey, valley_survey }
 import ../rules/soil { Color, Soil }
 import ../rules/survey { Survey }
 
 with test_tabs
+
+fn dotted_lines(tab: BrowserTab) -> Text { tab.attribute(css(".seams"), "d") else "" }
 
 // In these tests a meter of height is 50 units, with 5 m at y = 74, and a meter along is 5.3 units.
 test "the beds are drawn where the logs put them" {
@@ -26,9 +28,9 @@ test "the holes and the scales are labeled" {
   expect tab.is_visible("Vertical scale ×9.4")
 }
 
-test "the seam of a split and the end of the drilling are dashed, since they aren't contacts" {
+test "the line between a split's branches and the end of the drilling are dotted" {
   tab = open_with(lens_survey())
-  expect tab.attribute(css(".seams"), "d")
+  expect dotted_lines(tab)
     == [
       "M597.0,284.0 756.0,299.0",
       "M226.0,524.0 385.0,539.0",
@@ -38,13 +40,12 @@ test "the seam of a split and the end of the drilling are dashed, since they are
     ].join("")
 }
 
-test "a split is dashed only as far as its branches are the same layer" {
+test "a split is dotted only as far as its branches are the same layer" {
   tab = open_with(
     survey_of([layer(1000, :silty_clay)], [layer(500, :clay), layer(1000, :sandy_clay)])
   )
-  expect (tab.attribute(css(".seams"), "d") else "").starts_with(
-    "M226.0,324.0 385.0,324.0M385.0,324.0 491.0,324.0M226.0,574.0 "
-  )
+  expect dotted_lines(tab)
+    .starts_with("M226.0,324.0 385.0,324.0M385.0,324.0 491.0,324.0M226.0,574.0 ")
   expect (tab.attribute(css(".contacts"), "d") else "").contains("M597.0,324.0 756.0,324.0")
 }
 
@@ -97,7 +98,7 @@ test "the contacts of layers below the stop end at the base, which is dotted all
       "M226.0,399.0 385.0,399.0M385.0,399.0 438.5,399.0",
     ].join("")
   )
-  expect (tab.attribute(css(".seams"), "d") else "").split('M').list()[1..].sorted() == [
+  expect dotted_lines(tab).split('M').list()[1..].sorted() == [
     "226.0,574.0 385.0,461.5",
     "385.0,461.5 491.0,337.8",
     "491.0,337.8 597.0,214.0",
@@ -114,7 +115,7 @@ test "the rock that the shorter hole ended in slopes down under the other's soil
   tab = open_with(valley_survey())
   expect tab.attribute(css("#paint-4 + .outline"), "points")
     == "226.0,107.3 385.0,107.3 491.0,290.7 597.0,474.0 597.0,474.0 491.0,372.3 385.0,270.7 226.0,140.7"
-  expect (tab.attribute(css(".seams"), "d") else "").split('M').list()[1..].sorted() == [
+  expect dotted_lines(tab).split('M').list()[1..].sorted() == [
     "226.0,240.7 385.0,340.7",
     "385.0,340.7 491.0,407.3",
     "491.0,407.3 597.0,474.0",

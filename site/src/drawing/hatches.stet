@@ -1,5 +1,6 @@
 // The patterns that show a soil's type. Its color is painted underneath.
 import ../rules/soil { Hatch, Material }
+import ./colors { ink }
 
 // Each path fills a tile 24 wide and 16 high. A stroke with almost no length is a dot.
 table path_of(hatch: Hatch) -> Str {
@@ -39,12 +40,12 @@ pub view Patterns() {
 pub view Block(material: Material, x: F64, y: F64, width: F64, height: F64) {
   <rect x={x} y={y} width={width} height={height} fill={material.color.paint}/>
   <rect
+    stroke={ink}
+    stroke-width={0.8}
     x={x}
     y={y}
     width={width}
     height={height}
     fill="url(#hatch-{Int(material.soil.hatch)})"
-    stroke="#2b241c"
-    stroke-width="0.8"
   />
 }

@@ -3,11 +3,10 @@ import ../rules/decisions { Link, Side }
 import ../rules/likeness
 import ../selection
 import ../workspace
+import ./colors { ink, paper }
 import ./frame { Frame }
 import ./shapes { Shape }
 
-const ink = "#2b241c"
-const paper = "#fffdf7"
 const pin_color = "#0f5c68"
 const cut_color = "#b3261e"
 const badge_height = 18.0

@@ -1,11 +1,11 @@
 // The interpolated column, drawn as a third hole with a handle to drag it by.
 import ../rules/column { Column }
 import ../rules/meters
+import ./colors { ink, paper }
 import ./frame { Frame }
 import ./hatches { Block }
 
 const width = 20.0
-const handle_color = "#2b241c"
 
 pub view ProbeColumn(column: Column, frame: Frame, on.grab) {
   x = frame.x(column.offset_cm)
@@ -16,13 +16,13 @@ pub view ProbeColumn(column: Column, frame: Frame, on.grab) {
   <g class="probe" on.pointerdown={if event.button == 0 { on.grab() }} on.pointermove={}>
     <path d="M{x} 28V{frame.bottom_y() + 12.0}" stroke="currentColor" stroke-dasharray="3 3"/>
     <rect
+      fill={paper}
       x={left_x - 2.5}
       y={top_y - 2.5}
       width={width + 5.0}
       height={frame.tall(column.depth()) + 5.0}
       rx="3"
-      fill="#fffdf7"
-      stroke={handle_color}
+      stroke={ink}
     />
     for index, row in column.rows key index {
       <Block
@@ -34,9 +34,9 @@ pub view ProbeColumn(column: Column, frame: Frame, on.grab) {
       />
     }
     <g class="handle" transform="translate({x} 17)">
-      <rect x="-52" y="-13" width="104" height="26" rx="13" fill={handle_color} stroke="#fffdf7"/>
-      <path d="M-40-4l-4 4l4 4M40-4l4 4l-4 4" fill="none" stroke="#fffdf7" stroke-width="1.5"/>
-      <text y="4.2" text-anchor="middle" font-size="12" font-weight="600" fill="#fffdf7">
+      <rect x="-52" y="-13" width="104" height="26" rx="13" stroke={paper} fill={ink}/>
+      <path d="M-40-4l-4 4l4 4M40-4l4 4l-4 4" fill="none" stroke={paper} stroke-width={1.5}/>
+      <text y="4.2" text-anchor="middle" font-size="12" font-weight="600" fill={paper}>
         "{meters.show(column.offset_cm)} m"
       </text>
     </g>

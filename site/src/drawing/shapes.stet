@@ -12,8 +12,23 @@ pub data Point { x: F64, y: F64 }
 // A bed's top and base at one place along the section.
 pub data Rib { x: F64, top_y: F64, base_y: F64 }
 
-// The ribs are at the left hole, the first bend, the middle, the second bend and the right hole.
-// A top or a base has a corner between them where the section's base cuts it off.
+// The places that have a rib, from left to right. A hole's wedges end at their tip, which is nearer
+// the other hole. Every boundary is straight from one place to the next, except that one below the
+// stop may meet the base on the way, and then follows it.
+pub type Place = left_hole | right_wedges_tip | middle | left_wedges_tip | right_hole
+
+fn Place.offset_cm(self, section: Section) -> Int {
+  match self {
+    :left_hole => 0
+    :right_wedges_tip => section.tip(:right)
+    :middle => section.distance_cm / 2
+    :left_wedges_tip => section.tip(:left)
+    :right_hole => section.distance_cm
+  }
+}
+
+// There's a rib for each place. A top or a base has a corner between two of them where the
+// section's base cuts it off.
 pub data Shape {
   course: Course,
   left: Material,
@@ -23,11 +38,8 @@ pub data Shape {
   base_corner: Point?,
 }
 
-pub const middle_rib = 2
-
 pub fn of(survey: Survey, section: Section, frame: Frame) -> List<Shape> {
-  var offsets = section.bends()
-  offsets.insert(middle_rib, section.distance_cm / 2)
+  offsets = Place.all.map(place => place.offset_cm(section))
   verticals = offsets.map(offset_cm => Vertical {
     x: frame.x(offset_cm),
     surface_cm: section.surface_at(offset_cm),
@@ -84,21 +96,25 @@ pub fn Rib.top(self) -> Point { Point { x: @x, y: @top_y } }
 
 pub fn Rib.base(self) -> Point { Point { x: @x, y: @base_y } }
 
-pub fn Shape.middle(self) -> Rib { @ribs[middle_rib] }
+pub fn Shape.middle(self) -> Rib { @ribs[Int(Place.middle)] }
+
+fn Shape.x_at(self, place: Place) -> F64 { @ribs[Int(place)].x }
 
 // A wedge's outline stops at its tip, or sooner where the section's base cuts it off.
 pub fn Shape.outline(self) -> Text {
-  (left_x, right_x) = (@ribs[0].x, @ribs[4].x)
+  (left_x, right_x) = (@x_at(:left_hole), @x_at(:right_hole))
   match @course {
     :connects(_) => @points_round(left_x, right_x)
-    :tapers(:left, _) => @points_round(left_x, min(@ribs[3].x, @top_corner?.x else right_x))
-    :tapers(:right, _) => @points_round(max(@ribs[1].x, @top_corner?.x else left_x), right_x)
+    :tapers(:left, _) =>
+      @points_round(left_x, min(@x_at(:left_wedges_tip), @top_corner?.x else right_x))
+    :tapers(:right, _) =>
+      @points_round(max(@x_at(:right_wedges_tip), @top_corner?.x else left_x), right_x)
   }
 }
 
-pub fn Shape.left_half(self) -> Text { @points_round(@ribs[0].x, @middle().x) }
+pub fn Shape.left_half(self) -> Text { @points_round(@x_at(:left_hole), @x_at(:middle)) }
 
-pub fn Shape.right_half(self) -> Text { @points_round(@middle().x, @ribs[4].x) }
+pub fn Shape.right_half(self) -> Text { @points_round(@x_at(:middle), @x_at(:right_hole)) }
 
 fn Shape.points_round(self, from_x: F64, to_x: F64) -> Text {
   tops = line_through(@ribs.map(Rib.top), [@top_corner])

@@ -3,9 +3,9 @@ import ../rules/meters
 import ../rules/profile { Station }
 import ../rules/vs30 { SiteClass }
 import ../words
+import ./colors { ink }
 import ./frame { Frame }
 
-const ink = "#2b241c"
 const strip_height = 20.0
 
 // A letter of a name is no wider than this, on average, in any common font.

@@ -111,10 +111,6 @@ fn Section.in_hole(self, side: Side) -> [Slice] {
   if side == :left { @at_left } else { @at_right }
 }
 
-// Every boundary is straight from each of these offsets to the next, except that one below the stop
-// may meet the base on the way, and then follows it.
-pub fn Section.bends(self) -> List<Int> { [0, @margin_cm, @distance_cm - @margin_cm, @distance_cm] }
-
 // The offset at which the wedges from one hole end.
 pub fn Section.tip(self, from: Side) -> Int {
   if from == :left { @distance_cm - @margin_cm } else { @margin_cm }
